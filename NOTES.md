@@ -1,0 +1,40 @@
+# Notes
+
+## Open questions
+The brief is silent on these. Each has the answer that the app gives today.
+
+- **Is a bait on top if it has no rival?** Yes, once it has caught a fish. So a bait keeps its lead when the only angler to try another is left out, and the only bait tried at a pond can be recommended. The page then says that it had no rival.
+- **Should a recommendation need a minimum of hours?** There's none, so two anglers with an hour each can earn one. The chart shows the hours behind every bar.
+- **Does the secretary see every chart?** No. They have to report a session at the pond, as anyone does.
+- **Can a session be taken back?** Its angler can withdraw it for 48 hours, in case it was a duplicate or at the wrong pond. So someone could report, look at the chart and withdraw, which locks it again. The app can't tell a made-up session from a real one.
+- **Who may join?** Only those whom a secretary invites. Leaving out one angler means nothing if one person can make several accounts.
+
+## Rules that always hold
+
+### Who may see and do what
+- A visitor sees only the sign-in page.
+- An angler sees the club's ponds and baits, reports sessions, and reads their own logbook.
+- A secretary is an angler who also lists ponds and baits, and invites and disables anglers. An admin is a secretary who also gives out roles.
+- I see a pond's chart, its verdict, its totals and its sessions only while I have a session there. An empty one counts.
+- Nobody can report a session in my name, or correct or withdraw one of mine.
+
+### Sessions
+- A session has a pond, a bait, a day, more than zero hours, and a number of fish that may be zero.
+- A session is only reported for a pond and a bait that are listed and not retired, and never for a day that hasn't begun anywhere.
+- A session never moves to another pond, and can't be withdrawn once 48 hours have passed since it was reported.
+- A pond or a bait is never deleted, so no session loses its own.
+
+### The chart
+- A bait's fish per hour is all its fish at that pond, divided by all its hours there.
+- Empty sessions always add their hours.
+- A bait has the outright lead if it has caught a fish, and its rate is higher than that of every other bait that was fished. A tie is no lead. Rates are compared exactly, before any rounding.
+- A bait is recommended exactly when it has the outright lead with everyone counted, and again with each angler left out in turn.
+- A leader that fails any of those recounts is shown as one person's luck or skill, with the anglers that it depends on.
+
+## Other rules
+- A session is at most 168 hours, to two decimal places, and 9,999 fish. Its day is in 1950 or later.
+- An angler can correct a session's bait, day, hours, fish and note at any time. Others then see that it was corrected.
+- A session's note is read by everyone who can see that pond's chart.
+- No two ponds have the same name, and no two baits, whatever the capitals or the spaces around them.
+- Retiring a pond or a bait only stops new reports. Its sessions still count and can be corrected, so a retired bait can still be recommended. A retired pond stays on the first screen only for those who have fished it.
+- A disabled angler's sessions still count, under their name.
