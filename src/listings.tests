@@ -1,0 +1,52 @@
+import test_tabs { css }
+import server/scenarios { TestClient, anonymous }
+import ./account { joined, signed_in }
+import ./main { play }
+
+with scenarios
+
+fn names(client: TestClient, kind: Kind) -> List<Text> {
+  client.send(Server.listings.list(kind)).map(listing => Text(listing.details.name))
+}
+
+test "a secretary lists ponds and baits, and anglers see the ponds in order" with test_tabs {
+  play(() => {
+    (office, home) = (signed_in("admin").open_tab("/"), joined("ann").open_tab("/"))
+    expect home.is_visible("Your secretary hasn't listed any ponds yet.")
+    office.click("Club lists")
+    for name in ["Mill Pond", "alder Pool"] {
+      office.type("New pond", name)
+      office.click("Add pond")
+    }
+
+    office.type("New bait", " ")
+    office.click("Add bait")
+    expect office.is_visible("Enter a name of up to 60 characters.")
+    office.type("New bait", "Bread")
+    office.click("Add bait")
+    expect office.texts(css(".listings strong")) == ["alder Pool", "Mill Pond", "Bread"]
+    home.reload()
+    expect home.texts(css(".pond-card h2")) == ["alder Pool", "Mill Pond"]
+    expect not home.is_visible("Club lists")
+  })
+}
+
+test "a name can't be on one list twice in any spelling" {
+  play(() => {
+    admin = signed_in("admin")
+    _ = admin.send(Server.listings.add(:bait, Details { name: " Bread " }))
+    expect admin.send(Server.listings.add(:bait, Details { name: "BREAD\u{a0}" })) fails e
+      and e.message == "Bread is already on the list."
+    _ = admin.send(Server.listings.add(:pond, Details { name: "Bread" }))
+    expect names(admin, :bait) == ["Bread"] and names(admin, :pond) == ["Bread"]
+  })
+}
+
+test "an angler can't change the lists, and a visitor can't read them" {
+  play(() => {
+    ann = joined("ann")
+    expect ann.send(Server.listings.add(:pond, Details { name: "Moat" })) fails e
+      and e.kind is :forbidden
+    expect anonymous().send(Server.listings.list(:pond)) fails e and e.kind is :signed_out
+  })
+}
