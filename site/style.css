@@ -7,6 +7,20 @@
   --font-size: 15px;
 }
 
+.welcome {
+  display: grid;
+  grid-template-columns: repeat(auto-fit, minmax(min(100%, 20rem), 26rem));
+  place-content: center;
+  align-items: center;
+  gap: 2rem 5rem;
+  min-height: 100dvh;
+  padding: 1.5rem;
+  background: linear-gradient(var(--background) 30%, var(--selected));
+}
+.welcome .emblem { width: 3.5rem; height: 3.5rem; color: var(--primary-text) }
+.welcome h1 { font-size: clamp(2rem, 5vw, 3.25rem); line-height: 1.1 }
+.welcome h1 + p { font-size: 1.125rem; color: var(--muted-foreground) }
+
 .sign-in { width: 100%; max-width: 24rem; margin-inline: auto }
 .signed-out { visibility: hidden }
 .sign-in-again { width: 26rem; border: 0; background: none; box-shadow: none }

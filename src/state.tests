@@ -16,15 +16,15 @@ fn is_allowed(user_id: Str, role: Int = 0, make_edit: fn(edit State)) -> Bool {
   tx.broken_rule is none  // It's an Error, whose text() is the rule's message, or else its name.
 }
 
-test "only staff can set someone else's name" {
+test "only a secretary can set someone else's name" {
   expect is_allowed("ann", current => current.names.put("ann", "Ann"))
   expect not is_allowed("bo", current => current.names.put("ann", "Ann"))
-  expect is_allowed("bo", Role.staff.rank(), current => current.names.put("ann", "Ann"))
+  expect is_allowed("bo", Role.secretary.rank(), current => current.names.put("ann", "Ann"))
 }
 
 test "only a secretary can change the lists of ponds and baits" {
   (id, lake) = (each("mill", "new"), Listing { kind: :pond, name: "Long Lake", note: "" })
-  expect is_allowed("sam", Role.staff.rank(), current => current.listings.put(id, lake))
+  expect is_allowed("sam", Role.secretary.rank(), current => current.listings.put(id, lake))
   expect not is_allowed("ann", current => current.listings.put(id, lake))
 }
 

@@ -23,7 +23,7 @@ pub view VisitorLayout(children: view()) in Layout { <main class="flow narrow">c
 // Goes around the screens that need an account.
 pub view ClubLayout(children: view()) in Layout {
   live name = await Server.account.my_name()
-  live is_staff = await Server.account.is_staff()
+  live is_secretary = await Server.account.is_secretary()
 
   // Shows what the rest of the club has done meanwhile.
   task live { await Server.follow_changes() }
@@ -33,7 +33,7 @@ pub view ClubLayout(children: view()) in Layout {
       <a class="brand" href="/"><Icon name={icons.fish}/>"Catches and Empty Hours"</a>
       <nav>
         <a href="/" aria-current={current_if("ponds")}><Icon name={icons.waves}/>"Ponds"</a>
-        if @is_staff {
+        if @is_secretary {
           <a href="/lists" aria-current={current_if("lists")}>
             <Icon name={icons.list}/>"Club lists"
           </a>

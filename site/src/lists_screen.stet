@@ -4,7 +4,7 @@ import ../../src/listings { Kind, Listing }
 import ./layout { ClubLayout }
 
 view ListsScreen() at "/lists" in ClubLayout {
-  live is_staff = await Server.account.is_staff()
+  live is_secretary = await Server.account.is_secretary()
   live ponds = await Server.listings.list(:pond)
   live baits = await Server.listings.list(:bait)
 
@@ -16,7 +16,7 @@ view ListsScreen() at "/lists" in ClubLayout {
         <p>"Anglers choose from these when they report a session."</p>
       </hgroup>
     </header>
-    if @is_staff {
+    if @is_secretary {
       <div class="columns">
         <ClubList title="Ponds" kind={:pond} listed={@ponds}/>
         <ClubList title="Baits" kind={:bait} listed={@baits}/>
