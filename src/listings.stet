@@ -1,5 +1,5 @@
 // The club's lists of ponds and baits, which a secretary keeps.
-import calls
+import calls { Edit }
 import unicode
 import extra/text_order
 import server/backend { Staff, Tx, User }
@@ -33,6 +33,19 @@ export mutation add(_: Staff, edit db: State, edit tx: Tx, kind: Kind, details: 
   name = free_name(db, kind, details.name, id)
   db.listings.insert(id, state.Listing { kind, name, note: details.note })
   id
+}
+
+export mutation update(staff: Staff, edit db: State, id: Text, change: Edit<Details>) -> Details {
+  saved = access.listing_to_change(db, staff, id)
+  typed = change.over(Listing(id, saved).details)
+  name = free_name(db, saved.kind, typed.name, id)
+  db.listings.put(id, state.Listing { ..saved, name, note: typed.note })
+  Details { name, note: typed.note }
+}
+
+export mutation set_retired(staff: Staff, edit db: State, id: Text, is_retired: Bool) {
+  saved = access.listing_to_change(db, staff, id)
+  db.listings.put(id, state.Listing { ..saved, is_retired })
 }
 
 // Returns the name without the spaces around it, and refuses it if any listing but `id` has it.

@@ -42,11 +42,48 @@ test "a name can't be on one list twice in any spelling" {
   })
 }
 
-test "an angler can't change the lists, and a visitor can't read them" {
+test "a secretary renames a bait, retires it and restores it" with test_tabs {
   play(() => {
-    ann = joined("ann")
-    expect ann.send(Server.listings.add(:pond, Details { name: "Moat" })) fails e
+    admin = signed_in("admin")
+    _ = admin.send(Server.listings.add(:bait, Details { name: "corn" }))
+    _ = admin.send(Server.listings.add(:bait, Details { name: "Worm" }))
+    tab = admin.open_tab("/lists")
+    tab.click("Edit corn")
+    tab.type("Name", "worm")
+    tab.click("Save")
+    expect tab.is_visible("Worm is already on the list.")
+    tab.type("Name", "Corn")
+    tab.type("Note for anglers", "From a tin")
+    tab.click("Save")
+    expect names(admin, :bait) == ["Corn", "Worm"] and tab.is_visible("From a tin")
+
+    tab.click("Retire Corn")
+    expect tab.is_visible("Retired")
+    tab.click("Restore Corn")
+    expect not tab.is_visible("Retired")
+  })
+}
+
+test "an edit from a screen that's out of date doesn't undo another secretary's" {
+  play(() => {
+    (admin, corn) = (signed_in("admin"), Details { name: "Corn" })
+    id = admin.send(Server.listings.add(:bait, corn))
+    _ = admin.send(Server.listings.update(id, Edit.of(corn, Details { name: "Sweetcorn" })))
+    expect admin.send(Server.listings.update(id, Edit.of(corn, Details { name: "Maize" }))) fails e
+      and e.code == "changed_elsewhere"
+    expect names(admin, :bait) == ["Sweetcorn"]
+  })
+}
+
+test "an angler can't change the lists, and a visitor can't read them" with test_tabs {
+  play(() => {
+    (ann, moat) = (joined("ann"), Details { name: "Moat" })
+    expect ann.send(Server.listings.add(:pond, moat)) fails e and e.kind is :forbidden
+    id = signed_in("admin").send(Server.listings.add(:pond, moat))
+    expect ann.send(Server.listings.update(id, Edit.of(moat, moat))) fails e
       and e.kind is :forbidden
+    expect ann.send(Server.listings.set_retired(id, true)) fails e and e.kind is :forbidden
+    expect ann.open_tab("/lists").is_visible("Only a secretary can change the lists.")
     expect anonymous().send(Server.listings.list(:pond)) fails e and e.kind is :signed_out
   })
 }

@@ -1,7 +1,9 @@
 // Where a secretary keeps the club's lists of ponds and baits.
+import editing { Draft }
+import widgets/dialog
 import ../../src/account
 import ../../src/listings { Kind, Listing }
-import ./layout { ClubLayout }
+import ./layout { ClubLayout, Field }
 
 view ListsScreen() at "/lists" in ClubLayout {
   live is_secretary = await Server.account.is_secretary()
@@ -13,7 +15,9 @@ view ListsScreen() at "/lists" in ClubLayout {
     <header>
       <hgroup>
         <h1>"Club lists"</h1>
-        <p>"Anglers choose from these when they report a session."</p>
+        <p>
+          "Anglers choose from these when they report a session. Retiring one keeps its past sessions in the charts."
+        </p>
       </hgroup>
     </header>
     if @is_secretary {
@@ -44,7 +48,57 @@ view ClubList(title: Str, kind: Kind, listed: [Listing]) {
     </form>
     if listed.is_empty() { <p class="empty">"Add the club's first {kind.name}."</p> }
     <ul class="list listings">
-      for listing in listed { <li><strong>{listing.details.name}</strong></li> }
+      for listing in listed { <ListingRow listing={listing}/> }
     </ul>
   </section>
+}
+
+view ListingRow(listing: Listing) {
+  live name = listing.details.name
+  live verb = if listing.is_retired { "Restore" } else { "Retire" }
+  var is_editing = false
+
+  <li>
+    <div class.muted={listing.is_retired}>
+      <strong>{@name}</strong>
+      <small>{listing.details.note}</small>
+    </div>
+    if listing.is_retired { <span class="badge">"Retired"</span> }
+    <button class="ghost small" aria-label="Edit {@name}" on.click={@is_editing = true}>
+      "Edit"
+    </button>
+    <button
+      class="ghost small"
+      aria-label="{@verb} {@name}"
+      on.click={await Server.listings.set_retired(listing.id, not listing.is_retired)}
+    >
+      {@verb}
+    </button>
+    if @is_editing {
+      <ListingEditor listing={listing} on.close={@is_editing = false}/>
+    }
+  </li>
+}
+
+view ListingEditor(listing: Listing, on.close) {
+  var draft = Draft.of(listing.details)
+
+  <dialog.Dialog aria-label="Name and note" on.close={on.close()}>
+    <form
+      edits={edit @draft}
+      key={listing.id}
+      on.submit={
+        await Server.listings.update(listing.id, form)
+        on.close()
+      }
+    >
+      <h2>{listing.details.name}</h2>
+      <Field label="Name" value={edit @draft.name} required autofocus/>
+      <div><label>"Note for anglers" <textarea value={edit @draft.note}></textarea></label></div>
+      <footer>
+        <button type="button" on.click={on.close()}>"Cancel"</button>
+        <button class="primary">"Save"</button>
+      </footer>
+    </form>
+  </dialog.Dialog>
 }
