@@ -1,0 +1,55 @@
+// Adds up the fish and the hours for each bait at a pond.
+
+pub type Hours = Decimal(2)
+
+// A carp session can last for days.
+pub type SessionHours = Hours where 0 < it <= 168, "Enter more than 0 hours, and at most 168."
+pub type FishCount = Int where 0 <= it <= 9_999, "Enter a number of fish from 0 to 9,999."
+
+// What the chart needs to know of one session. `angler` and `bait` are ids.
+pub data Trip { angler: Text, bait: Text, hours: SessionHours, fish: FishCount }
+
+// `empty_hours` is the part of `hours` that was spent in sessions with no fish.
+pub data Tally { fish: Int = 0, hours: Hours = 0, empty_hours: Hours = 0 }
+
+// Returns a tally for each bait that was fished by anyone but `left_out`.
+pub fn by_bait(trips: [Trip], left_out: Text?) -> Map<Text, Tally> {
+  claim every trip in trips {
+    if left_out != trip.angler { result.has(trip.bait) }
+  }
+
+  claim every bait, tally in result { is_tally_of(tally, trips, bait, left_out) }
+
+  var tallies = Map<Text, Tally>()
+  for trip in trips {
+    if left_out == trip.angler { continue }
+    edit tally = tallies.get_or_insert(trip.bait, Tally {})
+    tally.fish += trip.fish
+    tally.hours += trip.hours
+    if trip.fish == 0 { tally.empty_hours += trip.hours }
+  }
+
+  tallies
+}
+
+// ## What the claims mean
+// These count hours in hundredths.
+
+spec fn is_tally_of(tally: Tally, trips: [Trip], bait: Text, left_out: Text?) -> Bool {
+  tally.fish == fish_on(trips, bait, left_out)
+    and tally.hours.units == time_on(trips, bait, left_out)
+    and any trip in trips { counts_for(trip, bait, left_out) }
+}
+
+spec fn counts_for(trip: Trip, bait: Text, left_out: Text?) -> Bool {
+  trip.bait == bait and left_out != trip.angler
+}
+
+pub spec fn fish_on(trips: [Trip], bait: Text, left_out: Text?) -> Int {
+  trips.sum(trip => if counts_for(trip, bait, left_out) { trip.fish } else { 0 })
+}
+
+// This doesn't look at the fish, so an empty session adds its hours as any other does.
+pub spec fn time_on(trips: [Trip], bait: Text, left_out: Text?) -> Int {
+  trips.sum(trip => if counts_for(trip, bait, left_out) { trip.hours.units } else { 0 })
+}
