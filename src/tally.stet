@@ -14,11 +14,7 @@ pub data Tally { fish: Int = 0, hours: Hours = 0, empty_hours: Hours = 0 }
 
 // Returns a tally for each bait that was fished by anyone but `left_out`.
 pub fn by_bait(trips: [Trip], left_out: Text?) -> Map<Text, Tally> {
-  claim every trip in trips {
-    if left_out != trip.angler { result.has(trip.bait) }
-  }
-
-  claim every bait, tally in result { is_tally_of(tally, trips, bait, left_out) }
+  claim are_tallies_of(result, trips, left_out)
 
   var tallies = Map<Text, Tally>()
   for trip in trips {
@@ -32,8 +28,21 @@ pub fn by_bait(trips: [Trip], left_out: Text?) -> Map<Text, Tally> {
   tallies
 }
 
+// A further empty session adds all of its hours to its bait, and no fish, whatever came before it.
+pub proof fn empty_session_adds_its_hours(trips: [Trip], empty: Trip, left_out: Text?) {
+  require empty.fish == 0 and left_out != empty.angler
+  claim time_on(trips + [empty], empty.bait, left_out)
+    == time_on(trips, empty.bait, left_out) + empty.hours.units
+  claim fish_on(trips + [empty], empty.bait, left_out) == fish_on(trips, empty.bait, left_out)
+}
+
 // ## What the claims mean
 // These count hours in hundredths.
+
+pub spec fn are_tallies_of(tallies: Map<Text, Tally>, trips: [Trip], left_out: Text?) -> Bool {
+  (every trip in trips { left_out == trip.angler or tallies.has(trip.bait) })
+    and every bait, tally in tallies { is_tally_of(tally, trips, bait, left_out) }
+}
 
 spec fn is_tally_of(tally: Tally, trips: [Trip], bait: Text, left_out: Text?) -> Bool {
   tally.fish == fish_on(trips, bait, left_out)
@@ -46,6 +55,10 @@ spec fn counts_for(trip: Trip, bait: Text, left_out: Text?) -> Bool {
 }
 
 pub spec fn fish_on(trips: [Trip], bait: Text, left_out: Text?) -> Int {
+  claim if result > 0 {
+    any trip in trips { counts_for(trip, bait, left_out) and trip.fish > 0 }
+  }
+
   trips.sum(trip => if counts_for(trip, bait, left_out) { trip.fish } else { 0 })
 }
 
