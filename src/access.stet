@@ -2,13 +2,38 @@
 // test the user themselves.
 import calls
 import server/backend { Staff, User }
-import ./state { Kind, Listing, State }
+import server/private_rows { Private }
+import ./state { Kind, Listing, Session, State }
+
+// ## Ponds and baits
 
 // Everyone in the club may read the lists of ponds and baits. Each comes with its id.
 pub fn listings(db: State, _user: User, kind: Kind) -> List<(Text, Listing)> {
   db.listings.all().to_list().filter(((_, listing)) => listing.kind == kind)
 }
 
+pub fn listing(db: State, _user: User, kind: Kind, id: Str) -> Listing {
+  if db.listings.get(id) is some(found) and found.kind == kind { return found }
+  fail calls.not_found("That {kind.name} isn't on the club's list.")
+}
+
 pub fn listing_to_change(db: State, _secretary: Staff, id: Str) -> Listing {
   db.listings.get(id) else fail calls.not_found("That isn't on the club's lists.")
+}
+
+// ## An angler's own sessions
+
+// Returns none if the session is someone else's.
+pub fn own(user: User, stored: Private<Session>) -> read Session? {
+  from stored
+
+  claim (result is not none) == (stored.owner == user.id)
+
+  stored.read(private_rows.read_as(user.id))
+}
+
+// Each comes with its id.
+pub fn own_sessions(db: State, user: User) -> List<(Text, Session)> {
+  rows = db.sessions.all_with_key(it => it.angler, user.id).to_list()
+  rows.filter_map(((id, stored)) => (id, copy try own(user, stored)))
 }

@@ -2,28 +2,32 @@ import server/access_test { Customer }
 import server/scenarios { anonymous }
 import server/two_worlds
 import ./account { joined, signed_in }
+import ./club { add_listing, go_fishing, new_club, report_of }
 import ./main { play }
 import ./people { invited }
+import ./sessions { Report }
 
-// This fails if a user can see or change what's another's, or use what's only for staff. It finds
-// each export by itself, so keep it when you replace the example. If the app is meant to share
-// something, list that here.
+// This fails if a user can see or change what's another's, or use what's only for a secretary. It
+// finds each export by itself, and what the club is meant to share is listed here.
 test "each route keeps users apart" with scenarios {
   set_time_limit(5m)
   access_test.run(play, set_up_users, [
     :shared("/_calls/account/join"),
     :shared("/_calls/reset/*"),
     :shared("/_calls/listings/list"),
+    :shared_input("/_calls/sessions/*", "pond_id"),
+    :shared_input("/_calls/sessions/*", "bait_id"),
   ])
 }
 
 // The test above lets a `:shared` route send anything. This one plays a scene twice, changing only
-// a secret, and fails if any route then sends an outsider something different. Copy it for each
-// thing that your app hides, such as a private title or a bid.
-test "only staff can tell what a member's email address is" with scenarios {
+// a secret, and fails if any route then sends an outsider something different.
+test "only a secretary can tell what an angler's email address is" with scenarios {
   set_time_limit(5m)
   two_worlds.run(play, worlds => {
     (admin, (bo, _)) = (signed_in("admin"), invited("bo"))
+    club = new_club()
+    go_fishing(bo, club.mill, club.corn, hours: 1, fish: 1)
     _ = worlds.secretly_either(
       owner: admin,
       outsiders: [bo, anonymous()],
@@ -46,6 +50,13 @@ fn set_up_users(name: Str) -> Customer {
   expect signed_out.post("/_calls/sign_out", "").status() == 204
   ((clerk, _), (leaver, leaver_id)) =
     (invited("clerk-{name}", :secretary), invited("left-{name}", :secretary))
+  pond_id = add_listing(admin, :pond, "Pond {name.size}")
+  bait_id = add_listing(admin, :bait, "Bait {name.size}")
+  user.send(Server.sessions.add(pond_id, Report {
+    ..report_of(bait_id, 2, 1),
+    note: "A note by {name}",
+  }))
+
   Customer {
     people: [user],
     staff: [copy admin, copy clerk],  // They may see every user's data.

@@ -1,10 +1,15 @@
 // What the server saves, and the rules that it follows. Rows are held in memory, and each change is
 // synced to a log on disk before the reply is sent.
+part session_rules
+
+import time
 import unicode
 import server/members
+import server/private_rows { Private }
 import server/saved_state
 import server/store
 import ./roles { Role }
+import ./tally { FishCount, SessionHours }
 
 // A form shows the message that follows each `where`.
 pub type UserName = Text
@@ -31,11 +36,30 @@ pub ListingIndexes is store.Indexes<Text, Listing> {
 // If "Bread" and "bread" were both listed, one bait's hours would be split between two bars.
 pub fn name_key(kind: Kind, name: Str) -> Text { "{kind.name} {unicode.name_key(name)}" }
 
+pub type Day = time.Date where it.year >= 1950, "Enter a day in 1950 or later."
+
+// What an angler says about a session.
+pub data Report { bait_id: Text, day: Day, hours: SessionHours, fish: FishCount, note: Note = "" }
+
+// Its angler is the owner of the private row that it's in.
+pub data Session { pond_id: Text, report: Report, reported_at: Moment, is_corrected: Bool = false }
+
+pub data SessionIndexes { angler: store.Index<Text>, pond: store.Index<Text> }
+
+pub SessionIndexes is store.Indexes<Text, Private<Session>> {
+  fn add_keys(edit self, _id: Text, stored: Private<Session>) {
+    @angler.add(stored.owner)
+    @pond.add(stored.read_for_index(@pond).pond_id)
+  }
+}
+
 pub type State {
   // By user id. Show these to others, and not email addresses.
   pub names: store.Table<Text, UserName> = store.Table(),
   // by id
   pub listings: store.Table<Text, Listing, store.InMemory, ListingIndexes> = store.Table(),
+  // by id
+  pub sessions: store.Table<Text, Private<Session>, store.InMemory, SessionIndexes> = store.Table(),
 }
 
 pub State is store.Tables
@@ -61,7 +85,7 @@ pub State is saved_state.Stored {
   // This runs after every change, whichever mutation, job or sign-up made it. If a rule is broken,
   // nothing is saved. `stet prove` shows that no mutation breaks those that say `proved require`.
   fn rules(before: State, after: State, edit tx: saved_state.Tx) {
-    State { names, listings } = after
+    State { names, listings, sessions: _ } = after
     is_secretary = tx.role >= Role.secretary.rank()
 
     only_own_name = names.all_changes(before.names, (member_id, _, _) => member_id == tx.user_id)
@@ -79,5 +103,16 @@ pub State is saved_state.Stored {
 
     kept_listed = tx.keeps_rule("a pond or a bait is never deleted", stays_listed)
     proved require kept_listed
+
+    only_own = changes_only_own(before, after, tx.user_id)
+    kept_own = tx.keeps_rule("only its angler can report, correct or withdraw a session", only_own)
+    proved require kept_own
+
+    in_use = picks_from_lists(before, after)
+    kept_in_use = tx.keeps_rule("a session is for a pond and a bait that are in use", in_use)
+    proved require kept_in_use
+
+    kept_days = tx.keeps_rule("no session is in the future", days_have_begun(before, after, tx.now))
+    proved require kept_days
   }
 }

@@ -1,10 +1,31 @@
 // These tests break each rule in `State.rules` on purpose. The mutations never do, so nothing else
 // would notice if a rule were weakened or removed.
 
+// Ann has reported one empty session, on corn at Mill Pond.
 fn sample_state() -> State {
   var sample = State {}
-  sample.listings.insert("mill", Listing { kind: :pond, name: "Mill Pond", note: "" })
+  for (id, kind, is_retired) in [
+    ("mill", Kind.pond, false),
+    ("lake", Kind.pond, false),
+    ("moat", Kind.pond, true),
+    ("corn", Kind.bait, false),
+    ("hemp", Kind.bait, true),
+  ] {
+    sample.listings.insert(id, Listing { kind, name: id, note: "", is_retired })
+  }
+
+  sample.sessions.insert("1", session_by("ann"))
   sample
+}
+
+fn session_by(
+  angler: Str,
+  pond_id: Str = "mill",
+  bait_id: Str = "corn",
+  at: Moment = Moment.epoch(),
+) -> Private<Session> {
+  report = Report { bait_id, day: time.date(at), hours: 2, fish: 0 }
+  Private(angler, Session { pond_id, report, reported_at: at })
 }
 
 // Returns whether the rules let `user_id` make this edit to the sample.
@@ -32,4 +53,28 @@ test "a pond is never deleted, or turned into a bait" {
   bait = Listing { kind: :bait, name: "Mill Pond", note: "" }
   expect not is_allowed("sam", Role.admin.rank(), current => current.listings.remove("mill"))
   expect not is_allowed("sam", Role.admin.rank(), current => current.listings.put("mill", bait))
+}
+
+test "only its angler can report, correct or withdraw a session" {
+  expect is_allowed("bo", current => current.sessions.put("2", session_by("bo")))
+  expect is_allowed("ann", current => current.sessions.remove("1"))
+
+  role = each(Role.angler, Role.admin).rank()
+  expect not is_allowed("bo", role, current => current.sessions.put("2", session_by("ann")))
+  expect not is_allowed("bo", role, current => current.sessions.put("1", session_by("bo")))
+  expect not is_allowed("bo", role, current => current.sessions.remove("1"))
+}
+
+test "a session is for a pond and a bait that are in use" {
+  (pond_id, bait_id) =
+    each(("moat", "corn"), ("mill", "hemp"), ("corn", "corn"), ("mill", "mill"), ("sea", "corn"))
+  expect not is_allowed(
+    "bo",
+    current => current.sessions.put("2", session_by("bo", pond_id, bait_id)),
+  )
+}
+
+test "no session is in the future" {
+  tomorrows = session_by("bo", at: Moment.epoch() + 24h)
+  expect not is_allowed("bo", current => current.sessions.put("2", tomorrows))
 }

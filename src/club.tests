@@ -1,0 +1,44 @@
+// The club that the scenes share.
+import time
+import server/scenarios { TestClient }
+import ./account { signed_in }
+import ./listings { Details, Kind }
+import ./state { Day, ListingName, Report }
+import ./tally { FishCount, SessionHours }
+import ./sessions
+
+// The ids of its two ponds and three baits.
+pub data Club { secretary: TestClient, mill: Text, lake: Text, bread: Text, corn: Text, worm: Text }
+
+pub fn new_club() -> Club {
+  secretary = signed_in("admin")
+  Club {
+    mill: add_listing(secretary, :pond, "Mill Pond"),
+    lake: add_listing(secretary, :pond, "Long Lake"),
+    worm: add_listing(secretary, :bait, "Worm"),
+    corn: add_listing(secretary, :bait, "Corn"),
+    bread: add_listing(secretary, :bait, "Bread"),
+    secretary,
+  }
+}
+
+pub fn add_listing(secretary: TestClient, kind: Kind, name: ListingName) -> Text {
+  secretary.send(Server.listings.add(kind, Details { name }))
+}
+
+pub fn date(text: Str) -> Day { time.Date.parse(text) else panic("that's a date") }
+
+// Its day is the one before a scene starts.
+pub fn report_of(bait_id: Str, hours: SessionHours, fish: FishCount) -> Report {
+  Report { bait_id, day: date("2027-02-28"), hours, fish }
+}
+
+pub fn go_fishing(
+  angler: TestClient,
+  pond_id: Str,
+  bait_id: Str,
+  hours: SessionHours,
+  fish: FishCount,
+) {
+  angler.send(Server.sessions.add(pond_id, report_of(bait_id, hours, fish)))
+}

@@ -1,0 +1,41 @@
+// What `State.rules` asks of each change to the sessions.
+part of state
+
+fn changes_only_own(before: State, after: State, user_id: Str) -> Bool {
+  after.sessions.all_old_rows(before.sessions, stored => stored.owner == user_id)
+    and after.sessions.all_new_values(before.sessions, stored => stored.owner, id => id == user_id)
+}
+
+// A session keeps the pond and the bait that it has, even once they're retired.
+fn picks_from_lists(before: State, after: State) -> Bool {
+  after.sessions.all_new_values(
+    before.sessions,
+    stored => opened(stored).pond_id,
+    id => after.is_in_use(:pond, id),
+  )
+    and after.sessions.all_new_values(
+      before.sessions,
+      stored => opened(stored).report.bait_id,
+      id => after.is_in_use(:bait, id),
+    )
+}
+
+fn State.is_in_use(self, kind: Kind, id: Str) -> Bool {
+  @listings.get(id) is some(listing) and listing.kind == kind and not listing.is_retired
+}
+
+fn days_have_begun(before: State, after: State, now: Moment) -> Bool {
+  after.sessions.all_new_values(
+    before.sessions,
+    stored => opened(stored).report.day,
+    day => has_begun(day, now),
+  )
+}
+
+// The server doesn't know the club's time zone, so it goes by the one that's furthest ahead.
+pub fn has_begun(day: time.Date, now: Moment) -> Bool { day <= time.date(now + 14h) }
+
+// The rules have to look at everyone's sessions, and can show them to nobody.
+fn opened(stored: Private<Session>) -> read Session {
+  stored.read(private_rows.read_as(stored.owner)) else panic("its owner can read it")
+}
