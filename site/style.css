@@ -7,6 +7,8 @@
   --font-size: 15px;
 }
 
+.field-pair { display: grid; grid-template-columns: repeat(2, minmax(0, 1fr)); gap: 1rem }
+
 .welcome {
   display: grid;
   grid-template-columns: repeat(auto-fit, minmax(min(100%, 20rem), 26rem));

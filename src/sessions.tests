@@ -14,7 +14,7 @@ test "a logbook has its angler's sessions and nobody else's, even after a restar
     go_fishing(ann, club.lake, club.worm, hours: 4, fish: 7)
     kill()
     start([])
-    entries = ann.send(Server.sessions.mine())
+    entries = ann.send(Server.sessions.mine()).entries
     expect entries.map(it => "{it.pond}, {it.bait}, {it.report.hours}, {it.report.fish}")
       == ["Long Lake, Worm, 4.00, 7", "Mill Pond, Corn, 2.50, 0"]
     expect anonymous().send(Server.sessions.mine()) fails e and e.kind is :signed_out
@@ -54,6 +54,6 @@ test "a session is saved once, even if the server crashes or its disk fails" {
     same_call = ann.with_header("idempotency-key", "first-report")
     _ = simulate(() => same_call.post_call(reporting))
     same_call.send(reporting)
-    expect ann.send(Server.sessions.mine()).size == 1
+    expect ann.send(Server.sessions.mine()).entries.size == 1
   })
 }

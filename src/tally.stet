@@ -12,6 +12,12 @@ pub data Trip { angler: Text, bait: Text, hours: SessionHours, fish: FishCount }
 // `empty_hours` is the part of `hours` that was spent in sessions with no fish.
 pub data Tally { fish: Int = 0, hours: Hours = 0, empty_hours: Hours = 0 }
 
+pub fn Tally.add(edit self, hours: SessionHours, fish: FishCount) {
+  @fish += fish
+  @hours += hours
+  if fish == 0 { @empty_hours += hours }
+}
+
 // Returns a tally for each bait that was fished by anyone but `left_out`.
 pub fn by_bait(trips: [Trip], left_out: Text?) -> Map<Text, Tally> {
   claim are_tallies_of(result, trips, left_out)
@@ -19,10 +25,7 @@ pub fn by_bait(trips: [Trip], left_out: Text?) -> Map<Text, Tally> {
   var tallies = Map<Text, Tally>()
   for trip in trips {
     if left_out == trip.angler { continue }
-    edit tally = tallies.get_or_insert(trip.bait, Tally {})
-    tally.fish += trip.fish
-    tally.hours += trip.hours
-    if trip.fish == 0 { tally.empty_hours += trip.hours }
+    tallies.get_or_insert(trip.bait, Tally {}).add(trip.hours, trip.fish)
   }
 
   tallies

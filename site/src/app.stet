@@ -5,8 +5,10 @@ import site
 import ./layout { Layout }
 import ./account_screen
 import ./lists_screen
+import ./logbook_screen
 import ./people_screen
 import ./ponds_screen
+import ./report_screen
 import ./reset_screens
 import ./sign_in { Welcome }
 

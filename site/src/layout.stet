@@ -2,6 +2,7 @@
 import avatar { Avatar }
 import icons { Icon }
 import router
+import widgets/toasts
 import ../../src/account
 import ./sign_in { SignInAgain }
 
@@ -32,14 +33,12 @@ pub view ClubLayout(children: view()) in Layout {
     <header>
       <a class="brand" href="/"><Icon name={icons.fish}/>"Catches and Empty Hours"</a>
       <nav>
-        <a href="/" aria-current={current_if("ponds")}><Icon name={icons.waves}/>"Ponds"</a>
+        <NavLink href="/" section="ponds" icon={icons.waves} label="Ponds"/>
+        <NavLink href="/report" section="report" icon={icons.circle_plus} label="Report"/>
+        <NavLink href="/logbook" section="logbook" icon={icons.notebook_text} label="Logbook"/>
         if @is_secretary {
-          <a href="/lists" aria-current={current_if("lists")}>
-            <Icon name={icons.list}/>"Club lists"
-          </a>
-          <a href="/people" aria-current={current_if("people")}>
-            <Icon name={icons.users}/>"People"
-          </a>
+          <NavLink href="/lists" section="lists" icon={icons.list} label="Club lists"/>
+          <NavLink href="/people" section="people" icon={icons.users} label="People"/>
         }
       </nav>
       <div class="row">
@@ -48,11 +47,17 @@ pub view ClubLayout(children: view()) in Layout {
       </div>
     </header>
     children()
+    <toasts.ToastList/>
   </div>
 }
 
-fn current_if(section: Str) -> Literal? {
-  if (router.segments().first() else "ponds") == section { "page" } else { none }
+// `section` is the first segment of the addresses that the link stands for.
+view NavLink(section: Str, icon: icons.Drawing, label: Str, ...a) {
+  live is_current = (router.segments().first() else "ponds") == section
+
+  <a aria-current={if @is_current { "page" }} ...>
+    <Icon name={icon}/>{label}
+  </a>
 }
 
 // An input and its label. If what's typed is refused, Stet puts the reason after the label, inside

@@ -1,0 +1,47 @@
+// An angler's own sessions, at every pond.
+import locale
+import extra/data_table { DataTable }
+import ../../src/sessions { Entry }
+import ./figures { FishCaught, Totals, hours_text }
+import ./layout { ClubLayout }
+
+view LogbookScreen() at "/logbook" in ClubLayout {
+  live logbook = await Server.sessions.mine()
+
+  <title>"Your logbook"</title>
+  <main class="flow">
+    <header>
+      <hgroup><h1>"Your logbook"</h1><p>"Every session that you've reported."</p></hgroup>
+      <a class="button primary" href="/report">"Report a session"</a>
+    </header>
+    if @logbook.entries.is_empty() {
+      <p class="empty">"Nothing yet. Report your last trip, even if you caught nothing."</p>
+    } else {
+      <Totals sessions={@logbook.entries.size} tally={@logbook.total}/>
+      <EntryTable entries={@logbook.entries}/>
+    }
+  </main>
+}
+
+view EntryTable(entries: List<Entry>) {
+  live columns = [
+    data_table.column("report.day", "Day"),
+    data_table.column("pond", "Pond", filter: true),
+    data_table.column("bait", "Bait", filter: true),
+    data_table.column("report.hours", "Hours"),
+    data_table.column("report.fish", "Fish"),
+    data_table.column("report.note", "Note", sortable: false, cell_class: "wrap"),
+  ]
+  live table = data_table.table(entries, entry => entry.id, @columns, default_sort: "-report.day")
+
+  <DataTable table={@table} label="Your sessions">
+    view cell(entry, field) {
+      match field {
+        "report.day" => "{locale.date(entry.report.day)}"
+        "report.hours" => "{hours_text(entry.report.hours)}"
+        "report.fish" => <FishCaught fish={entry.report.fish}/>
+        else => "{@table.cell_text(entry, field)}"
+      }
+    }
+  </DataTable>
+}

@@ -1,0 +1,54 @@
+// The fields of a session, for reporting one and for correcting it.
+import editing { Draft }
+import locale
+import time
+import ../../src/listings { Listing }
+import ../../src/sessions { Report }
+import ./layout { Field }
+
+pub view ReportFields(edit report: Draft<Report>, baits: [Listing]) {
+  var latest_day = today()
+
+  <div class="field-pair">
+    <div>
+      <label>
+        "Bait"
+        <select value={edit @report.bait_id} required>
+          <option value="">"Choose a bait"</option>
+          for bait in baits { <option value={bait.id}>{bait.details.name}</option> }
+        </select>
+      </label>
+    </div>
+    <Field label="Day" type="date" max="{@latest_day}" value={edit @report.day} required/>
+  </div>
+  <div class="field-pair">
+    <Field
+      label="Hours"
+      inputmode="decimal"
+      placeholder="Such as 3 or 2.5"
+      value={edit @report.hours}
+      required
+    />
+    <Field
+      label="Fish"
+      inputmode="numeric"
+      placeholder="0 if nothing bit"
+      value={edit @report.fish}
+      required
+    />
+  </div>
+  <div>
+    <label>
+      "Note (optional)"
+      <textarea
+        placeholder="The swim, the weather… Others who fish this pond can read it."
+        value={edit @report.note}
+      ></textarea>
+    </label>
+  </div>
+}
+
+pub fn today() -> time.Date {
+  now = Clock.now()
+  locale.local_date(now) else time.date(now)
+}

@@ -1,0 +1,97 @@
+// Reporting a session and keeping a logbook, through the page.
+import test_tabs { BrowserTab, css }
+import server/scenarios { becomes_true, wait }
+import ./account { joined }
+import ./club { go_fishing, new_club }
+import ./main { play }
+import ./sessions
+import ./listings
+
+with scenarios, test_tabs
+
+pub fn fill_in(tab: BrowserTab, bait: Str, hours: Str, fish: Str) {
+  tab.type("Bait", bait)
+  tab.type("Hours", hours)
+  tab.type("Fish", fish)
+}
+
+// Counts columns from 1, as CSS does.
+pub fn column(tab: BrowserTab, number: Int) -> List<Text> {
+  tab.texts(css("tbody tr > :nth-child({number})"))
+}
+
+test "an angler reports an empty session, and its hours count in their logbook" {
+  play(() => {
+    (club, ann) = (new_club(), joined("ann"))
+    go_fishing(ann, club.lake, club.worm, hours: 1.5, fish: 6)
+    tab = ann.open_tab("/report")
+    tab.type("Pond", "Mill Pond")
+    fill_in(tab, "Corn", hours: "2.5", fish: "0")
+    tab.click("Save session")
+    expect tab.is_visible("Saved. Your empty hours count too.")
+
+    tab.click("Logbook")
+    expect tab.texts(css(".stats dd")) == ["2", "6", "4", "2.5 of them empty", "1.50"]
+    expect column(tab, 1) == ["Mar 1, 2027", "Feb 28, 2027"]
+    expect column(tab, 2) == ["Mill Pond", "Long Lake"] and column(tab, 3) == ["Corn", "Worm"]
+    expect column(tab, 4) == ["2.5", "1.5"] and column(tab, 5) == ["Empty", "6"]
+
+    tab.click("Report")
+    expect tab.value("Hours") == "" and tab.value("Fish") == ""
+  })
+}
+
+test "a mistake is explained, and nothing is saved" {
+  play(() => {
+    (club, ann) = (new_club(), joined("ann"))
+    tab = ann.open_tab("/report?pond={club.mill}")
+    for (hours, fish, message) in [
+      ("0", "3", "Enter more than 0 hours, and at most 168."),
+      ("169", "3", "Enter more than 0 hours, and at most 168."),
+      ("2", "-1", "Enter a number of fish from 0 to 9,999."),
+    ] {
+      fill_in(tab, "Corn", hours, fish)
+      tab.click("Save session")
+      expect tab.is_visible(message) and tab.value("Hours") == hours
+    }
+
+    tab.click("Logbook")
+    expect tab.is_visible("Nothing yet. Report your last trip, even if you caught nothing.")
+  })
+}
+
+test "a session is saved once, whatever the network does" {
+  play(() => {
+    (club, ann) = (new_club(), joined("ann"))
+    tab = ann.open_tab("/report?pond={club.mill}")
+    fill_in(tab, "Corn", hours: "2", fish: "3")
+    tab.set_network(each(:lost_request(1), :lost_reply(1), :repeat(5s)))
+    tab.click("Save session")
+    wait(45s)
+    expect ann.send(Server.sessions.mine()).entries.size == 1
+  })
+}
+
+test "an angler is told if their bait is retired while the report is on its way" {
+  play(() => {
+    (club, ann) = (new_club(), joined("ann"))
+    tab = ann.open_tab("/report?pond={club.mill}")
+    fill_in(tab, "Corn", hours: "2", fish: "3")
+    tab.set_network(:late_request(2s))
+    tab.click("Save session")
+    club.secretary.send(Server.listings.set_retired(club.corn, true))
+    expect becomes_true(10s, () => tab.has_text(css("body"), "Corn has been retired"))
+    expect ann.send(Server.sessions.mine()).entries.is_empty()
+  })
+}
+
+test "the form offers only the ponds and baits that are in use" {
+  play(() => {
+    ann = joined("ann")
+    expect ann.open_tab("/report").is_visible("A secretary has to list a pond and a bait first.")
+    club = new_club()
+    for id in [club.lake, club.corn] { club.secretary.send(Server.listings.set_retired(id, true)) }
+    expect ann.open_tab("/report").texts(css("option"))
+      == ["Choose a pond", "Mill Pond", "Choose a bait", "Bread", "Worm"]
+  })
+}
