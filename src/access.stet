@@ -32,6 +32,12 @@ pub fn own(user: User, stored: Private<Session>) -> read Session? {
   stored.read(private_rows.read_as(user.id))
 }
 
+// Someone else's session gets the same answer as one that doesn't exist.
+pub fn own_session(db: State, user: User, id: Str) -> Session {
+  if db.sessions.get(id) is some(stored) and own(user, stored) is some(session) { return session }
+  fail calls.not_found("That session isn't in your logbook. You may have withdrawn it.")
+}
+
 // Each comes with its id.
 pub fn own_sessions(db: State, user: User) -> List<(Text, Session)> {
   rows = db.sessions.all_with_key(it => it.angler, user.id).to_list()

@@ -4,7 +4,7 @@ import server/scenarios { becomes_true, wait }
 import ./account { joined }
 import ./club { go_fishing, new_club }
 import ./main { play }
-import ./sessions
+import ./sessions { latest_entry, take_back }
 import ./listings
 
 with scenarios, test_tabs
@@ -93,5 +93,38 @@ test "the form offers only the ponds and baits that are in use" {
     for id in [club.lake, club.corn] { club.secretary.send(Server.listings.set_retired(id, true)) }
     expect ann.open_tab("/report").texts(css("option"))
       == ["Choose a pond", "Mill Pond", "Choose a bait", "Bread", "Worm"]
+  })
+}
+
+const menu = "Change Corn at Mill Pond on Feb 28, 2027"
+
+test "an angler corrects a session, and then withdraws it" {
+  play(() => {
+    (club, ann) = (new_club(), joined("ann"))
+    go_fishing(ann, club.mill, club.corn, hours: 3, fish: 40)
+    tab = ann.open_tab("/logbook")
+    tab.click(menu)
+    tab.click("Correct")
+    tab.type(css("dialog [inputmode=numeric]"), "4")
+    tab.click("Save correction")
+    expect column(tab, 5) == ["4"]
+
+    tab.click(menu)
+    tab.click("Withdraw")
+    tab.click("Withdraw it")
+    expect ann.send(Server.sessions.mine()).entries.is_empty()
+  })
+}
+
+test "after two days, an empty session can't be withdrawn" {
+  play(() => {
+    (club, ann) = (new_club(), joined("ann"))
+    go_fishing(ann, club.mill, club.corn, hours: 3, fish: 0)
+    wait(48h)
+    tab = ann.open_tab("/logbook")
+    tab.click(menu)
+    expect tab.is_visible("Correct") and not tab.is_visible("Withdraw")
+    expect take_back(ann, latest_entry(ann)) fails e
+      and e.message == "A session can only be withdrawn for 48 hours. You can still correct it."
   })
 }

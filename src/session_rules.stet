@@ -35,6 +35,19 @@ fn days_have_begun(before: State, after: State, now: Moment) -> Bool {
 // The server doesn't know the club's time zone, so it goes by the one that's furthest ahead.
 pub fn has_begun(day: time.Date, now: Moment) -> Bool { day <= time.date(now + 14h) }
 
+// A correction can't restart the clock either.
+fn stay_at_their_ponds(before: State, after: State, now: Moment) -> Bool {
+  after.sessions.all_changes(before.sessions, (_, old_row, new_row) => {
+    was = opened(old_row else return true)
+    session = opened(new_row else return can_be_withdrawn(was, now))
+    session.pond_id == was.pond_id and session.reported_at == was.reported_at
+  })
+}
+
+pub fn can_be_withdrawn(session: Session, now: Moment) -> Bool {
+  now < session.reported_at + 1h * hours_to_withdraw
+}
+
 // The rules have to look at everyone's sessions, and can show them to nobody.
 fn opened(stored: Private<Session>) -> read Session {
   stored.read(private_rows.read_as(stored.owner)) else panic("its owner can read it")

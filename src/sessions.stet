@@ -1,8 +1,9 @@
 // An angler's own sessions. Nothing here depends on what anyone else has reported.
-import calls
+import calls { Edit, Seen }
 import fields
-import server/backend { Tx, User }
+import server/backend { Now, Tx, User }
 import server/private_rows { Private }
+import ../share/withdrawing { hours_to_withdraw }
 import ./access
 import ./state { Kind, Session, State }
 import ./tally { Tally }
@@ -10,14 +11,21 @@ import ./tally { Tally }
 pub type Report = state.Report
 
 // A session in its angler's logbook. `pond` and `bait` are names.
-pub data Entry { key id: Text, pond_id: Text, pond: Text, bait: Text, report: Report }
+pub data Entry {
+  key id: Text,
+  pond_id: Text,
+  pond: Text,
+  bait: Text,
+  report: Report,
+  may_withdraw: Bool,
+}
 
 pub Entry is fields.Fields
 
 // The latest report comes first.
 pub data Logbook { entries: List<Entry>, total: Tally }
 
-export query mine(user: User, db: State) -> Logbook {
+export query mine(user: User, now: Now, db: State) -> Logbook {
   var logbook = Logbook { entries: [], total: Tally {} }
   for (id, session) in access.own_sessions(db, user).reversed() {
     logbook.total.add(session.report.hours, session.report.fish)
@@ -27,6 +35,7 @@ export query mine(user: User, db: State) -> Logbook {
       pond: access.listing(db, user, :pond, session.pond_id).name,
       bait: access.listing(db, user, :bait, session.report.bait_id).name,
       report: session.report,
+      may_withdraw: state.can_be_withdrawn(session, now),
     })
   }
 
@@ -39,6 +48,35 @@ export mutation add(user: User, edit db: State, edit tx: Tx, pond_id: Text, repo
   check_day(report, tx.now)
   session = Session { pond_id, report, reported_at: tx.now }
   db.sessions.insert(tx.new_id(), Private(tx.user_id, session))
+}
+
+export mutation correct(
+  user: User,
+  edit db: State,
+  edit tx: Tx,
+  id: Text,
+  change: Edit<Report>,
+) -> Report {
+  saved = access.own_session(db, user, id)
+  report = change.over(saved.report)
+  if report == saved.report { return report }
+
+  if report.bait_id != saved.report.bait_id { check_in_use(db, user, :bait, report.bait_id) }
+  check_day(report, tx.now)
+  db.sessions.put(id, Private(tx.user_id, Session { ..saved, report, is_corrected: true }))
+  report
+}
+
+export mutation withdraw(user: User, edit db: State, edit tx: Tx, id: Text, seen: Seen<Report>) {
+  saved = access.own_session(db, user, id)
+  if not state.can_be_withdrawn(saved, tx.now) {
+    fail calls.forbidden(
+      "A session can only be withdrawn for {hours_to_withdraw} hours. You can still correct it."
+    )
+  }
+
+  seen.check_unchanged(saved.report)
+  db.sessions.remove(id)
 }
 
 fn check_in_use(db: State, user: User, kind: Kind, id: Str) {

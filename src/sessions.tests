@@ -1,10 +1,21 @@
-import server/scenarios { anonymous, kill, start, wait }
+import server/scenarios { TestClient, anonymous, kill, start, wait }
 import ./account { joined }
 import ./club { date, go_fishing, new_club, report_of }
 import ./main { play }
 import ./listings
 
 with scenarios
+
+pub fn latest_entry(angler: TestClient) -> Entry { angler.send(Server.sessions.mine()).entries[0] }
+
+pub fn correct_fish(angler: TestClient, entry: Entry, fish: tally.FishCount) {
+  change = Edit.of(entry.report, Report { ..entry.report, fish })
+  _ = angler.send(Server.sessions.correct(entry.id, change))
+}
+
+pub fn take_back(angler: TestClient, entry: Entry) {
+  angler.send(Server.sessions.withdraw(entry.id, Seen.of(entry.report)))
+}
 
 test "a logbook has its angler's sessions and nobody else's, even after a restart" {
   play(() => {
@@ -55,5 +66,50 @@ test "a session is saved once, even if the server crashes or its disk fails" {
     _ = simulate(() => same_call.post_call(reporting))
     same_call.send(reporting)
     expect ann.send(Server.sessions.mine()).entries.size == 1
+  })
+}
+
+test "nobody can correct or withdraw another's session, not even a secretary" {
+  play(() => {
+    (club, ann) = (new_club(), joined("ann"))
+    go_fishing(ann, club.mill, club.corn, hours: 3, fish: 0)
+    entry = latest_entry(ann)
+    for other in [joined("bo"), club.secretary] {
+      expect correct_fish(other, entry, 9) fails e and e.kind is :not_found
+      expect take_back(other, entry) fails e and e.kind is :not_found
+    }
+  })
+}
+
+test "a screen that's out of date can't overwrite or withdraw a corrected session" {
+  play(() => {
+    (club, ann) = (new_club(), joined("ann"))
+    go_fishing(ann, club.mill, club.corn, hours: 3, fish: 40)
+    stale = latest_entry(ann)
+    correct_fish(ann, stale, 4)
+    expect correct_fish(ann, stale, 5) fails e and e.code == "changed_elsewhere"
+    expect take_back(ann, stale) fails e and e.code == "changed_elsewhere"
+    expect latest_entry(ann).report.fish == 4
+  })
+}
+
+test "a correction can keep a retired pond and bait, but can't choose one, or a future day" {
+  play(() => {
+    (club, ann) = (new_club(), joined("ann"))
+    go_fishing(ann, club.mill, club.corn, hours: 3, fish: 40)
+    for id in [club.mill, club.corn, club.worm] {
+      club.secretary.send(Server.listings.set_retired(id, true))
+    }
+
+    correct_fish(ann, latest_entry(ann), 4)
+
+    Entry { id, report, .. } = latest_entry(ann)
+    for typed in [
+      Report { ..report, bait_id: club.worm },
+      Report { ..report, day: date("2099-01-01") },
+    ] {
+      expect ann.send(Server.sessions.correct(id, Edit.of(report, typed))) fails e
+        and e.kind is :invalid
+    }
   })
 }

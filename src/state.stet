@@ -8,6 +8,7 @@ import server/members
 import server/private_rows { Private }
 import server/saved_state
 import server/store
+import ../share/withdrawing { hours_to_withdraw }
 import ./roles { Role }
 import ./tally { FishCount, SessionHours }
 
@@ -114,5 +115,9 @@ pub State is saved_state.Stored {
 
     kept_days = tx.keeps_rule("no session is in the future", days_have_begun(before, after, tx.now))
     proved require kept_days
+
+    stay = stay_at_their_ponds(before, after, tx.now)
+    kept_stay = tx.keeps_rule("a session stays at its pond, unless it's withdrawn in time", stay)
+    proved require kept_stay
   }
 }

@@ -29,9 +29,14 @@ fn session_by(
 }
 
 // Returns whether the rules let `user_id` make this edit to the sample.
-fn is_allowed(user_id: Str, role: Int = 0, make_edit: fn(edit State)) -> Bool {
+fn is_allowed(
+  user_id: Str,
+  role: Int = 0,
+  now: Moment = Moment.epoch(),
+  make_edit: fn(edit State),
+) -> Bool {
   before = sample_state()
-  var after = copy before, tx = saved_state.fake_tx(user_id, Moment.epoch(), role)
+  var after = copy before, tx = saved_state.fake_tx(user_id, now, role)
   make_edit(edit after)
   saved_state.run_rules(before, after, edit tx)
   tx.broken_rule is none  // It's an Error, whose text() is the rule's message, or else its name.
@@ -77,4 +82,13 @@ test "a session is for a pond and a bait that are in use" {
 test "no session is in the future" {
   tomorrows = session_by("bo", at: Moment.epoch() + 24h)
   expect not is_allowed("bo", current => current.sessions.put("2", tomorrows))
+}
+
+test "a session stays at its pond, unless it's withdrawn in time" {
+  deadline = Moment.epoch() + 48h
+  expect is_allowed("ann", now: deadline - 1ms, current => current.sessions.remove("1"))
+  expect not is_allowed("ann", now: deadline, current => current.sessions.remove("1"))
+
+  altered = each(session_by("ann", pond_id: "lake"), session_by("ann", at: deadline))
+  expect not is_allowed("ann", now: deadline, current => current.sessions.put("1", altered))
 }

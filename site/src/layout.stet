@@ -2,6 +2,7 @@
 import avatar { Avatar }
 import icons { Icon }
 import router
+import widgets/dialog
 import widgets/toasts
 import ../../src/account
 import ./sign_in { SignInAgain }
@@ -47,6 +48,7 @@ pub view ClubLayout(children: view()) in Layout {
       </div>
     </header>
     children()
+    <dialog.ConfirmDialog/>
     <toasts.ToastList/>
   </div>
 }

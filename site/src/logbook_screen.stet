@@ -1,7 +1,9 @@
 // An angler's own sessions, at every pond.
 import locale
 import extra/data_table { DataTable }
+import ../../share/withdrawing { hours_to_withdraw }
 import ../../src/sessions { Entry }
+import ./entry_actions { EntryActions }
 import ./figures { FishCaught, Totals, hours_text }
 import ./layout { ClubLayout }
 
@@ -11,7 +13,12 @@ view LogbookScreen() at "/logbook" in ClubLayout {
   <title>"Your logbook"</title>
   <main class="flow">
     <header>
-      <hgroup><h1>"Your logbook"</h1><p>"Every session that you've reported."</p></hgroup>
+      <hgroup>
+        <h1>"Your logbook"</h1>
+        <p>
+          "You can correct a session at any time, and withdraw one for {hours_to_withdraw} hours after reporting it."
+        </p>
+      </hgroup>
       <a class="button primary" href="/report">"Report a session"</a>
     </header>
     if @logbook.entries.is_empty() {
@@ -31,6 +38,7 @@ view EntryTable(entries: List<Entry>) {
     data_table.column("report.hours", "Hours"),
     data_table.column("report.fish", "Fish"),
     data_table.column("report.note", "Note", sortable: false, cell_class: "wrap"),
+    data_table.actions_column("Actions"),
   ]
   live table = data_table.table(entries, entry => entry.id, @columns, default_sort: "-report.day")
 
@@ -40,6 +48,7 @@ view EntryTable(entries: List<Entry>) {
         "report.day" => "{locale.date(entry.report.day)}"
         "report.hours" => "{hours_text(entry.report.hours)}"
         "report.fish" => <FishCaught fish={entry.report.fish}/>
+        "actions" => <EntryActions entry={entry}/>
         else => "{@table.cell_text(entry, field)}"
       }
     }
