@@ -43,3 +43,42 @@ pub fn own_sessions(db: State, user: User) -> List<(Text, Session)> {
   rows = db.sessions.all_with_key(it => it.angler, user.id).to_list()
   rows.filter_map(((id, stored)) => (id, copy try own(user, stored)))
 }
+
+// ## Everyone's sessions at a pond
+
+pub data PooledSession { angler_id: Text, session: Session }
+
+// This is the only way to another angler's sessions. It returns none unless the user has one of
+// their own at the pond, whatever their role.
+pub fn pond_sessions(db: State, user: User, pond_id: Str) -> List<PooledSession>? {
+  claim (result is not none) == has_reported(db, user.id, pond_id)
+
+  // One pond's report opens no other pond's sessions, and none of this pond's is left out.
+  claim if result is some(found) {
+    every pooled in found { pooled.session.pond_id == pond_id }
+  }
+
+  claim if result is some(found) {
+    every id: Text {
+      if db.sessions.row(id) is some(stored) and pool(stored).session.pond_id == pond_id {
+        found.has(pool(stored))
+      }
+    }
+  }
+
+  rows = db.sessions.all_with_key(it => it.pond, pond_id).values()
+  if not rows.any(stored => stored.owner == user.id) { return none }
+  rows.map(pool)
+}
+
+fn pool(stored: Private<Session>) -> PooledSession {
+  session = stored.read(private_rows.read_as(stored.owner)) else panic("its owner can read it")
+  PooledSession { angler_id: stored.owner, session }
+}
+
+pub spec fn has_reported(db: State, angler_id: Str, pond_id: Str) -> Bool {
+  any id: Text {
+    db.sessions.row(id) is some(stored)
+      and stored.read(private_rows.read_as(angler_id))?.pond_id == pond_id
+  }
+}

@@ -17,6 +17,7 @@ test "each route keeps users apart" with scenarios {
     :shared("/_calls/listings/list"),
     :shared_input("/_calls/sessions/*", "pond_id"),
     :shared_input("/_calls/sessions/*", "bait_id"),
+    :shared_input("/_calls/ponds/*", "pond_id"),
   ])
 }
 
@@ -35,6 +36,29 @@ test "only a secretary can tell what an angler's email address is" with scenario
       () => admin.post_call(Server.people.invite("Ann", "amy@example.com", :angler)),
     )
   })
+}
+
+// Reporting a session at the pond is meant to show them, so the outsiders don't try that.
+test "nobody learns what was caught at a pond that they haven't fished" with scenarios {
+  set_time_limit(5m)
+  two_worlds.run(
+    play,
+    worlds => {
+      (club, ann, bo) = (new_club(), joined("ann"), joined("bo"))
+      for outsider in [bo, club.secretary] {
+        go_fishing(outsider, club.lake, club.corn, hours: 1, fish: 1)
+      }
+
+      go_fishing(ann, club.lake, club.worm, hours: 1, fish: 2)
+      _ = worlds.secretly_either(
+        owner: ann,
+        outsiders: [bo, club.secretary, anonymous()],
+        () => ann.post_call(Server.sessions.add(club.mill, report_of(club.corn, 2, 9))),
+        () => ann.post_call(Server.sessions.add(club.mill, report_of(club.worm, 5, 0))),
+      )
+    },
+    except: ["POST /_calls/sessions/add"],
+  )
 }
 
 // List what a lower role may use after `except`, so that a route that's added later is refused too.

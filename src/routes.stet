@@ -5,6 +5,7 @@ import ./account
 import ./account_mail
 import ./listings
 import ./people
+import ./ponds
 import ./reset
 import ./sessions
 import ./state { database }
@@ -21,6 +22,7 @@ pub fn add(edit router: backend.Router) {
   account.add_routes(edit router)
   listings.add_routes(edit router)
   people.add_routes(edit router)
+  ponds.add_routes(edit router)
   reset.add_routes(edit router)
   sessions.add_routes(edit router)
   backend.add_sign_out(edit router, database)

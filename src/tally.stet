@@ -6,7 +6,7 @@ pub type Hours = Decimal(2)
 pub type SessionHours = Hours where 0 < it <= 168, "Enter more than 0 hours, and at most 168."
 pub type FishCount = Int where 0 <= it <= 9_999, "Enter a number of fish from 0 to 9,999."
 
-// What the chart needs to know of one session. `angler` and `bait` are ids.
+// What the chart needs to know of one session. No two anglers or baits have the same text.
 pub data Trip { angler: Text, bait: Text, hours: SessionHours, fish: FishCount }
 
 // `empty_hours` is the part of `hours` that was spent in sessions with no fish.

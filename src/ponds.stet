@@ -1,0 +1,50 @@
+// What the club has found at each pond, for the anglers who have reported a session there.
+import server/backend { User }
+import ./access { PooledSession }
+import ./account
+import ./listings { Listing }
+import ./state { State }
+import ./tally { Tally, Trip }
+import ./verdict { Analysis }
+
+// `chart` is none until the user has reported a session at the pond.
+pub data Pond { listing: Listing, chart: Chart? }
+
+// The analysis knows each bait by its name, and each angler by their id.
+pub data Chart {
+  analysis: Analysis,
+  angler_names: Map<Text, Text>,
+  session_count: Int,
+  total: Tally,
+}
+
+export query one(user: User, db: State, pond_id: Text) -> Pond {
+  Pond {
+    listing: Listing(pond_id, access.listing(db, user, :pond, pond_id)),
+    chart: chart_of(db, user, pond_id),
+  }
+}
+
+fn chart_of(db: State, user: User, pond_id: Str) -> Chart? {
+  claim if succeeds {
+    (result is not none) == access.has_reported(db, user.id, pond_id)
+  }
+
+  pooled = try access.pond_sessions(db, user, pond_id)
+  trips = pooled.map(it => trip_of(db, user, it))
+  var total = Tally {}
+  for trip in trips { total.add(trip.hours, trip.fish) }
+
+  Chart {
+    analysis: verdict.analyze(trips),
+    angler_names: Map.of(trips, trip => (trip.angler, account.name_of(db, trip.angler))),
+    session_count: trips.size,
+    total,
+  }
+}
+
+fn trip_of(db: State, user: User, pooled: PooledSession) -> Trip {
+  report = pooled.session.report
+  bait = access.listing(db, user, :bait, report.bait_id).name
+  Trip { angler: pooled.angler_id, bait, hours: report.hours, fish: report.fish }
+}

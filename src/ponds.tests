@@ -1,0 +1,69 @@
+import tasks
+import server/scenarios { TestClient, anonymous }
+import ./account { joined }
+import ./club { go_fishing, new_club }
+import ./main { play }
+import ./people { invited }
+import ./sessions { correct_fish, latest_entry, take_back }
+
+with scenarios
+
+fn chart_for(angler: TestClient, pond_id: Str) -> Chart? {
+  angler.send(Server.ponds.one(pond_id)).chart
+}
+
+test "a session opens its own pond's chart, to its own angler, until it's withdrawn" {
+  play(() => {
+    (club, ann, bo) = (new_club(), joined("ann"), joined("bo"))
+    go_fishing(bo, club.mill, club.corn, hours: 2, fish: 5)
+    go_fishing(ann, club.lake, club.corn, hours: 7, fish: 1)
+    expect chart_for(ann, club.mill) is none and chart_for(club.secretary, club.mill) is none
+    expect chart_for(anonymous(), club.mill) fails e and e.kind is :signed_out
+
+    go_fishing(ann, club.mill, club.corn, hours: 3, fish: 0)
+    expect chart_for(ann, club.mill)?.total == Tally { fish: 5, hours: 5, empty_hours: 3 }
+    take_back(ann, latest_entry(ann))
+    expect chart_for(ann, club.mill) is none
+    expect chart_for(bo, club.mill)?.total == Tally { fish: 5, hours: 2 }
+  })
+}
+
+test "the verdict follows each report and correction" {
+  play(() => {
+    (club, ann, bo) = (new_club(), joined("ann"), joined("bo"))
+    go_fishing(ann, club.mill, club.corn, hours: 2, fish: 6)
+    go_fishing(joined("cy"), club.mill, club.worm, hours: 2, fish: 2)
+    expect chart_for(ann, club.mill)?.analysis.verdict == :luck_or_skill("Corn")
+    go_fishing(bo, club.mill, club.corn, hours: 2, fish: 4)
+    expect chart_for(ann, club.mill)?.analysis.verdict == :recommended("Corn")
+
+    // Without Ann, corn now has 4 fish in 4 hours, and only ties with worm.
+    go_fishing(bo, club.mill, club.corn, hours: 2, fish: 0)
+    expect chart_for(ann, club.mill)?.analysis.verdict == :luck_or_skill("Corn")
+    correct_fish(bo, latest_entry(bo), 1)
+    expect chart_for(ann, club.mill)?.analysis.verdict == :recommended("Corn")
+  })
+}
+
+test "empty hours still count once their angler is disabled, and their pond and bait retired" {
+  play(() => {
+    (club, ann, (bo, bo_id)) = (new_club(), joined("ann"), invited("bo"))
+    go_fishing(ann, club.mill, club.corn, hours: 2, fish: 6)
+    go_fishing(bo, club.mill, club.corn, hours: 4, fish: 0)
+    club.secretary.send(Server.people.set_disabled(bo_id, true))
+    for id in [club.mill, club.corn] { club.secretary.send(Server.listings.set_retired(id, true)) }
+    expect chart_for(ann, club.mill)?.analysis.everyone.tallies.get("Corn")
+      == Tally { fish: 6, hours: 6, empty_hours: 4 }
+  })
+}
+
+test "when four anglers report at once, every session counts" {
+  play(() => {
+    simulate(only: [], () => {
+      club = new_club()
+      anglers = ["ann", "bo", "cy", "di"].map(name => joined(name))
+      _ = tasks.map_index(4, i => go_fishing(anglers[i], club.mill, club.corn, hours: 2, fish: i))
+      expect chart_for(anglers[0], club.mill)?.total == Tally { fish: 6, hours: 8, empty_hours: 2 }
+    })
+  })
+}
