@@ -7,6 +7,11 @@
   --font-size: 15px;
 }
 
+/* Each kind of verdict has its colors, which its banner and its leading bar share. */
+.tone-recommended { --tone-ink: var(--success); --tone-soft: var(--success-soft); --tone-mark: var(--success-mark) }
+.tone-luck { --tone-ink: var(--warning); --tone-soft: var(--warning-soft); --tone-mark: var(--warning-mark) }
+.tone-open { --tone-ink: var(--muted-foreground); --tone-soft: var(--secondary); --tone-mark: var(--muted-foreground) }
+
 .field-pair { display: grid; grid-template-columns: repeat(2, minmax(0, 1fr)); gap: 1rem }
 
 .welcome {

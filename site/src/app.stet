@@ -7,6 +7,7 @@ import ./account_screen
 import ./lists_screen
 import ./logbook_screen
 import ./people_screen
+import ./pond_screen
 import ./ponds_screen
 import ./report_screen
 import ./reset_screens

@@ -12,7 +12,7 @@ view PondsScreen() at "/" in ClubLayout {
       <p class="empty">"Your secretary hasn't listed any ponds yet."</p>
     }
     for pond in @ponds {
-      <div class="card pond-card"><h2>{pond.details.name}</h2></div>
+      <div class="card pond-card"><h2><a href="/ponds/{pond.id}">{pond.details.name}</a></h2></div>
     }
   </main>
 }

@@ -40,7 +40,7 @@ view ReportForm(ponds: [Listing], baits: [Listing], chosen_pond: Str) {
 
     await Server.sessions.add(pond_id, report)
     toasts.show(thanks_for(report), kind: :success)
-    router.push("/logbook")
+    router.push("/ponds/{pond_id}")
   }
 
   <form class="card" edits={edit @draft} key={1} on.submit={report_at(form)}>

@@ -1,0 +1,81 @@
+// Puts the server's verdict on a pond into words.
+import icons { Icon }
+import locale
+import ../../src/ponds { Chart }
+import ../../src/verdict { Count, Recount, Verdict }
+
+pub view VerdictBanner(chart: Chart) {
+  live found = chart.analysis.verdict
+
+  <div class="verdict {tone(@found)}">
+    <span class="seal"><Icon name={icon_for(@found)}/></span>
+    <div>
+      <p class="kind">{kind_of(@found)}</p>
+      <p class="headline">{headline(chart)}</p>
+      <p class="reason">{reason(chart)}</p>
+    </div>
+  </div>
+}
+
+// The class that colors a verdict and its leading bar.
+pub table tone(found: Verdict) -> Literal {
+  :recommended(_)   => "tone-recommended"
+  :luck_or_skill(_) => "tone-luck"
+  :no_leader        => "tone-open"
+}
+
+fn icon_for(found: Verdict) -> icons.Drawing {
+  match found {
+    :recommended(_) => icons.award
+    :luck_or_skill(_) => icons.clover
+    :no_leader => icons.scale
+  }
+}
+
+table kind_of(found: Verdict) -> Str {
+  :recommended(_)   => "Club recommendation"
+  :luck_or_skill(_) => "One person's luck or skill"
+  :no_leader        => "No bait in the lead"
+}
+
+fn headline(chart: Chart) -> Text {
+  match chart.analysis.verdict {
+    :recommended(bait) | :luck_or_skill(bait) => bait
+    :no_leader => outcome(chart.analysis.everyone)
+  }
+}
+
+pub fn outcome(count: Count) -> Text {
+  if count.leader is some(bait) { return "{bait} on top" }
+  if count.tallies.is_empty() { return "No sessions" }
+  if count.tallies.all((_, tally) => tally.fish == 0) { "No fish" } else { "A tie" }
+}
+
+fn reason(chart: Chart) -> Text {
+  match chart.analysis.verdict {
+    :recommended(_) => "It stays on top whichever of the {chart.analysis.recounts.size} anglers is left out.{caveat(chart)}"
+    :luck_or_skill(bait) =>
+      "It tops the chart, but loses its outright lead without {depends_on(chart, bait)}."
+    :no_leader if chart.total.fish == 0 => "Every hour here has been empty so far."
+    :no_leader => "The best baits have caught at exactly the same rate."
+  }
+}
+
+// Says so if the recommended bait had no rival to beat, in the chart or in a recount.
+fn caveat(chart: Chart) -> Text {
+  if chart.analysis.everyone.tallies.size == 1 { return " No other bait has been tried here." }
+  recount = chart.analysis.recounts.first_where(it => it.count.tallies.size == 1) else return ""
+  " Only {left_out_name(chart, recount)} has tried another bait."
+}
+
+fn depends_on(chart: Chart, bait: Text) -> Text {
+  upsets = chart.analysis.recounts.filter(recount => recount.count.leader != bait)
+  if upsets.size > 3 { return "any one of {upsets.size} anglers" }
+  var names = upsets.map(recount => left_out_name(chart, recount))
+  locale.sort_by(edit names, name => name)
+  locale.list(names, :disjunction)
+}
+
+pub fn left_out_name(chart: Chart, recount: Recount) -> Text {
+  chart.angler_names.get(recount.left_out) else panic("the chart names each of its anglers")
+}

@@ -1,0 +1,132 @@
+// Reads a pond's screen back, and compares it with figures that were worked out by hand.
+import test_tabs { BrowserTab, css }
+import server/scenarios { TestClient, becomes_true }
+import ./account { joined }
+import ./club { Club, go_fishing, new_club }
+import ./logbook { fill_in }
+import ./main { play }
+import ./sessions { latest_entry, take_back }
+
+with scenarios, test_tabs
+
+// Corn has 16 fish in 8 hours, worm has 6 in 4, and bread has 1 in 2. Without Ann, corn falls to 2
+// in 5, and nobody has tried bread. Without Cy, worm ties with corn. Returns Ann.
+pub fn ann_gets_lucky(club: Club) -> TestClient {
+  (cy, bo, ann) = (joined("Cy"), joined("Bo"), joined("Ann"))
+  go_fishing(cy, club.mill, club.worm, hours: 3, fish: 4)
+  go_fishing(bo, club.mill, club.corn, hours: 2.5, fish: 2)
+  go_fishing(bo, club.mill, club.corn, hours: 2.5, fish: 0)
+  go_fishing(bo, club.mill, club.worm, hours: 1, fish: 2)
+  go_fishing(ann, club.mill, club.corn, hours: 3, fish: 14)
+  go_fishing(ann, club.mill, club.bread, hours: 2, fish: 1)
+  go_fishing(bo, club.lake, club.bread, hours: 1, fish: 50)
+  ann
+}
+
+fn verdict_in(tab: BrowserTab) -> List<Text> { tab.texts(css(".verdict p")) }
+
+// The style of one part of a bait's row, which counts from 1.
+fn style_of(tab: BrowserTab, row: Int, part: Str) -> Text? {
+  tab.attribute(css(".bait-chart li:nth-child({row}) {part}"), "style")
+}
+
+test "the chart pools everyone's hours, and names the anglers that the lead depends on" {
+  play(() => {
+    club = new_club()
+    tab = ann_gets_lucky(club).open_tab("/ponds/{club.mill}")
+    expect verdict_in(tab) == [
+      "One person's luck or skill",
+      "Corn",
+      "It tops the chart, but loses its outright lead without Ann or Cy.",
+    ]
+    expect tab.texts(css(".bait-chart strong")) == ["Corn", "Worm", "Bread"]
+    expect tab.texts(css(".leader strong")) == ["Corn"]
+    expect tab.texts(css(".rate")) == ["2.00", "1.50", "0.50"]
+    expect tab.texts(css(".bait-chart small"))
+      == ["16 fish in 8 h, 2.5 h empty", "6 fish in 4 h", "1 fish in 2 h"]
+    expect tab.texts(css(".stats dd")) == ["6", "23", "14", "2.5 of them empty", "1.64"]
+
+    // The full width is 14 fish in 3 hours, which is corn's rate without Bo.
+    expect style_of(tab, 1, ".bar") == "width: 42.9%;"
+      and style_of(tab, 3, ".bar") == "width: 10.7%;"
+    expect tab.count(css(".dot")) == 4
+    expect style_of(tab, 1, `[data-tip="0.40 without Ann"]`) == "left: 8.6%;"
+    expect style_of(tab, 1, `[data-tip="4.67 without Bo"]`) == "left: 100%;"
+  })
+}
+
+test "picking an angler redraws the chart without them" {
+  play(() => {
+    club = new_club()
+    tab = ann_gets_lucky(club).open_tab("/ponds/{club.mill}")
+    expect tab.texts(css(".who")) == ["With everyone", "Without Ann", "Without Cy", "Without Bo"]
+    expect tab.texts(css("[role=tab] .badge"))
+      == ["Corn on top", "Worm on top", "A tie", "Corn on top"]
+    expect tab.texts(css("[role=tab] .warning")) == ["Worm on top", "A tie"]
+
+    tab.click(css(".who", text: "Without Ann"))
+    expect tab.is_visible("Fish per hour, without Ann")
+      and tab.is_visible("Nobody else has tried it")
+    expect tab.texts(css(".rate")) == ["0.40", "1.50", "–"]
+    expect tab.texts(css(".leader strong")) == ["Worm"]
+    expect style_of(tab, 1, ".bar") == "width: 8.6%;"
+      and style_of(tab, 1, ".outline") == "width: 42.9%;"
+  })
+}
+
+test "an empty session unlocks the chart, and its hours are in it at once" {
+  play(() => {
+    club = new_club()
+    _ = ann_gets_lucky(club)
+    tab = joined("Di").open_tab("/ponds/{club.mill}")
+    expect tab.is_visible("Report a session here to see the chart. An empty one counts.")
+    expect not tab.has_text(css("main"), "Corn")
+
+    tab.click("Report a session")
+    fill_in(tab, "Corn", hours: "8", fish: "0")
+    tab.click("Save session")
+    expect tab.texts(css(".bait-chart strong")) == ["Worm", "Corn", "Bread"]
+    expect tab.texts(css(".rate")) == ["1.50", "1.00", "0.50"]
+    expect tab.texts(css(".who"))[1] == "Without Di"
+  })
+}
+
+test "an open chart follows what others report and withdraw" {
+  play(() => {
+    (club, ann, bo, cy) = (new_club(), joined("Ann"), joined("Bo"), joined("Cy"))
+    go_fishing(ann, club.mill, club.corn, hours: 2, fish: 4)
+    go_fishing(bo, club.mill, club.corn, hours: 2, fish: 4)
+    tab = ann.open_tab("/ponds/{club.mill}")
+    expect verdict_in(tab) == [
+      "Club recommendation",
+      "Corn",
+      "It stays on top whichever of the 2 anglers is left out. No other bait has been tried here.",
+    ]
+    expect tab.is_visible("Not tried here yet: Bread and Worm.")
+
+    go_fishing(cy, club.mill, club.worm, hours: 48, fish: 1)
+    expect becomes_true(15s, () => verdict_in(tab)[2].ends_with("Only Cy has tried another bait."))
+    expect tab.texts(css(".rate")) == ["2.00", "0.021"]
+
+    tab.click(css(".who", text: "Without Bo"))
+    take_back(bo, latest_entry(bo))
+    expect becomes_true(15s, () => verdict_in(tab)[0] == "One person's luck or skill")
+    expect tab.is_visible("Fish per hour, with everyone")
+  })
+}
+
+test "nothing is recommended while there are no fish, or the best baits are tied" {
+  play(() => {
+    (club, ann) = (new_club(), joined("Ann"))
+    go_fishing(ann, club.mill, club.corn, hours: 2, fish: 0)
+    tab = ann.open_tab("/ponds/{club.mill}")
+    expect verdict_in(tab)
+      == ["No bait in the lead", "No fish", "Every hour here has been empty so far."]
+    expect tab.texts(css("[role=tab] .badge")) == ["No fish", "No sessions"]
+
+    go_fishing(ann, club.mill, club.corn, hours: 1, fish: 3)
+    go_fishing(ann, club.mill, club.worm, hours: 1, fish: 1)
+    tab.reload()
+    expect verdict_in(tab)[1] == "A tie" and tab.count(css(".leader")) == 0
+  })
+}
