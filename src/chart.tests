@@ -3,9 +3,9 @@ import test_tabs { BrowserTab, css }
 import server/scenarios { TestClient, becomes_true }
 import ./account { joined }
 import ./club { Club, go_fishing, new_club }
-import ./logbook { fill_in }
+import ./logbook { column, fill_in }
 import ./main { play }
-import ./sessions { latest_entry, take_back }
+import ./sessions { correct_fish, latest_entry, take_back }
 
 with scenarios, test_tabs
 
@@ -128,5 +128,22 @@ test "nothing is recommended while there are no fish, or the best baits are tied
     go_fishing(ann, club.mill, club.worm, hours: 1, fish: 1)
     tab.reload()
     expect verdict_in(tab)[1] == "A tie" and tab.count(css(".leader")) == 0
+  })
+}
+
+test "a pond's log has everyone's sessions there, and says which were corrected" {
+  play(() => {
+    club = new_club()
+    ann = ann_gets_lucky(club)
+    correct_fish(ann, latest_entry(ann), 3)
+
+    // Saving a session as it was isn't a correction.
+    correct_fish(ann, ann.send(Server.sessions.mine()).entries[1], 14)
+    tab = ann.open_tab("/ponds/{club.mill}")
+    expect column(tab, 2) == ["Ann", "Ann", "Bo", "Bo", "Bo", "Cy"]
+    expect column(tab, 3) == ["Bread", "Corn", "Worm", "Corn", "Corn", "Worm"]
+    expect column(tab, 4) == ["2", "3", "1", "2.5", "2.5", "3"]
+    expect column(tab, 5) == ["3", "14", "2", "Empty", "2", "4"]
+    expect column(tab, 6) == ["Corrected", "", "", "", "", ""]
   })
 }

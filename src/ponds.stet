@@ -1,10 +1,12 @@
 // What the club has found at each pond, for the anglers who have reported a session there.
+import fields
+import time
 import server/backend { User }
 import ./access { PooledSession }
 import ./account
 import ./listings { Listing }
 import ./state { State }
-import ./tally { Tally, Trip }
+import ./tally { Hours, Tally, Trip }
 import ./verdict { Analysis }
 
 // `chart` is none until the user has reported a session at the pond.
@@ -18,11 +20,45 @@ pub data Chart {
   total: Tally,
 }
 
+// A session as the others who fish that pond see it. `number` counts them in the order reported.
+pub data LoggedSession {
+  number: Int,
+  day: time.Date,
+  angler: Text,
+  bait: Text,
+  hours: Hours,
+  fish: Int,
+  note: Text,
+  is_corrected: Bool,
+}
+
+pub LoggedSession is fields.Fields
+
 export query one(user: User, db: State, pond_id: Text) -> Pond {
   Pond {
     listing: Listing(pond_id, access.listing(db, user, :pond, pond_id)),
     chart: chart_of(db, user, pond_id),
   }
+}
+
+// The sessions behind a chart, with the latest report first. It's empty while the chart is locked.
+export query log(user: User, db: State, pond_id: Text) -> List<LoggedSession> {
+  var logged = List<LoggedSession>()
+  for pooled in access.pond_sessions(db, user, pond_id) else [] {
+    Trip { angler, bait, hours, fish } = trip_of(db, user, pooled)
+    logged.push(LoggedSession {
+      number: logged.size + 1,
+      day: pooled.session.report.day,
+      angler: account.name_of(db, angler),
+      bait,
+      hours,
+      fish,
+      note: pooled.session.report.note,
+      is_corrected: pooled.session.is_corrected,
+    })
+  }
+
+  logged.reversed()
 }
 
 fn chart_of(db: State, user: User, pond_id: Str) -> Chart? {

@@ -18,6 +18,10 @@ test "a session opens its own pond's chart, to its own angler, until it's withdr
     go_fishing(bo, club.mill, club.corn, hours: 2, fish: 5)
     go_fishing(ann, club.lake, club.corn, hours: 7, fish: 1)
     expect chart_for(ann, club.mill) is none and chart_for(club.secretary, club.mill) is none
+    for outsider in [ann, club.secretary] {
+      expect outsider.send(Server.ponds.log(club.mill)).is_empty()
+    }
+
     expect chart_for(anonymous(), club.mill) fails e and e.kind is :signed_out
 
     go_fishing(ann, club.mill, club.corn, hours: 3, fish: 0)

@@ -4,11 +4,13 @@ import ../../src/listings { Listing }
 import ../../src/ponds { Chart }
 import ./figures { Totals }
 import ./layout { ClubLayout }
+import ./pond_log { PondLog }
 import ./recounts { Recounts }
 import ./verdict_views { VerdictBanner }
 
 view PondScreen(id: Text) at "/ponds/{id}" in ClubLayout {
   live pond = await Server.ponds.one(id)
+  live sessions = await Server.ponds.log(id)
   live baits = await Server.listings.list(:bait)
   live details = @pond.listing.details
 
@@ -25,7 +27,9 @@ view PondScreen(id: Text) at "/ponds/{id}" in ClubLayout {
     if @pond.chart is some(chart) {
       <VerdictBanner chart={chart}/>
       <Recounts chart={chart} untried_baits={untried(@baits, chart)}/>
+      <h2>"The sessions behind the chart"</h2>
       <Totals sessions={chart.session_count} tally={chart.total}/>
+      <PondLog sessions={@sessions}/>
     } else {
       <Locked pond={@pond.listing}/>
     }

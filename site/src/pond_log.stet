@@ -1,0 +1,32 @@
+// Everyone's sessions at one pond, so that an angler can check the chart for themselves.
+import locale
+import extra/data_table { DataTable }
+import ../../src/ponds { LoggedSession }
+import ./figures { FishCaught, hours_text }
+
+pub view PondLog(sessions: List<LoggedSession>) {
+  live columns = [
+    data_table.column("day", "Day"),
+    data_table.column("angler", "Angler", filter: true),
+    data_table.column("bait", "Bait", filter: true),
+    data_table.column("hours", "Hours"),
+    data_table.column("fish", "Fish"),
+    data_table.column("note", "Note", sortable: false, cell_class: "wrap"),
+  ]
+  live table =
+    data_table.table(sessions, session => "{session.number}", @columns, default_sort: "-day")
+
+  <DataTable table={@table} label="Sessions at this pond">
+    view cell(session, field) {
+      match field {
+        "day" => "{locale.date(session.day)}"
+        "hours" => "{hours_text(session.hours)}"
+        "fish" => <FishCaught fish={session.fish}/>
+        "note" if session.is_corrected => <span>
+          <span class="badge">"Corrected"</span> " {session.note}"
+        </span>
+        else => "{@table.cell_text(session, field)}"
+      }
+    }
+  </DataTable>
+}
