@@ -6,6 +6,7 @@ import ./club { Club, go_fishing, new_club }
 import ./logbook { column, fill_in }
 import ./main { play }
 import ./sessions { correct_fish, latest_entry, take_back }
+import ./listings
 
 with scenarios, test_tabs
 
@@ -145,5 +146,23 @@ test "a pond's log has everyone's sessions there, and says which were corrected"
     expect column(tab, 4) == ["2", "3", "1", "2.5", "2.5", "3"]
     expect column(tab, 5) == ["3", "14", "2", "Empty", "2", "4"]
     expect column(tab, 6) == ["Corrected", "", "", "", "", ""]
+  })
+}
+
+test "the first screen sums up the ponds that an angler has fished, and locks the rest" {
+  play(() => {
+    club = new_club()
+    tab = ann_gets_lucky(club).open_tab("/")
+    expect tab.texts(css(".pond-card h2")) == ["Mill Pond", "Long Lake"]
+    expect verdict_in(tab) == ["One person's luck or skill", "Corn", "From 6 sessions by 3 anglers"]
+    expect tab.texts(css(".name")) == ["Corn", "Worm", "Bread"]
+    expect tab.texts(css(".rate")) == ["2.00 fish/h", "1.50 fish/h", "0.50 fish/h"]
+    expect style_of(tab, 2, ".bar") == "width: 75%;" and tab.count(css(".locked")) == 1
+
+    for id in [club.mill, club.lake] { club.secretary.send(Server.listings.set_retired(id, true)) }
+    tab.reload()
+    expect tab.texts(css(".pond-card h2")) == ["Mill Pond"]
+    tab.click("Mill Pond")
+    expect tab.is_visible("Leave one angler out") and not tab.is_visible("Report a session")
   })
 }

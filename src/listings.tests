@@ -12,7 +12,7 @@ fn names(client: TestClient, kind: Kind) -> List<Text> {
 test "a secretary lists ponds and baits, and anglers see the ponds in order" with test_tabs {
   play(() => {
     (office, home) = (signed_in("admin").open_tab("/"), joined("ann").open_tab("/"))
-    expect home.is_visible("Your secretary hasn't listed any ponds yet.")
+    expect home.is_visible("No ponds are listed yet.")
     office.click("Club lists")
     for name in ["Mill Pond", "alder Pool"] {
       office.type("New pond", name)

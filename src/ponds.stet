@@ -1,13 +1,14 @@
 // What the club has found at each pond, for the anglers who have reported a session there.
 import fields
 import time
+import extra/text_order
 import server/backend { User }
 import ./access { PooledSession }
 import ./account
 import ./listings { Listing }
 import ./state { State }
 import ./tally { Hours, Tally, Trip }
-import ./verdict { Analysis }
+import ./verdict { Analysis, Count, Verdict }
 
 // `chart` is none until the user has reported a session at the pond.
 pub data Pond { listing: Listing, chart: Chart? }
@@ -19,6 +20,10 @@ pub data Chart {
   session_count: Int,
   total: Tally,
 }
+
+// The same for the first screen, which has no use for the recounts.
+pub data PondCard { listing: Listing, summary: Summary? }
+pub data Summary { verdict: Verdict, everyone: Count, angler_count: Int, session_count: Int }
 
 // A session as the others who fish that pond see it. `number` counts them in the order reported.
 pub data LoggedSession {
@@ -33,6 +38,18 @@ pub data LoggedSession {
 }
 
 pub LoggedSession is fields.Fields
+
+// A retired pond can't be unlocked any more, so it's only listed for those who have fished it.
+export query cards(user: User, db: State) -> List<PondCard> {
+  var found = access.listings(db, user, :pond).map(((id, saved)) => PondCard {
+    listing: Listing(id, saved),
+    summary: chart_of(db, user, id).map(summarize),
+  })
+
+  found.retain(card => card.summary is not none or not card.listing.is_retired)
+  text_order.sort_by(edit found, card => card.listing.details.name)
+  found
+}
 
 export query one(user: User, db: State, pond_id: Text) -> Pond {
   Pond {
@@ -83,4 +100,13 @@ fn trip_of(db: State, user: User, pooled: PooledSession) -> Trip {
   report = pooled.session.report
   bait = access.listing(db, user, :bait, report.bait_id).name
   Trip { angler: pooled.angler_id, bait, hours: report.hours, fish: report.fish }
+}
+
+fn summarize(chart: Chart) -> Summary {
+  Summary {
+    verdict: chart.analysis.verdict,
+    everyone: chart.analysis.everyone,
+    angler_count: chart.angler_names.size,
+    session_count: chart.session_count,
+  }
 }

@@ -10,7 +10,7 @@ li {
 
 .name { overflow-wrap: anywhere }
 .badge { margin-inline-start: 0.5rem; background: var(--tone-soft); color: var(--tone-ink) }
-.rate { font-size: 1.15rem; font-weight: 600; font-variant-numeric: tabular-nums }
+.rate { grid-column: 3; font-size: 1.15rem; font-weight: 600; font-variant-numeric: tabular-nums }
 
 .track { position: relative; grid-column: 1 / -1; height: 1.5rem; border-radius: 4px; background: var(--muted) }
 .bar, .outline { position: absolute; min-width: 2px; height: 100%; border-radius: inherit }
@@ -30,11 +30,14 @@ li {
 }
 .dot:hover { background: var(--foreground) }
 
+.mini { gap: 0.6rem }
+.mini .rate { font-size: inherit; font-weight: inherit }
+.mini .track { height: 0.5rem }
+
 @media (prefers-reduced-motion: no-preference) {
   .bar { transition: width 0.35s ease, background-color 0.35s }
 }
 
 @media (max-width: 40rem) {
   small { grid-area: 2 / 1 / auto / -1 }
-  .rate { grid-column: 3 }
 }

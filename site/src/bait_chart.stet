@@ -1,6 +1,6 @@
 // A bar of fish per hour for each bait. The order and the scale stay the same whoever is left out,
 // so that only the bars move.
-import ../../src/ponds { Chart }
+import ../../src/ponds { Chart, Summary }
 import ../../src/tally { Tally }
 import ../../src/verdict { Analysis, Count }
 import ./figures { hours_text, rate, rate_text }
@@ -44,6 +44,24 @@ view BaitRow(chart: Chart, shown: Count, bait: Text, scale: F64) {
       }
     </div>
   </li>
+}
+
+// The best three baits, small enough for a pond's card.
+pub view MiniChart(summary: Summary) {
+  live best = best_first(summary.everyone)
+
+  scale = rate(tally_in(summary.everyone, @best.first() else return))
+
+  <ol class="bait-chart mini {tone(summary.verdict)}">
+    for bait in @best[..min(3, @best.size)] {
+      tally = tally_in(summary.everyone, bait)
+      <li class.leader={summary.everyone.leader == bait}>
+        <span class="name">{bait}</span>
+        <span class="rate">"{rate_text(tally)} fish/h"</span>
+        <div class="track"><div class="bar" style.width="{percent(tally, scale)}%"></div></div>
+      </li>
+    }
+  </ol>
 }
 
 fn evidence(tally: Tally) -> Text {

@@ -6,7 +6,7 @@ import ./figures { Totals }
 import ./layout { ClubLayout }
 import ./pond_log { PondLog }
 import ./recounts { Recounts }
-import ./verdict_views { VerdictBanner }
+import ./verdict_views { VerdictBanner, reason }
 
 view PondScreen(id: Text) at "/ponds/{id}" in ClubLayout {
   live pond = await Server.ponds.one(id)
@@ -25,7 +25,11 @@ view PondScreen(id: Text) at "/ponds/{id}" in ClubLayout {
       }
     </header>
     if @pond.chart is some(chart) {
-      <VerdictBanner chart={chart}/>
+      <VerdictBanner
+        found={chart.analysis.verdict}
+        everyone={chart.analysis.everyone}
+        detail={reason(chart)}
+      />
       <Recounts chart={chart} untried_baits={untried(@baits, chart)}/>
       <h2>"The sessions behind the chart"</h2>
       <Totals sessions={chart.session_count} tally={chart.total}/>

@@ -1,18 +1,63 @@
-// The first screen has a card for each pond.
-import ../../src/listings
+// The first screen has a card for each pond, beginning with those whose charts the angler can see.
+import ../../src/account
+import ../../src/ponds { PondCard, Summary }
+import ./bait_chart { MiniChart }
 import ./layout { ClubLayout }
+import ./pond_screen { Locked }
+import ./verdict_views { VerdictBanner }
 
 view PondsScreen() at "/" in ClubLayout {
-  live ponds = await Server.listings.list(:pond)
+  live cards = await Server.ponds.cards()
+  live is_secretary = await Server.account.is_secretary()
 
   <title>"Ponds"</title>
   <main class="flow">
-    <h1>"Ponds"</h1>
-    if @ponds.is_empty() {
-      <p class="empty">"Your secretary hasn't listed any ponds yet."</p>
+    <header>
+      <hgroup>
+        <h1>"What's working?"</h1>
+        <p>"The club recommends a bait only if it stays on top whichever angler is left out."</p>
+      </hgroup>
+      if not @cards.is_empty() {
+        <a class="button primary" href="/report">"Report a session"</a>
+      }
+    </header>
+    if @cards.is_empty() {
+      <div class="empty">
+        <p>"No ponds are listed yet."</p>
+        if @is_secretary {
+          <a class="button primary" href="/lists">"List your ponds and baits"</a>
+        }
+      </div>
     }
-    for pond in @ponds {
-      <div class="card pond-card"><h2><a href="/ponds/{pond.id}">{pond.details.name}</a></h2></div>
-    }
+    <div class="pond-cards">
+      for card in @cards.sorted_by(it => it.summary is none) key card.listing.id {
+        <Card card={card}/>
+      }
+    </div>
   </main>
+}
+
+view Card(card: PondCard) {
+  live pond = card.listing
+
+  <article class="card pond-card">
+    <div>
+      <div class="row">
+        <h2><a href="/ponds/{@pond.id}">{@pond.details.name}</a></h2>
+        if @pond.is_retired { <span class="badge">"Retired"</span> }
+      </div>
+      <p class="muted">{@pond.details.note}</p>
+    </div>
+    if card.summary is some(summary) {
+      <VerdictBanner found={summary.verdict} everyone={summary.everyone} detail={basis(summary)}/>
+      <MiniChart summary={summary}/>
+    } else {
+      <Locked pond={@pond}/>
+    }
+  </article>
+}
+
+fn basis(summary: Summary) -> Text {
+  sessions = summary.session_count.with_noun("session", "sessions")
+  "From {sessions} by {summary.angler_count.with_noun("angler", "anglers")}"
 }

@@ -4,15 +4,13 @@ import locale
 import ../../src/ponds { Chart }
 import ../../src/verdict { Count, Recount, Verdict }
 
-pub view VerdictBanner(chart: Chart) {
-  live found = chart.analysis.verdict
-
-  <div class="verdict {tone(@found)}">
-    <span class="seal"><Icon name={icon_for(@found)}/></span>
+pub view VerdictBanner(found: Verdict, everyone: Count, detail: Str) {
+  <div class="verdict {tone(found)}">
+    <span class="seal"><Icon name={icon_for(found)}/></span>
     <div>
-      <p class="kind">{kind_of(@found)}</p>
-      <p class="headline">{headline(chart)}</p>
-      <p class="reason">{reason(chart)}</p>
+      <p class="kind">{kind_of(found)}</p>
+      <p class="headline">{headline(found, everyone)}</p>
+      <p>{detail}</p>
     </div>
   </div>
 }
@@ -38,10 +36,10 @@ table kind_of(found: Verdict) -> Str {
   :no_leader        => "No bait in the lead"
 }
 
-fn headline(chart: Chart) -> Text {
-  match chart.analysis.verdict {
+fn headline(found: Verdict, everyone: Count) -> Text {
+  match found {
     :recommended(bait) | :luck_or_skill(bait) => bait
-    :no_leader => outcome(chart.analysis.everyone)
+    :no_leader => outcome(everyone)
   }
 }
 
@@ -51,7 +49,7 @@ pub fn outcome(count: Count) -> Text {
   if count.tallies.all((_, tally) => tally.fish == 0) { "No fish" } else { "A tie" }
 }
 
-fn reason(chart: Chart) -> Text {
+pub fn reason(chart: Chart) -> Text {
   match chart.analysis.verdict {
     :recommended(_) => "It stays on top whichever of the {chart.analysis.recounts.size} anglers is left out.{caveat(chart)}"
     :luck_or_skill(bait) =>
