@@ -166,3 +166,15 @@ test "the first screen sums up the ponds that an angler has fished, and locks th
     expect tab.is_visible("Leave one angler out") and not tab.is_visible("Report a session")
   })
 }
+
+test "a chart uses an angler's new name" {
+  play(() => {
+    club = new_club()
+    go_fishing(club.secretary, club.mill, club.corn, hours: 2, fish: 4)
+    tab = club.secretary.open_tab("/account")
+    tab.type("Your name on the charts", "Sam")
+    tab.click("Save name")
+    tab.visit("/ponds/{club.mill}")
+    expect tab.texts(css(".who")) == ["With everyone", "Without Sam"]
+  })
+}
