@@ -12,7 +12,15 @@
 .tone-luck { --tone-ink: var(--warning); --tone-soft: var(--warning-soft); --tone-mark: var(--warning-mark) }
 .tone-open { --tone-ink: var(--muted-foreground); --tone-soft: var(--secondary); --tone-mark: var(--muted-foreground) }
 
+.locked { border-radius: var(--radius); background: linear-gradient(var(--muted), var(--selected)) }
+
+main.narrow { max-width: 36rem; margin-inline: auto }
+main.narrow > form { max-width: none }
+.list > li { column-gap: 0.75rem }
 .field-pair { display: grid; grid-template-columns: repeat(2, minmax(0, 1fr)); gap: 1rem }
+
+/* On a tablet, the app's name and a secretary's five links don't fit in one bar. */
+@media (40rem < width < 60rem) { .brand > span { display: none } }
 
 .welcome {
   display: grid;

@@ -5,7 +5,7 @@ import ./account { joined }
 import ./club { go_fishing, new_club }
 import ./main { play }
 import ./sessions { latest_entry, take_back }
-import ./listings
+import ./listings { Details }
 
 with scenarios, test_tabs
 
@@ -126,5 +126,19 @@ test "after two days, an empty session can't be withdrawn" {
     expect tab.is_visible("Correct") and not tab.is_visible("Withdraw")
     expect take_back(ann, latest_entry(ann)) fails e
       and e.message == "A session can only be withdrawn for 48 hours. You can still correct it."
+  })
+}
+
+test "choosing a bait shows the secretary's note on it" {
+  play(() => {
+    club = new_club()
+    _ = club.secretary.send(Server.listings.add(:bait, Details {
+      name: "Hemp",
+      note: "Cooked only",
+    }))
+
+    tab = joined("ann").open_tab("/report")
+    tab.type("Bait", "Hemp")
+    expect tab.is_visible("Cooked only")
   })
 }

@@ -9,10 +9,9 @@ import ../../src/listings
 import ../../src/sessions { Entry }
 import ./report_fields { ReportFields }
 
-pub view EntryActions(entry: Entry) {
+pub view EntryActions(entry: Entry, on.correct) {
   live title = "{entry.bait} at {entry.pond} on {locale.date(entry.report.day)}"
   live decision = calls.deciding_on(entry.report)
-  var is_correcting = false
 
   action withdraw() {
     skip if running
@@ -30,17 +29,14 @@ pub view EntryActions(entry: Entry) {
 
   <menus.Menu class="ghost icon small" aria-label="Change {@title}">
     view label() { <Icon name={icons.ellipsis}/> }
-    <menus.MenuItem on.click={@is_correcting = true}>"Correct"</menus.MenuItem>
+    <menus.MenuItem on.click={on.correct()}>"Correct"</menus.MenuItem>
     if entry.may_withdraw {
       <menus.MenuItem on.click={withdraw()}>"Withdraw"</menus.MenuItem>
     }
   </menus.Menu>
-  if @is_correcting {
-    <CorrectionDialog entry={entry} on.close={@is_correcting = false}/>
-  }
 }
 
-view CorrectionDialog(entry: Entry, on.close) {
+pub view CorrectionDialog(entry: Entry, on.close) {
   live all_baits = Server.listings.list(:bait)
   var draft = Draft.of(entry.report)
 

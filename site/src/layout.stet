@@ -33,7 +33,9 @@ pub view ClubLayout(children: view()) in Layout {
 
   <div class="shell">
     <header>
-      <a class="brand" href="/"><Icon name={icons.fish}/>"Catches and Empty Hours"</a>
+      <a class="brand" href="/" aria-label="Catches and Empty Hours">
+        <Icon name={icons.fish}/><span>"Catches and Empty Hours"</span>
+      </a>
       <nav>
         <NavLink href="/" section="ponds" icon={icons.waves} label="Ponds"/>
         <NavLink href="/report" section="report" icon={icons.circle_plus} label="Report"/>

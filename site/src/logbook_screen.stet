@@ -3,7 +3,7 @@ import locale
 import extra/data_table { DataTable }
 import ../../share/withdrawing { hours_to_withdraw }
 import ../../src/sessions { Entry }
-import ./entry_actions { EntryActions }
+import ./entry_actions { CorrectionDialog, EntryActions }
 import ./figures { FishCaught, Totals, hours_text }
 import ./layout { ClubLayout }
 
@@ -41,16 +41,21 @@ view EntryTable(entries: List<Entry>) {
     data_table.actions_column("Actions"),
   ]
   live table = data_table.table(entries, entry => entry.id, @columns, default_sort: "-report.day")
+  var correcting_id: Text? = none
 
   <DataTable table={@table} label="Your sessions">
     view cell(entry, field) {
       match field {
         "report.day" => "{locale.date(entry.report.day)}"
+        "pond" => <a href="/ponds/{entry.pond_id}">{entry.pond}</a>
         "report.hours" => "{hours_text(entry.report.hours)}"
         "report.fish" => <FishCaught fish={entry.report.fish}/>
-        "actions" => <EntryActions entry={entry}/>
+        "actions" => <EntryActions entry={entry} on.correct={@correcting_id = entry.id}/>
         else => "{@table.cell_text(entry, field)}"
       }
     }
   </DataTable>
+  if entries.first_where(it => @correcting_id == it.id) is some(entry) {
+    <CorrectionDialog entry={entry} on.close={@correcting_id = none}/>
+  }
 }

@@ -4,7 +4,7 @@
   gap: 1rem;
 }
 
-.pond-card { position: relative; display: flex; flex-direction: column; gap: 1rem }
+.pond-card { position: relative; display: flex; flex-direction: column }
 .pond-card:hover { border-color: var(--ring) }
 .pond-card :global(.locked) { flex: 1 }
 

@@ -7,7 +7,16 @@ import ../../src/sessions { Report }
 import ./layout { Field }
 
 pub view ReportFields(edit report: Draft<Report>, baits: [Listing]) {
+  live chosen_bait = baits.first_where(bait => bait.id == @report.bait_id.text())
+
+  // This is read again when its field gets the focus, since the form may be left open overnight.
   var latest_day = today()
+
+  task drop_retired_bait {
+    restart on baits
+
+    if @chosen_bait is none and not @report.bait_id.text().is_empty() { @report.bait_id.set("") }
+  }
 
   <div class="field-pair">
     <div>
@@ -18,14 +27,22 @@ pub view ReportFields(edit report: Draft<Report>, baits: [Listing]) {
           for bait in baits { <option value={bait.id}>{bait.details.name}</option> }
         </select>
       </label>
+      if @chosen_bait is some(bait) { <small class="muted">{bait.details.note}</small> }
     </div>
-    <Field label="Day" type="date" max="{@latest_day}" value={edit @report.day} required/>
+    <Field
+      label="Day"
+      type="date"
+      max="{@latest_day}"
+      on.focus={@latest_day = today()}
+      value={edit @report.day}
+      required
+    />
   </div>
   <div class="field-pair">
     <Field
       label="Hours"
       inputmode="decimal"
-      placeholder="Such as 3 or 2.5"
+      placeholder="2.5 for 2½ hours"
       value={edit @report.hours}
       required
     />
