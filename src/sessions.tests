@@ -47,6 +47,20 @@ test "a session needs a pond and a bait that are in use" {
   })
 }
 
+test "the server refuses hours and fish that the form wouldn't send" {
+  play(() => {
+    (club, ann) = (new_club(), joined("ann"))
+    for (hours, fish, status) in [
+      (0, 1, 400), (-2, 0, 400), (169, 1, 400), (1, -1, 400), (168, 0, 200),
+    ] {
+      report =
+        "\{\"bait_id\":\"{club.corn}\",\"day\":\"2027-02-28\",\"hours\":{hours},\"fish\":{fish}}"
+      body = "\{\"pond_id\":\"{club.mill}\",\"report\":{report}}"
+      expect ann.post("/_calls/sessions/add", body).status() == status
+    }
+  })
+}
+
 test "a day can be reported once it has begun somewhere" {
   play(() => {
     (club, ann) = (new_club(), joined("ann"))

@@ -79,7 +79,7 @@ fn beats_all(bait: Text, own: Tally, tallies: Map<Text, Tally>) -> Bool {
 }
 
 // Compares fish per hour without dividing, so that rounding can't make a tie or break one.
-pub fn is_faster(a: Tally, b: Tally) -> Bool {
+fn is_faster(a: Tally, b: Tally) -> Bool {
   i128(a.fish) * b.hours.units > i128(b.fish) * a.hours.units
 }
 

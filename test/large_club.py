@@ -1,0 +1,144 @@
+#!/usr/bin/env python3
+"""Gives the built server years of a large club's sessions, and checks each pond's chart against
+a plain calculation in exact fractions."""
+import http.client
+import json
+import os
+import random
+import re
+import subprocess
+import tempfile
+import time
+from concurrent.futures import ThreadPoolExecutor
+from fractions import Fraction
+from typing import NamedTuple
+
+ANGLERS, PONDS, BAITS, SESSIONS = 60, 3, 15, 9000
+PORT, PASSWORD = int(os.environ["PORT"]), "a-long-test-password"
+
+
+class Session(NamedTuple):
+    angler: str
+    pond: str
+    bait: str
+    hours: Fraction
+    fish: int
+
+
+def post(route, cookie, arguments):
+    connection = http.client.HTTPConnection("127.0.0.1", PORT, timeout=60)
+    headers = {"content-type": "application/json", "origin": os.environ["URL"], "cookie": cookie}
+    connection.request("POST", f"/_calls/{route}", json.dumps(arguments), headers)
+    reply = connection.getresponse()
+    body = reply.read()
+    connection.close()
+    assert reply.status in (200, 204), (route, reply.status, body)
+    return reply, json.loads(body or "null", parse_float=Fraction)
+
+
+def call(cookie, route, **arguments):
+    return post(route, cookie, arguments)[1]
+
+
+def sign_in(name):
+    reply, _ = post("account/sign_in", "", {"email": f"{name}@example.com", "password": PASSWORD})
+    return reply.getheader("set-cookie").split(";")[0]
+
+
+def wait_for(find):
+    deadline = time.monotonic() + 60
+    while not (found := find()):
+        assert time.monotonic() < deadline, "the server took over a minute"
+        time.sleep(0.02)
+    return found
+
+
+def is_listening():
+    try:
+        http.client.HTTPConnection("127.0.0.1", PORT).connect()
+        return True
+    except ConnectionRefusedError:
+        return False
+
+
+def invite(admin, name, log):
+    call(admin, "people/invite", name=name, email=f"{name}@example.com", role="angler")
+    code = wait_for(lambda: re.search(r"/reset#([\w.-]+)", log.read()))[1]
+    call("", "reset/set_password", code=code, password=PASSWORD)
+    return sign_in(name)
+
+
+def totals_and_leader(sessions):
+    totals = {}
+    for session in sessions:
+        fish, hours = totals.get(session.bait, (0, 0))
+        totals[session.bait] = (fish + session.fish, hours + session.hours)
+    rates = sorted(((fish / hours, bait) for bait, (fish, hours) in totals.items()), reverse=True)
+    return totals, rates[0][1] if rates[0][0] > rates[1][0] else None
+
+
+def check_count(count, sessions):
+    totals = {bait: (tally["fish"], tally["hours"]) for bait, tally in count["tallies"].items()}
+    assert (totals, count.get("leader")) == totals_and_leader(sessions)
+
+
+def check_chart(chart, sessions):
+    analysis = chart["analysis"]
+    check_count(analysis["everyone"], sessions)
+    assert len(analysis["recounts"]) == ANGLERS
+    for recount in analysis["recounts"]:
+        left_out = chart["angler_names"][recount["left_out"]]
+        check_count(recount["count"], [it for it in sessions if it.angler != left_out])
+
+
+def play(log):
+    wait_for(is_listening)
+    admin = sign_in("admin")
+
+    def add(kind, name):
+        return call(admin, "listings/add", kind=kind, details={"name": name, "note": ""})
+
+    ponds = [add("pond", f"Pond {n}") for n in range(PONDS)]
+    baits = {f"Bait {n}": add("bait", f"Bait {n}") for n in range(BAITS)}
+    cookies = {f"angler{n}": invite(admin, f"angler{n}", log) for n in range(ANGLERS)}
+
+    def report(session):
+        details = {"bait_id": baits[session.bait], "day": "2020-06-16", "note": "n" * 300,
+                   "hours": float(session.hours), "fish": session.fish}
+        call(cookies[session.angler], "sessions/add", pond_id=session.pond, report=details)
+
+    draw = random.Random(1)
+    sessions = [
+        Session(draw.choice(list(cookies)), draw.choice(ponds), draw.choice(list(baits)),
+                Fraction(draw.randint(1, 168 * 4), 4), draw.choice([0, 0, 1, 7, 9999]))
+        for _ in range(SESSIONS)
+    ]
+    with ThreadPoolExecutor(8) as pool:
+        list(pool.map(report, sessions))
+
+    reader = cookies["angler0"]
+    for pond in ponds:
+        there = [it for it in sessions if it.pond == pond]
+        check_chart(call(reader, "ponds/one", pond_id=pond)["chart"], there)
+        assert len(call(reader, "ponds/log", pond_id=pond)) == len(there)
+
+    start = time.monotonic()
+    assert len(call(reader, "ponds/cards")) == PONDS
+    print(f"Summing up {SESSIONS} sessions took {time.monotonic() - start:.2f} s.")
+
+
+def main():
+    with tempfile.TemporaryDirectory() as folder, open(f"{folder}/log", "w") as output:
+        settings = {"DATA": f"{folder}/data", "SMTP": "log",
+                    "ADMIN_EMAIL": "admin@example.com", "ADMIN_PASSWORD": PASSWORD}
+        server = subprocess.Popen(
+            [os.environ["PROGRAM"]], env=os.environ | settings, stdout=output, stderr=output)
+        try:
+            with open(f"{folder}/log") as log:
+                play(log)
+        finally:
+            server.kill()
+            server.wait()
+
+
+main()
