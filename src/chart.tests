@@ -2,10 +2,10 @@
 import test_tabs { BrowserTab, css }
 import server/scenarios { TestClient, becomes_true }
 import ./account { joined }
-import ./club { Club, go_fishing, new_club }
+import ./club { Club, add_listing, date, go_fishing, new_club, report_of }
 import ./logbook { column, fill_in }
 import ./main { play }
-import ./sessions { correct_fish, latest_entry, take_back }
+import ./sessions { Report, correct_fish, latest_entry, take_back }
 import ./listings
 
 with scenarios, test_tabs
@@ -41,7 +41,7 @@ test "the chart pools everyone's hours, and names the anglers that the lead depe
       "It tops the chart, but loses its outright lead without Ann or Cy.",
     ]
     expect tab.texts(css(".bait-chart strong")) == ["Corn", "Worm", "Bread"]
-    expect tab.texts(css(".leader strong")) == ["Corn"]
+    expect tab.texts(css(".tone-luck .leader strong")) == ["Corn"]
     expect tab.texts(css(".rate")) == ["2.00", "1.50", "0.50"]
     expect tab.texts(css(".bait-chart small"))
       == ["16 fish in 8 h, 2.5 h empty", "6 fish in 4 h", "1 fish in 2 h"]
@@ -104,6 +104,8 @@ test "an open chart follows what others report and withdraw" {
       "It stays on top whichever of the 2 anglers is left out. No other bait has been tried here.",
     ]
     expect tab.is_visible("Not tried here yet: Bread and Worm.")
+    club.secretary.send(Server.listings.set_retired(club.bread, true))
+    expect becomes_true(15s, () => tab.is_visible("Not tried here yet: Worm."))
 
     go_fishing(cy, club.mill, club.worm, hours: 48, fish: 1)
     expect becomes_true(15s, () => verdict_in(tab)[2].ends_with("Only Cy has tried another bait."))
@@ -176,5 +178,39 @@ test "a chart uses an angler's new name" {
     tab.click("Save name")
     tab.visit("/ponds/{club.mill}")
     expect tab.texts(css(".who")) == ["With everyone", "Without Sam"]
+  })
+}
+
+test "a pond's log is in order of the day fished, and has each angler's note" {
+  play(() => {
+    (club, ann) = (new_club(), joined("Ann"))
+    go_fishing(ann, club.mill, club.corn, hours: 2, fish: 4)
+    late = Report { ..report_of(club.worm, 1, 0), day: date("2026-12-31"), note: "Iced over" }
+    joined("Bo").send(Server.sessions.add(club.mill, late))
+    tab = ann.open_tab("/ponds/{club.mill}")
+    expect column(tab, 1) == ["Feb 28, 2027", "Dec 31, 2026"]
+    expect column(tab, 6) == ["", "Iced over"]
+  })
+}
+
+// Corn has 8 fish in 8 hours, and 6 in 7 without any of the four who caught on it. Worm's rate of
+// 0.9 is between the two.
+test "a narrow lead can depend on each of several anglers, and a card has only three baits" {
+  play(() => {
+    (club, ed) = (new_club(), joined("Ed"))
+    for name in ["Ann", "Bo", "Cy", "Di"] {
+      go_fishing(joined(name), club.mill, club.corn, hours: 1, fish: 2)
+    }
+
+    go_fishing(ed, club.mill, club.corn, hours: 4, fish: 0)
+    go_fishing(ed, club.mill, club.worm, hours: 10, fish: 9)
+    go_fishing(ed, club.mill, club.bread, hours: 1, fish: 0)
+    go_fishing(ed, club.mill, add_listing(club.secretary, :bait, "Hemp"), hours: 2, fish: 1)
+
+    tab = ed.open_tab("/")
+    expect verdict_in(tab)[2] == "From 8 sessions by 5 anglers"
+    expect tab.texts(css(".name")) == ["Corn", "Worm", "Hemp"]
+    tab.click("Mill Pond")
+    expect verdict_in(tab)[2].ends_with("without any one of 4 anglers.")
   })
 }

@@ -98,10 +98,11 @@ test "the form offers only the ponds and baits that are in use" {
 
 const menu = "Change Corn at Mill Pond on Feb 28, 2027"
 
-test "an angler corrects a session, and then withdraws it" {
+test "an angler corrects a session, and then withdraws it, even if its bait is retired" {
   play(() => {
     (club, ann) = (new_club(), joined("ann"))
     go_fishing(ann, club.mill, club.corn, hours: 3, fish: 40)
+    club.secretary.send(Server.listings.set_retired(club.corn, each(false, true)))
     tab = ann.open_tab("/logbook")
     tab.click(menu)
     tab.click("Correct")
