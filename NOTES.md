@@ -7,6 +7,7 @@ The brief is silent on these. Each has the answer that the app gives today.
 - **Should a recommendation need a minimum of hours?** There's none, so two anglers with an hour each can earn one. The chart shows the hours behind every bar.
 - **Does the secretary see every chart?** No. They have to report a session at the pond, as anyone does.
 - **Can a session be taken back?** Its angler can withdraw it for 48 hours, in case it was a duplicate or at the wrong pond. So someone could report, look at the chart and withdraw, which locks it again. The app can't tell a made-up session from a real one.
+- **Can a secretary strike out a session that looks wrong?** No, since they could then drop empty hours too. Only its angler can correct it.
 - **Who may join?** Only those whom a secretary invites. Leaving out one angler means nothing if one person can make several accounts.
 
 ## Rules that always hold
@@ -37,4 +38,5 @@ The brief is silent on these. Each has the answer that the app gives today.
 - A session's note is read by everyone who can see that pond's chart.
 - No two ponds have the same name, and no two baits, whatever the capitals or the spaces around them.
 - Retiring a pond or a bait only stops new reports. Its sessions still count and can be corrected, so a retired bait can still be recommended. A retired pond stays on the first screen only for those who have fished it.
+- An angler can change the name that the charts show. Two anglers with one name are still counted apart.
 - A disabled angler's sessions still count, under their name.
