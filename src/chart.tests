@@ -1,8 +1,9 @@
 // Reads a pond's screen back, and compares it with figures that were worked out by hand.
+import calls { Edit }
 import test_tabs { BrowserTab, css }
 import server/scenarios { TestClient, becomes_true }
 import ./account { joined }
-import ./club { Club, add_listing, date, go_fishing, new_club, report_of }
+import ./club { Club, add_listing, date, go_fishing, new_club, rename_listing, report_of }
 import ./logbook { column, fill_in }
 import ./main { play }
 import ./sessions { Report, correct_fish, latest_entry, take_back }
@@ -212,5 +213,37 @@ test "a narrow lead can depend on each of several anglers, and a card has only t
     expect tab.texts(css(".name")) == ["Corn", "Worm", "Hemp"]
     tab.click("Mill Pond")
     expect verdict_in(tab)[2].ends_with("without any one of 4 anglers.")
+  })
+}
+
+// Counted as one angler, they would be the only one to have caught on corn.
+test "two anglers with one name are counted apart" {
+  play(() => {
+    (club, ann, bo) = (new_club(), joined("Ann"), joined("Bo"))
+    _ = bo.send(Server.account.rename(Edit.of("Bo", "Ann")))
+    go_fishing(ann, club.mill, club.corn, hours: 2, fish: 6)
+    go_fishing(bo, club.mill, club.corn, hours: 2, fish: 2)
+    tab = ann.open_tab("/")
+    expect verdict_in(tab) == ["Club recommendation", "Corn", "From 2 sessions by 2 anglers"]
+
+    tab.click("Mill Pond")
+    expect tab.texts(css(".who")) == ["With everyone", "Without Ann", "Without Ann"]
+    for (position, rate) in [(2, "1.00"), (3, "3.00"), (1, "2.00")] {
+      tab.click(css("[role=tab]:nth-child({position})"))
+      expect tab.texts(css(".rate")) == [rate]
+    }
+  })
+}
+
+test "a session follows its bait to a new name, even if another bait takes the old one" {
+  play(() => {
+    club = new_club()
+    ann = ann_gets_lucky(club)
+    rename_listing(club.secretary, club.corn, "Corn", "Maize")
+    rename_listing(club.secretary, club.bread, "Bread", "Corn")
+    tab = ann.open_tab("/ponds/{club.mill}")
+    expect verdict_in(tab)[1] == "Maize"
+    expect tab.texts(css(".bait-chart strong")) == ["Maize", "Worm", "Corn"]
+    expect tab.texts(css(".rate")) == ["2.00", "1.50", "0.50"]
   })
 }

@@ -1,4 +1,5 @@
 // The club that the scenes share.
+import calls { Edit }
 import time
 import server/scenarios { TestClient }
 import ./account { signed_in }
@@ -24,6 +25,10 @@ pub fn new_club() -> Club {
 
 pub fn add_listing(secretary: TestClient, kind: Kind, name: ListingName) -> Text {
   secretary.send(Server.listings.add(kind, Details { name }))
+}
+
+pub fn rename_listing(secretary: TestClient, id: Str, was: ListingName, name: ListingName) {
+  _ = secretary.send(Server.listings.update(id, Edit.of(Details { name: was }, Details { name })))
 }
 
 pub fn date(text: Str) -> Day { time.Date.parse(text) else panic("that's a date") }
