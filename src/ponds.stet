@@ -85,14 +85,11 @@ fn chart_of(db: State, user: User, pond_id: Str) -> Chart? {
 
   pooled = try access.pond_sessions(db, user, pond_id)
   trips = pooled.map(it => trip_of(db, user, it))
-  var total = Tally {}
-  for trip in trips { total.add(trip.hours, trip.fish) }
-
   Chart {
     analysis: verdict.analyze(trips),
     angler_names: Map.of(trips, trip => (trip.angler, account.name_of(db, trip.angler))),
     session_count: trips.size,
-    total,
+    total: tally.total_of(trips),
   }
 }
 

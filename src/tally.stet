@@ -31,6 +31,14 @@ pub fn by_bait(trips: [Trip], left_out: Text?) -> Map<Text, Tally> {
   tallies
 }
 
+pub fn total_of(trips: [Trip]) -> Tally {
+  claim is_total_of(result, trips)
+
+  var total = Tally {}
+  for trip in trips { total.add(trip.hours, trip.fish) }
+  total
+}
+
 // A further empty session adds all of its hours to its bait, and no fish, whatever came before it.
 pub proof fn empty_session_adds_its_hours(trips: [Trip], empty: Trip, left_out: Text?) {
   require empty.fish == 0 and left_out != empty.angler
@@ -50,7 +58,15 @@ pub spec fn are_tallies_of(tallies: Map<Text, Tally>, trips: [Trip], left_out: T
 spec fn is_tally_of(tally: Tally, trips: [Trip], bait: Text, left_out: Text?) -> Bool {
   tally.fish == fish_on(trips, bait, left_out)
     and tally.hours.units == time_on(trips, bait, left_out)
+    and tally.empty_hours.units == empty_time_on(trips, bait, left_out)
     and any trip in trips { counts_for(trip, bait, left_out) }
+}
+
+pub spec fn is_total_of(tally: Tally, trips: [Trip]) -> Bool {
+  tally.fish == trips.sum(trip => trip.fish)
+    and tally.hours.units == trips.sum(trip => trip.hours.units)
+    and tally.empty_hours.units
+      == trips.sum(trip => if trip.fish == 0 { trip.hours.units } else { 0 })
 }
 
 spec fn counts_for(trip: Trip, bait: Text, left_out: Text?) -> Bool {
@@ -68,4 +84,10 @@ pub spec fn fish_on(trips: [Trip], bait: Text, left_out: Text?) -> Int {
 // This doesn't look at the fish, so an empty session adds its hours as any other does.
 pub spec fn time_on(trips: [Trip], bait: Text, left_out: Text?) -> Int {
   trips.sum(trip => if counts_for(trip, bait, left_out) { trip.hours.units } else { 0 })
+}
+
+spec fn empty_time_on(trips: [Trip], bait: Text, left_out: Text?) -> Int {
+  trips.sum(trip => {
+    if counts_for(trip, bait, left_out) and trip.fish == 0 { trip.hours.units } else { 0 }
+  })
 }

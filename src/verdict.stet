@@ -111,5 +111,6 @@ spec fn are_recounts_of(recounts: [Recount], trips: [Trip]) -> Bool {
     and (every recount in recounts {
       any trip in trips { recount.left_out == trip.angler }
     })
+    and recounts.all_distinct(recount => recount.left_out)
     and every recount in recounts { is_count_of(recount.count, trips, recount.left_out) }
 }
