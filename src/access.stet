@@ -1,5 +1,7 @@
 // Who may see and do what. Queries and mutations get their rows from these functions, and don't
 // test the user themselves.
+part proofs/access
+
 import calls
 import server/backend { Staff, User }
 import server/private_rows { Private }
@@ -48,10 +50,15 @@ pub fn own_sessions(db: State, user: User) -> List<(Text, Session)> {
 
 pub data PooledSession { angler_id: Text, session: Session }
 
+type SessionRow = (Text, Private<Session>)
+
 // This is the only way to another angler's sessions. It returns none unless the user has one of
 // their own at the pond, whatever their role.
 pub fn pond_sessions(db: State, user: User, pond_id: Str) -> List<PooledSession>? {
   claim (result is not none) == has_reported(db, user.id, pond_id)
+
+  // Each session that's saved at the pond comes once, even if another is just like it.
+  claim if result is some(found) { identical(found, sessions_at(db, pond_id)) }
 
   // One pond's report opens no other pond's sessions, and none of this pond's is left out.
   claim if result is some(found) {
@@ -66,14 +73,49 @@ pub fn pond_sessions(db: State, user: User, pond_id: Str) -> List<PooledSession>
     }
   }
 
-  rows = db.sessions.all_with_key(it => it.pond, pond_id).values()
-  if not rows.any(stored => stored.owner == user.id) { return none }
-  rows.map(pool)
+  rows = rows_at(db, pond_id)
+  proof saved_rows_are_the_ponds(db, pond_id)
+  if not rows.any(row => row.1.owner == user.id) { return none }
+  rows.map(row => pool(row.1))
+}
+
+// The index misses no row of the pond's, repeats none, and adds none.
+fn rows_at(db: State, pond_id: Str) -> List<SessionRow> {
+  claim identical(result, saved_at(db, pond_id))
+
+  rows = db.sessions.all_with_key(it => it.pond, pond_id).to_list()
+  prove every id: Text {
+    if db.sessions.row(id) is some(stored) and is_at(stored, pond_id) {
+      db.sessions.rows_with(it => it.pond, pond_id).get(id) is not none
+    }
+  }
+
+  proof are_saved_rows(db, pond_id, rows)
+  rows
 }
 
 fn pool(stored: Private<Session>) -> PooledSession {
+  // The claims call this too, so only this one would notice a mistake in it.
+  claim result.angler_id == stored.owner
+    and stored.read(private_rows.read_as(stored.owner)) == result.session
+
   session = stored.read(private_rows.read_as(stored.owner)) else panic("its owner can read it")
   PooledSession { angler_id: stored.owner, session }
+}
+
+// ## What the claims mean
+
+// One item for each saved row at the pond, in the order of their ids. It doesn't use an index.
+pub spec fn sessions_at(db: State, pond_id: Str) -> [PooledSession] {
+  saved_at(db, pond_id).map(row => pool(row.1))
+}
+
+spec fn saved_at(db: State, pond_id: Str) -> [SessionRow] {
+  db.sessions.entries().filter(row => is_at(row.1, pond_id))
+}
+
+spec fn is_at(stored: Private<Session>, pond_id: Str) -> Bool {
+  stored.read(private_rows.read_as(stored.owner))?.pond_id == pond_id
 }
 
 pub spec fn has_reported(db: State, angler_id: Str, pond_id: Str) -> Bool {

@@ -61,6 +61,15 @@ test "empty hours still count once their angler is disabled, and their pond and 
   })
 }
 
+test "two sessions that are just alike both count" {
+  play(() => {
+    (club, ann) = (new_club(), joined("ann"))
+    for _ in 0..2 { go_fishing(ann, club.mill, club.corn, hours: 3, fish: 0) }
+    expect chart_for(ann, club.mill)?.total == Tally { fish: 0, hours: 6, empty_hours: 6 }
+    expect ann.send(Server.ponds.log(club.mill)).map(it => it.number) == [2, 1]
+  })
+}
+
 test "when four anglers report at once, every session counts" {
   play(() => {
     simulate(only: [], () => {

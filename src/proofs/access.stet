@@ -1,0 +1,34 @@
+part of access
+
+proof fn saved_rows_are_the_ponds(db: State, pond_id: Str) {
+  claim are_all_at(db, pond_id, saved_at(db, pond_id))
+  claim miss_none_at(db, pond_id, saved_at(db, pond_id))
+}
+
+// Two lists that have the same rows, in the order of their ids, are the same list.
+proof fn are_saved_rows(db: State, pond_id: Str, rows: [SessionRow]) {
+  require rows.strictly_sorted((a, b) => a.0 < b.0)
+  require are_all_at(db, pond_id, rows)
+  require miss_none_at(db, pond_id, rows)
+  claim identical(rows, saved_at(db, pond_id))
+
+  saved = saved_at(db, pond_id)
+  saved_rows_are_the_ponds(db, pond_id)
+  prove db.sessions.entries().strictly_sorted((a, b) => a.0 < b.0)
+  prove saved.strictly_sorted((a, b) => a.0 < b.0)
+  prove every row in rows { saved.has(row) }
+  prove every row in saved { rows.has(row) }
+  same_members_sorted(rows, saved, (a, b) => a.0 < b.0)
+}
+
+spec fn are_all_at(db: State, pond_id: Str, rows: [SessionRow]) -> Bool {
+  every row in rows {
+    identical(db.sessions.row(row.0), some(row.1)) and is_at(row.1, pond_id)
+  }
+}
+
+spec fn miss_none_at(db: State, pond_id: Str, rows: [SessionRow]) -> Bool {
+  every id: Text {
+    if db.sessions.row(id) is some(stored) and is_at(stored, pond_id) { rows.has((id, stored)) }
+  }
+}
