@@ -1,6 +1,7 @@
 // What the server saves, and the rules that it follows. Rows are held in memory, and each change is
 // synced to a log on disk before the reply is sent.
 part session_rules
+part valid_state
 
 import time
 import unicode
@@ -119,5 +120,17 @@ pub State is saved_state.Stored {
     stay = stay_at_their_ponds(before, after, tx.now)
     kept_stay = tx.keeps_rule("a session stays at its pond, unless it's withdrawn in time", stay)
     proved require kept_stay
+  }
+
+  // A new release tests all the saved rows, with an empty `before`, and doesn't start unless
+  // they're valid. From then on, it's proved that every change keeps them so.
+  fn invariants(before: State, after: State, edit checks: saved_state.Checks) {
+    starts_valid = before.listings.size() > 0 or after.has_valid_rows()
+    checks.guard_rule("names are distinct, and sessions have listed ponds and baits", starts_valid)
+
+    // The prover doesn't get `starts_valid` from `have_passed`, so a test covers the line above.
+    proved require if before.is_valid() and starts_valid and checks.have_passed() {
+      after.is_valid()
+    }
   }
 }

@@ -92,3 +92,27 @@ test "a session stays at its pond, unless it's withdrawn in time" {
   altered = each(session_by("ann", pond_id: "lake"), session_by("ann", at: deadline))
   expect not is_allowed("ann", now: deadline, current => current.sessions.put("1", altered))
 }
+
+// A release that starts on saved rows compares them with an empty State too.
+fn may_start_on(saved: State) -> Bool {
+  var tx = saved_state.fake_tx("ann", Moment.epoch(), Role.secretary.rank())
+  saved_state.run_rules(State {}, saved, edit tx)
+  tx.broken_rule is none
+}
+
+test "saved rows are refused if two baits share a name, though a pond and a bait may" {
+  var saved = sample_state()
+  saved.listings.insert("field", Listing { kind: :pond, name: "corn", note: "" })
+  expect may_start_on(saved)
+  saved.listings.insert("maize", Listing { kind: :bait, name: "corn", note: "" })
+  expect not may_start_on(saved)
+}
+
+test "saved rows aren't valid if a session's pond or bait isn't listed" {
+  (pond_id, bait_id) = each(("sea", "corn"), ("corn", "corn"), ("mill", "fly"), ("mill", "mill"))
+  var saved = sample_state()
+  saved.sessions.insert("2", session_by("bo", "moat", "hemp"))
+  expect saved.has_valid_rows()
+  saved.sessions.insert("3", session_by("bo", pond_id, bait_id))
+  expect not saved.has_valid_rows()
+}
