@@ -83,8 +83,12 @@ fn chart_of(db: State, user: User, pond_id: Str) -> Chart? {
     (result is not none) == access.has_reported(db, user.id, pond_id)
   }
 
+  claim if succeeds and result is some(chart) { is_chart_of(chart, db, pond_id) }
+  claim if db.is_valid() { succeeds }
+
   pooled = try access.pond_sessions(db, user, pond_id)
   trips = pooled.map(it => trip_of(db, user, it))
+  prove identical(trips, trips_at(db, pond_id))
   Chart {
     analysis: verdict.analyze(trips),
     angler_names: Map.of(trips, trip => (trip.angler, account.name_of(db, trip.angler))),
@@ -94,6 +98,9 @@ fn chart_of(db: State, user: User, pond_id: Str) -> Chart? {
 }
 
 fn trip_of(db: State, user: User, pooled: PooledSession) -> Trip {
+  claim succeeds == db.is_listed(:bait, pooled.session.report.bait_id)
+  claim if succeeds { result == saved_trip(db, pooled) }
+
   report = pooled.session.report
   bait = access.listing(db, user, :bait, report.bait_id).name
   Trip { angler: pooled.angler_id, bait, hours: report.hours, fish: report.fish }
@@ -107,3 +114,37 @@ fn summarize(chart: Chart) -> Summary {
     session_count: chart.session_count,
   }
 }
+
+// ## What the claims mean
+
+pub spec fn is_chart_of(chart: Chart, db: State, pond_id: Str) -> Bool {
+  trips = trips_at(db, pond_id)
+  verdict.is_analysis_of(chart.analysis, trips)
+    and are_names_of(chart.angler_names, db, trips)
+    and chart.session_count == trips.size
+    and tally.is_total_of(chart.total, trips)
+}
+
+spec fn are_names_of(names: Map<Text, Text>, db: State, trips: [Trip]) -> Bool {
+  (every trip in trips { names.get(trip.angler) == angler_name(db, trip.angler) })
+    and every id, _ in names {
+      any trip in trips { trip.angler == id }
+    }
+}
+
+pub spec fn trips_at(db: State, pond_id: Str) -> [Trip] {
+  access.sessions_at(db, pond_id).map(pooled => saved_trip(db, pooled))
+}
+
+spec fn saved_trip(db: State, pooled: PooledSession) -> Trip {
+  Trip {
+    angler: pooled.angler_id,
+    bait: bait_name(db, pooled.session.report.bait_id),
+    hours: pooled.session.report.hours,
+    fish: pooled.session.report.fish,
+  }
+}
+
+pub spec fn bait_name(db: State, id: Str) -> Text { db.listings.row(id)?.name else "" }
+
+spec fn angler_name(db: State, id: Str) -> Text { db.names.row(id) else "" }

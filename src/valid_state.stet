@@ -26,7 +26,7 @@ spec fn State.has_listed_sessions(self) -> Bool {
   }
 }
 
-fn State.is_listed(self, kind: Kind, id: Str) -> Bool { @listings.get(id)?.kind == kind }
+pub fn State.is_listed(self, kind: Kind, id: Str) -> Bool { @listings.get(id)?.kind == kind }
 
 // ## Testing the rows that a release starts with
 

@@ -12,16 +12,7 @@ pub type Verdict = no_leader | recommended(bait: Text) | luck_or_skill(bait: Tex
 pub data Analysis { everyone: Count, recounts: List<Recount>, verdict: Verdict }
 
 pub fn analyze(trips: [Trip]) -> Analysis {
-  claim is_count_of(result.everyone, trips, none) and are_recounts_of(result.recounts, trips)
-  claim every bait: Text {
-    (result.verdict == :recommended(bait))
-      == (leads(trips, bait, none) and always_leads(trips, bait))
-  }
-
-  claim every bait: Text {
-    (result.verdict == :luck_or_skill(bait))
-      == (leads(trips, bait, none) and not always_leads(trips, bait))
-  }
+  claim is_analysis_of(result, trips)
 
   // The club never recommends a bait on one person's word: whoever you pick, someone else has
   // caught a fish on it.
@@ -85,6 +76,22 @@ fn is_faster(a: Tally, b: Tally) -> Bool {
 
 // ## What the claims mean
 
+pub spec fn is_analysis_of(analysis: Analysis, trips: [Trip]) -> Bool {
+  is_count_of(analysis.everyone, trips, none)
+    and are_recounts_of(analysis.recounts, trips)
+    and is_verdict_on(analysis.verdict, trips)
+}
+
+pub spec fn is_verdict_on(verdict: Verdict, trips: [Trip]) -> Bool {
+  (every bait: Text {
+    (verdict == :recommended(bait)) == (leads(trips, bait, none) and always_leads(trips, bait))
+  })
+    and every bait: Text {
+      (verdict == :luck_or_skill(bait))
+        == (leads(trips, bait, none) and not always_leads(trips, bait))
+    }
+}
+
 // The bait has caught a fish, and has more fish per hour than every other that was fished.
 spec fn leads(trips: [Trip], bait: Text, left_out: Text?) -> Bool {
   fish_on(trips, bait, left_out) > 0 and every rival in trips {
@@ -99,7 +106,7 @@ spec fn always_leads(trips: [Trip], bait: Text) -> Bool {
   every trip in trips { leads(trips, bait, trip.angler) }
 }
 
-spec fn is_count_of(found: Count, trips: [Trip], left_out: Text?) -> Bool {
+pub spec fn is_count_of(found: Count, trips: [Trip], left_out: Text?) -> Bool {
   tally.are_tallies_of(found.tallies, trips, left_out)
     and every bait: Text { (found.leader == bait) == leads(trips, bait, left_out) }
 }
