@@ -11,6 +11,15 @@ import ./state { Kind, Listing, Session, State }
 
 // Everyone in the club may read the lists of ponds and baits. Each comes with its id.
 pub fn listings(db: State, _user: User, kind: Kind) -> List<(Text, Listing)> {
+  claim every row in result { db.listings.row(row.0) == row.1 and row.1.kind == kind }
+  claim every id: Text {
+    if db.is_listed(kind, id) {
+      any row in result { row.0 == id }
+    }
+  }
+
+  claim result.all_distinct(row => row.0)
+
   db.listings.all().to_list().filter(((_, listing)) => listing.kind == kind)
 }
 

@@ -1,4 +1,6 @@
 // What the club has found at each pond, for the anglers who have reported a session there.
+part pond_claims
+
 import fields
 import time
 import extra/text_order
@@ -41,17 +43,42 @@ pub LoggedSession is fields.Fields
 
 // A retired pond can't be unlocked any more, so it's only listed for those who have fished it.
 export query cards(user: User, db: State) -> List<PondCard> {
-  var found = access.listings(db, user, :pond).map(((id, saved)) => PondCard {
-    listing: Listing(id, saved),
-    summary: chart_of(db, user, id).map(summarize),
-  })
+  claim if db.is_valid() { succeeds }
+  claim if succeeds {
+    every card in result {
+      is_as_listed(card.listing, db) and sums_up_its_pond(card, db, user.id)
+    }
+  }
+
+  claim if succeeds {
+    every id: Text {
+      is_on_first_screen(db, user.id, id) == any card in result { card.listing.id == id }
+    }
+  }
+
+  claim if succeeds { result.all_distinct(card => card.listing.id) }
+
+  ponds = access.listings(db, user, :pond)
+  var found = ponds.map(((id, saved)) => card_of(db, user, id, saved))
+  prove every i in 0..ponds.size { found[i].listing.id == ponds[i].0 }
 
   found.retain(card => card.summary is not none or not card.listing.is_retired)
-  text_order.sort_by(edit found, card => card.listing.details.name)
+  found.sort_by(card => text_order.sort_key(card.listing.details.name))
   found
 }
 
 export query one(user: User, db: State, pond_id: Text) -> Pond {
+  claim if db.is_valid() { succeeds == db.is_listed(:pond, pond_id) }
+  claim if succeeds {
+    result.listing.id == pond_id and is_as_listed(result.listing, db)
+  }
+
+  claim if succeeds {
+    (result.chart is not none) == access.has_reported(db, user.id, pond_id)
+  }
+
+  claim if succeeds and result.chart is some(chart) { is_chart_of(chart, db, pond_id) }
+
   Pond {
     listing: Listing(pond_id, access.listing(db, user, :pond, pond_id)),
     chart: chart_of(db, user, pond_id),
@@ -60,6 +87,10 @@ export query one(user: User, db: State, pond_id: Text) -> Pond {
 
 // The sessions behind a chart, with the latest report first. It's empty while the chart is locked.
 export query log(user: User, db: State, pond_id: Text) -> List<LoggedSession> {
+  claim if db.is_valid() { succeeds }
+  claim if not access.has_reported(db, user.id, pond_id) { succeeds and result.is_empty() }
+  claim if succeeds and access.has_reported(db, user.id, pond_id) { is_log_of(result, db, pond_id) }
+
   var logged = List<LoggedSession>()
   for pooled in access.pond_sessions(db, user, pond_id) else [] {
     Trip { angler, bait, hours, fish } = trip_of(db, user, pooled)
@@ -76,6 +107,15 @@ export query log(user: User, db: State, pond_id: Text) -> List<LoggedSession> {
   }
 
   logged.reversed()
+}
+
+fn card_of(db: State, user: User, id: Str, saved: state.Listing) -> PondCard {
+  claim if db.is_valid() { succeeds }
+  claim if succeeds {
+    result.listing == Listing(id, saved) and sums_up_its_pond(result, db, user.id)
+  }
+
+  PondCard { listing: Listing(id, saved), summary: chart_of(db, user, id).map(summarize) }
 }
 
 fn chart_of(db: State, user: User, pond_id: Str) -> Chart? {
@@ -114,37 +154,3 @@ fn summarize(chart: Chart) -> Summary {
     session_count: chart.session_count,
   }
 }
-
-// ## What the claims mean
-
-pub spec fn is_chart_of(chart: Chart, db: State, pond_id: Str) -> Bool {
-  trips = trips_at(db, pond_id)
-  verdict.is_analysis_of(chart.analysis, trips)
-    and are_names_of(chart.angler_names, db, trips)
-    and chart.session_count == trips.size
-    and tally.is_total_of(chart.total, trips)
-}
-
-spec fn are_names_of(names: Map<Text, Text>, db: State, trips: [Trip]) -> Bool {
-  (every trip in trips { names.get(trip.angler) == angler_name(db, trip.angler) })
-    and every id, _ in names {
-      any trip in trips { trip.angler == id }
-    }
-}
-
-pub spec fn trips_at(db: State, pond_id: Str) -> [Trip] {
-  access.sessions_at(db, pond_id).map(pooled => saved_trip(db, pooled))
-}
-
-spec fn saved_trip(db: State, pooled: PooledSession) -> Trip {
-  Trip {
-    angler: pooled.angler_id,
-    bait: bait_name(db, pooled.session.report.bait_id),
-    hours: pooled.session.report.hours,
-    fish: pooled.session.report.fish,
-  }
-}
-
-pub spec fn bait_name(db: State, id: Str) -> Text { db.listings.row(id)?.name else "" }
-
-spec fn angler_name(db: State, id: Str) -> Text { db.names.row(id) else "" }

@@ -1,0 +1,80 @@
+// What the claims in ponds.stet mean. None of this runs, and it calls none of that code.
+part of ponds
+
+pub spec fn is_chart_of(chart: Chart, db: State, pond_id: Str) -> Bool {
+  trips = trips_at(db, pond_id)
+  verdict.is_analysis_of(chart.analysis, trips)
+    and are_names_of(chart.angler_names, db, trips)
+    and chart.session_count == trips.size
+    and tally.is_total_of(chart.total, trips)
+}
+
+spec fn sums_up_its_pond(card: PondCard, db: State, angler_id: Str) -> Bool {
+  (card.summary is not none) == access.has_reported(db, angler_id, card.listing.id)
+    and if card.summary is some(summary) { is_summary_of(summary, db, card.listing.id) }
+}
+
+spec fn is_summary_of(summary: Summary, db: State, pond_id: Str) -> Bool {
+  opaque
+  trips = trips_at(db, pond_id)
+  verdict.is_verdict_on(summary.verdict, trips)
+    and verdict.is_count_of(summary.everyone, trips, none)
+    and summary.session_count == trips.size
+    and any names: Map<Text, Text> {
+      are_names_of(names, db, trips) and summary.angler_count == names.size
+    }
+}
+
+spec fn is_on_first_screen(db: State, angler_id: Str, pond_id: Str) -> Bool {
+  db.listings.row(pond_id) is some(saved)
+    and saved.kind == :pond
+    and (not saved.is_retired or access.has_reported(db, angler_id, pond_id))
+}
+
+spec fn is_as_listed(listing: Listing, db: State) -> Bool {
+  db.listings.row(listing.id) is some(saved)
+    and saved.kind == :pond
+    and listing == Listing(listing.id, saved)
+}
+
+spec fn is_log_of(log: [LoggedSession], db: State, pond_id: Str) -> Bool {
+  sessions = access.sessions_at(db, pond_id)
+  log.size == sessions.size and every i in 0..log.size {
+    log[log.size - 1 - i].number == i + 1 and shows(log[log.size - 1 - i], db, sessions[i])
+  }
+}
+
+spec fn shows(logged: LoggedSession, db: State, pooled: PooledSession) -> Bool {
+  report = pooled.session.report
+  logged.angler == angler_name(db, pooled.angler_id)
+    and logged.bait == bait_name(db, report.bait_id)
+    and logged.day == report.day
+    and logged.hours == report.hours
+    and logged.fish == report.fish
+    and logged.note == report.note
+    and logged.is_corrected == pooled.session.is_corrected
+}
+
+spec fn are_names_of(names: Map<Text, Text>, db: State, trips: [Trip]) -> Bool {
+  (every trip in trips { names.get(trip.angler) == angler_name(db, trip.angler) })
+    and every id, _ in names {
+      any trip in trips { trip.angler == id }
+    }
+}
+
+pub spec fn trips_at(db: State, pond_id: Str) -> [Trip] {
+  access.sessions_at(db, pond_id).map(pooled => saved_trip(db, pooled))
+}
+
+spec fn saved_trip(db: State, pooled: PooledSession) -> Trip {
+  Trip {
+    angler: pooled.angler_id,
+    bait: bait_name(db, pooled.session.report.bait_id),
+    hours: pooled.session.report.hours,
+    fish: pooled.session.report.fish,
+  }
+}
+
+pub spec fn bait_name(db: State, id: Str) -> Text { db.listings.row(id)?.name else "" }
+
+spec fn angler_name(db: State, id: Str) -> Text { db.names.row(id) else "" }
