@@ -93,7 +93,7 @@ pub spec fn is_verdict_on(verdict: Verdict, trips: [Trip]) -> Bool {
 }
 
 // The bait has caught a fish, and has more fish per hour than every other that was fished.
-spec fn leads(trips: [Trip], bait: Text, left_out: Text?) -> Bool {
+pub spec fn leads(trips: [Trip], bait: Text, left_out: Text?) -> Bool {
   fish_on(trips, bait, left_out) > 0 and every rival in trips {
     if rival.bait != bait and left_out != rival.angler {
       fish_on(trips, bait, left_out) * time_on(trips, rival.bait, left_out)

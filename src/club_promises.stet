@@ -1,0 +1,94 @@
+// The brief's rules, proved of what the queries return. They speak only of the saved sessions and
+// their ids, so they'd fail if two baits or two anglers were taken for one. None of this runs.
+part proofs/club_promises
+
+import server/backend { User }
+import ./access { PooledSession, sessions_at }
+import ./ponds { Chart, bait_name }
+import ./state { State }
+import ./tally
+import ./verdict { Count }
+
+// Every session's bait has a bar, which has all the hours that were reported for it there. That's
+// so with everyone counted, and again with each angler left out.
+pub proof fn empty_sessions_add_their_hours(user: User, db: State, pond_id: Text, chart: Chart) {
+  require db.is_valid()
+  require ponds.one(user, db, pond_id) returns pond and identical(pond.chart, some(chart))
+  claim has_all_hours(chart.analysis.everyone, db, pond_id, none)
+  claim every recount in chart.analysis.recounts {
+    has_all_hours(recount.count, db, pond_id, recount.left_out)
+  } by {
+    count_has_all_hours(recount.count, db, pond_id, recount.left_out)
+  }
+
+  count_has_all_hours(chart.analysis.everyone, db, pond_id, none)
+}
+
+// A bait is recommended exactly when it leads outright, and still does whoever is left out.
+pub proof fn no_recommendation_rests_on_one_angler(
+  user: User,
+  db: State,
+  pond_id: Text,
+  chart: Chart,
+  bait_id: Text,
+) {
+  require db.is_valid() and db.is_listed(:bait, bait_id)
+  require ponds.one(user, db, pond_id) returns pond and identical(pond.chart, some(chart))
+  claim (chart.analysis.verdict == :recommended(bait_name(db, bait_id)))
+    == stays_on_top(sessions_at(db, pond_id), bait_id)
+
+  verdict_goes_by_id(chart.analysis.verdict, db, pond_id, bait_id)
+}
+
+pub proof fn a_card_has_its_charts_verdict(user: User, db: State, pond_id: Text) {
+  claim if ponds.cards(user, db) returns cards and ponds.one(user, db, pond_id) returns pond {
+    every card in cards {
+      if card.listing.id == pond_id { card.summary?.verdict == pond.chart?.analysis.verdict }
+    }
+  }
+}
+
+// ## What the claims mean
+
+spec fn has_all_hours(count: Count, db: State, pond_id: Str, left_out: Text?) -> Bool {
+  sessions = sessions_at(db, pond_id)
+  every pooled in sessions {
+    bait_id = pooled.session.report.bait_id
+    left_out == pooled.angler_id
+      or (count.tallies.get(bait_name(db, bait_id)) is some(bar)
+        and bar.hours.units == hours_with(sessions, bait_id, left_out)
+        and bar.fish == fish_with(sessions, bait_id, left_out))
+  }
+}
+
+spec fn stays_on_top(sessions: [PooledSession], bait_id: Text) -> Bool {
+  is_on_top(sessions, bait_id, none)
+    and every pooled in sessions { is_on_top(sessions, bait_id, pooled.angler_id) }
+}
+
+spec fn is_on_top(sessions: [PooledSession], bait_id: Text, left_out: Text?) -> Bool {
+  fish_with(sessions, bait_id, left_out) > 0 and every pooled in sessions {
+    rival_id = pooled.session.report.bait_id
+    if rival_id != bait_id and left_out != pooled.angler_id {
+      fish_with(sessions, bait_id, left_out) * hours_with(sessions, rival_id, left_out)
+        > fish_with(sessions, rival_id, left_out) * hours_with(sessions, bait_id, left_out)
+    }
+  }
+}
+
+// In hundredths of an hour. It doesn't look at the fish.
+spec fn hours_with(sessions: [PooledSession], bait_id: Text, left_out: Text?) -> Int {
+  sessions.sum(it => if is_counted(it, bait_id, left_out) {
+    it.session.report.hours.units
+  } else {
+    0
+  })
+}
+
+spec fn fish_with(sessions: [PooledSession], bait_id: Text, left_out: Text?) -> Int {
+  sessions.sum(it => if is_counted(it, bait_id, left_out) { it.session.report.fish } else { 0 })
+}
+
+spec fn is_counted(pooled: PooledSession, bait_id: Text, left_out: Text?) -> Bool {
+  pooled.session.report.bait_id == bait_id and left_out != pooled.angler_id
+}
