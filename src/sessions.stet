@@ -43,6 +43,19 @@ export query mine(user: User, now: Now, db: State) -> Logbook {
 }
 
 export mutation add(user: User, edit db: State, edit tx: Tx, pond_id: Text, report: Report) {
+  // The rules would all hold if every report were refused, or if the empty ones were dropped.
+  claim succeeds
+    == (takes_sessions(old db, :pond, pond_id)
+      and takes_sessions(old db, :bait, report.bait_id)
+      and state.has_begun(report.day, tx.now))
+  claim if succeeds {
+    any id: Text {
+      (old db).sessions.row(id) is none
+        and db.sessions.differs_only_at((old db).sessions, id)
+        and saved_by(db, tx.user_id, id) == Session { pond_id, report, reported_at: tx.now }
+    }
+  }
+
   check_in_use(db, user, :pond, pond_id)
   check_in_use(db, user, :bait, report.bait_id)
   check_day(report, tx.now)
@@ -57,6 +70,21 @@ export mutation correct(
   id: Text,
   change: Edit<Report>,
 ) -> Report {
+  claim succeeds
+    == (saved_by(old db, user.id, id) is some(was)
+      and change.over(was.report) returns typed
+      and (typed == was.report or may_correct(old db, was.report, typed, tx.now)))
+  claim if succeeds {
+    saved_by(old db, user.id, id) is some(was)
+      and result == change.over(was.report)
+      and db.sessions.differs_only_at((old db).sessions, id)
+      and if result == was.report {
+        identical(db, old db)
+      } else {
+        saved_by(db, tx.user_id, id) == Session { ..was, report: result, is_corrected: true }
+      }
+  }
+
   saved = access.own_session(db, user, id)
   report = change.over(saved.report)
   if report == saved.report { return report }
@@ -68,6 +96,14 @@ export mutation correct(
 }
 
 export mutation withdraw(user: User, edit db: State, edit tx: Tx, id: Text, seen: Seen<Report>) {
+  claim succeeds
+    == (saved_by(old db, user.id, id) is some(was)
+      and tx.now < was.reported_at + 48h
+      and seen.value == was.report)
+  claim if succeeds {
+    db.sessions.row(id) is none and db.sessions.differs_only_at((old db).sessions, id)
+  }
+
   saved = access.own_session(db, user, id)
   if not state.can_be_withdrawn(saved, tx.now) {
     fail calls.forbidden(
@@ -91,4 +127,19 @@ fn check_day(report: Report, now: Moment) {
   if not state.has_begun(report.day, now) {
     fail calls.invalid("That day hasn't come yet.", field: "day")
   }
+}
+
+// ## What the claims mean
+
+spec fn saved_by(db: State, angler_id: Str, id: Str) -> Session? {
+  copy try (try db.sessions.row(id)).read(private_rows.read_as(angler_id))
+}
+
+spec fn may_correct(db: State, was: Report, typed: Report, now: Moment) -> Bool {
+  (typed.bait_id == was.bait_id or takes_sessions(db, :bait, typed.bait_id))
+    and state.has_begun(typed.day, now)
+}
+
+spec fn takes_sessions(db: State, kind: Kind, id: Str) -> Bool {
+  db.listings.row(id) is some(listing) and listing.kind == kind and not listing.is_retired
 }

@@ -84,6 +84,12 @@ test "no session is in the future" {
   expect not is_allowed("bo", current => current.sessions.put("2", tomorrows))
 }
 
+test "a day begins when it does in the zone that's furthest ahead" {
+  tomorrow = time.date(Moment.epoch() + 24h)
+  expect has_begun(tomorrow, Moment.epoch() + 10h)
+  expect not has_begun(tomorrow, Moment.epoch() + 10h - 1ms)
+}
+
 test "a session stays at its pond, unless it's withdrawn in time" {
   deadline = Moment.epoch() + 48h
   expect is_allowed("ann", now: deadline - 1ms, current => current.sessions.remove("1"))
