@@ -51,6 +51,15 @@ pub fn own_session(db: State, user: User, id: Str) -> Session {
 
 // Each comes with its id.
 pub fn own_sessions(db: State, user: User) -> List<(Text, Session)> {
+  claim every row in result { saved_by(db, user.id, row.0) == row.1 }
+  claim every id: Text {
+    if saved_by(db, user.id, id) is not none {
+      any row in result { row.0 == id }
+    }
+  }
+
+  claim result.all_distinct(row => row.0)
+
   rows = db.sessions.all_with_key(it => it.angler, user.id).to_list()
   rows.filter_map(((id, stored)) => (id, copy try own(user, stored)))
 }
@@ -132,4 +141,10 @@ pub spec fn has_reported(db: State, angler_id: Str, pond_id: Str) -> Bool {
     db.sessions.row(id) is some(stored)
       and stored.read(private_rows.read_as(angler_id))?.pond_id == pond_id
   }
+}
+
+// The session with that id, if it's this angler's.
+pub spec fn saved_by(db: State, angler_id: Str, id: Str) -> Session? {
+  stored = try db.sessions.row(id)
+  copy try stored.read(private_rows.read_as(angler_id))
 }

@@ -4,7 +4,7 @@ import fields
 import server/backend { Now, Tx, User }
 import server/private_rows { Private }
 import ../share/withdrawing { hours_to_withdraw }
-import ./access
+import ./access { saved_by }
 import ./state { Kind, Session, State }
 import ./tally { Tally }
 
@@ -26,6 +26,21 @@ pub Entry is fields.Fields
 pub data Logbook { entries: List<Entry>, total: Tally }
 
 export query mine(user: User, now: Now, db: State) -> Logbook {
+  claim if db.is_valid() { succeeds }
+  claim if succeeds {
+    every entry in result.entries { is_own_entry(entry, db, user.id) }
+  }
+
+  claim if succeeds {
+    every id: Text {
+      if saved_by(db, user.id, id) is not none {
+        any entry in result.entries { entry.id == id }
+      }
+    }
+  }
+
+  claim if succeeds { result.entries.all_distinct(entry => entry.id) }
+
   var logbook = Logbook { entries: [], total: Tally {} }
   for (id, session) in access.own_sessions(db, user).reversed() {
     logbook.total.add(session.report.hours, session.report.fish)
@@ -131,8 +146,12 @@ fn check_day(report: Report, now: Moment) {
 
 // ## What the claims mean
 
-spec fn saved_by(db: State, angler_id: Str, id: Str) -> Session? {
-  copy try (try db.sessions.row(id)).read(private_rows.read_as(angler_id))
+spec fn is_own_entry(entry: Entry, db: State, angler_id: Str) -> Bool {
+  saved_by(db, angler_id, entry.id) is some(session)
+    and entry.pond_id == session.pond_id
+    and entry.report == session.report
+    and db.listings.row(session.pond_id)?.name == entry.pond
+    and db.listings.row(session.report.bait_id)?.name == entry.bait
 }
 
 spec fn may_correct(db: State, was: Report, typed: Report, now: Moment) -> Bool {
