@@ -132,7 +132,7 @@ spec fn saved_at(db: State, pond_id: Str) -> [SessionRow] {
   db.sessions.entries().filter(row => is_at(row.1, pond_id))
 }
 
-spec fn is_at(stored: Private<Session>, pond_id: Str) -> Bool {
+pub spec fn is_at(stored: Private<Session>, pond_id: Str) -> Bool {
   stored.read(private_rows.read_as(stored.owner))?.pond_id == pond_id
 }
 

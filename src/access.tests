@@ -62,6 +62,23 @@ test "nobody learns what was caught at a pond that they haven't fished" with sce
   )
 }
 
+test "nobody learns whether anyone has been to a pond that they haven't fished" with scenarios {
+  set_time_limit(5m)
+  two_worlds.run(
+    play,
+    worlds => {
+      (club, ann, bo) = (new_club(), joined("ann"), joined("bo"))
+      go_fishing(bo, club.lake, club.corn, hours: 1, fish: 1)
+      _ = worlds.secretly(
+        owner: ann,
+        outsiders: [bo, club.secretary],
+        () => ann.post_call(Server.sessions.add(club.mill, report_of(club.corn, 2, 9))),
+      )
+    },
+    except: ["POST /_calls/sessions/add"],
+  )
+}
+
 // List what a lower role may use after `except`, so that a route that's added later is refused too.
 const only_for_admins = """
   /_calls/people/* except /_calls/people/list /_calls/people/invite /_calls/people/withdraw

@@ -15,6 +15,7 @@ import server/saved_state
 import ./access
 import ./club_promises  // so that a release proves them
 import ./people
+import ./privacy  // likewise
 import ./routes
 import ./state { database }
 

@@ -5,10 +5,11 @@ import fields
 import time
 import extra/text_order
 import server/backend { User }
+import server/store
 import ./access { PooledSession }
 import ./account
 import ./listings { Listing }
-import ./state { State }
+import ./state { State, UserName }
 import ./tally { Hours, Tally, Trip }
 import ./verdict { Analysis, Count, Verdict }
 
@@ -59,12 +60,9 @@ export query cards(user: User, db: State) -> List<PondCard> {
   claim if succeeds { result.all_distinct(card => card.listing.id) }
 
   ponds = access.listings(db, user, :pond)
-  var found = ponds.map(((id, saved)) => card_of(db, user, id, saved))
+  found = ponds.map(((id, saved)) => card_of(db, user, id, saved))
   prove every i in 0..ponds.size { found[i].listing.id == ponds[i].0 }
-
-  found.retain(card => card.summary is not none or not card.listing.is_retired)
-  found.sort_by(card => text_order.sort_key(card.listing.details.name))
-  found
+  for_first_screen(found)
 }
 
 export query one(user: User, db: State, pond_id: Text) -> Pond {
@@ -109,7 +107,13 @@ export query log(user: User, db: State, pond_id: Text) -> List<LoggedSession> {
   logged.reversed()
 }
 
-fn card_of(db: State, user: User, id: Str, saved: state.Listing) -> PondCard {
+fn for_first_screen(take found: List<PondCard>) -> List<PondCard> {
+  found.retain(card => card.summary is not none or not card.listing.is_retired)
+  found.sort_by(card => text_order.sort_key(card.listing.details.name))
+  found
+}
+
+pub fn card_of(db: State, user: User, id: Str, saved: state.Listing) -> PondCard {
   claim if db.is_valid() { succeeds }
   claim if succeeds {
     result.listing == Listing(id, saved) and sums_up_its_pond(result, db, user.id)
@@ -126,12 +130,24 @@ fn chart_of(db: State, user: User, pond_id: Str) -> Chart? {
   claim if succeeds and result is some(chart) { is_chart_of(chart, db, pond_id) }
   claim if db.is_valid() { succeeds }
 
+  // Nothing else in the State goes into it, not even into the order of its baits or anglers.
+  claim if succeeds and result is some(chart) {
+    any trips: List<Trip> {
+      identical(trips, trips_at(db, pond_id)) and identical(chart, chart_from(trips, db.names))
+    }
+  }
+
   pooled = try access.pond_sessions(db, user, pond_id)
   trips = pooled.map(it => trip_of(db, user, it))
   prove identical(trips, trips_at(db, pond_id))
+  chart_from(trips, db.names)
+}
+
+// This isn't given the State, so it can't see another pond's sessions.
+fn chart_from(trips: [Trip], names: store.Table<Text, UserName>) -> Chart {
   Chart {
     analysis: verdict.analyze(trips),
-    angler_names: Map.of(trips, trip => (trip.angler, account.name_of(db, trip.angler))),
+    angler_names: Map.of(trips, trip => (trip.angler, Text(names.get(trip.angler) else ""))),
     session_count: trips.size,
     total: tally.total_of(trips),
   }

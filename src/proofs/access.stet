@@ -21,6 +21,23 @@ proof fn are_saved_rows(db: State, pond_id: Str, rows: [SessionRow]) {
   same_members_sorted(rows, saved, (a, b) => a.0 < b.0)
 }
 
+pub proof fn same_rows_give_same_sessions(db: State, other: State, pond_id: Str) {
+  require keeps_rows_at(db, other, pond_id) and keeps_rows_at(other, db, pond_id)
+  claim identical(sessions_at(db, pond_id), sessions_at(other, pond_id))
+
+  saved_rows_are_the_ponds(db, pond_id)
+  prove db.sessions.entries().strictly_sorted((a, b) => a.0 < b.0)
+  are_saved_rows(other, pond_id, saved_at(db, pond_id))
+}
+
+spec fn keeps_rows_at(db: State, other: State, pond_id: Str) -> Bool {
+  every id: Text {
+    if db.sessions.row(id) is some(stored) and is_at(stored, pond_id) {
+      identical(other.sessions.row(id), some(stored))
+    }
+  }
+}
+
 spec fn are_all_at(db: State, pond_id: Str, rows: [SessionRow]) -> Bool {
   every row in rows {
     identical(db.sessions.row(row.0), some(row.1)) and is_at(row.1, pond_id)

@@ -1,0 +1,33 @@
+part of privacy
+
+spec fn looks_the_same(db: State, other: State, user: User, pond_id: Str) -> Bool {
+  has_reported(db, user.id, pond_id) == has_reported(other, user.id, pond_id)
+    and if has_reported(db, user.id, pond_id) {
+      identical(access.sessions_at(db, pond_id), access.sessions_at(other, pond_id))
+        and identical(ponds.trips_at(db, pond_id), ponds.trips_at(other, pond_id))
+    }
+}
+
+proof fn sees_the_same(db: State, other: State, user: User, locked_id: Str, asked_id: Str) {
+  require differ_only_at_locked_pond(db, other, user, locked_id)
+  claim looks_the_same(db, other, user, asked_id)
+
+  if asked_id != locked_id { access.same_rows_give_same_sessions(db, other, asked_id) }
+}
+
+proof fn same_card(
+  db: State,
+  other: State,
+  user: User,
+  locked_id: Str,
+  id: Str,
+  saved: state.Listing,
+) {
+  require differ_only_at_locked_pond(db, other, user, locked_id)
+  claim if ponds.card_of(db, user, id, saved) returns card
+      and ponds.card_of(other, user, id, saved) returns other_card {
+    identical(card, other_card)
+  }
+
+  sees_the_same(db, other, user, locked_id, id)
+}
