@@ -1,7 +1,9 @@
+import tasks
 import test_tabs { css }
 import server/scenarios { TestClient, anonymous }
 import ./account { joined, signed_in }
 import ./main { play }
+import ./people { invited }
 
 with scenarios
 
@@ -39,6 +41,24 @@ test "a name can't be on one list twice in any spelling" {
       and e.message == "Bread is already on the list."
     _ = admin.send(Server.listings.add(:pond, Details { name: "Bread" }))
     expect names(admin, :bait) == ["Bread"] and names(admin, :pond) == ["Bread"]
+  })
+}
+
+test "when two secretaries take one name at once, just one gets it" {
+  play(() => {
+    (admin, (clerk, _)) = (signed_in("admin"), invited("clerk", :secretary))
+    (maize, corn) = (Details { name: "Maize" }, Details { name: "Corn" })
+    id = admin.send(Server.listings.add(:bait, maize))
+    simulate(only: [], () => {
+      replies = tasks.map_index(2, i => match i {
+        0 => admin.post_call(Server.listings.update(id, Edit.of(maize, corn)))
+        else => clerk.post_call(Server.listings.add(:bait, corn))
+      })
+
+      expect replies.count(reply => reply.status() == 200) == 1
+      expect replies.count(reply => reply.contains("Corn is already on the list.")) == 1
+      expect names(admin, :bait).count(name => name == "Corn") == 1
+    })
   })
 }
 

@@ -1,3 +1,4 @@
+import tasks
 import server/scenarios { TestClient, anonymous, kill, start, wait }
 import ./account { joined }
 import ./club { date, go_fishing, new_club, report_of }
@@ -104,6 +105,25 @@ test "a screen that's out of date can't overwrite or withdraw a corrected sessio
     expect correct_fish(ann, stale, 5) fails e and e.code == "changed_elsewhere"
     expect take_back(ann, stale) fails e and e.code == "changed_elsewhere"
     expect latest_entry(ann).report.fish == 4
+  })
+}
+
+test "when a session is corrected and withdrawn at once, just one of those is saved" {
+  play(() => {
+    (club, ann) = (new_club(), joined("ann"))
+    go_fishing(ann, club.mill, club.corn, hours: 3, fish: 0)
+    Entry { id, report, .. } = latest_entry(ann)
+    typed = Report { ..report, fish: 2 }
+    simulate(only: [], () => {
+      were_saved = tasks.map_index(2, i => match i {
+        0 => ann.post_call(Server.sessions.correct(id, Edit.of(report, typed))).status() == 200
+        else => ann.post_call(Server.sessions.withdraw(id, Seen.of(report))).status() == 200
+      })
+
+      left = ann.send(Server.sessions.mine()).entries.map(entry => entry.report)
+      expect were_saved[0] != were_saved[1]
+      expect if were_saved[0] { left == [typed] } else { left.is_empty() }
+    })
   })
 }
 
