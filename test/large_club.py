@@ -71,24 +71,31 @@ def invite(admin, name, log):
 def totals_and_leader(sessions):
     totals = {}
     for session in sessions:
-        fish, hours = totals.get(session.bait, (0, 0))
-        totals[session.bait] = (fish + session.fish, hours + session.hours)
-    rates = sorted(((fish / hours, bait) for bait, (fish, hours) in totals.items()), reverse=True)
+        total = totals.setdefault(session.bait, {"fish": 0, "hours": 0, "empty_hours": 0})
+        total["fish"] += session.fish
+        total["hours"] += session.hours
+        total["empty_hours"] += 0 if session.fish else session.hours
+    rates = sorted(((it["fish"] / it["hours"], bait) for bait, it in totals.items()), reverse=True)
     return totals, rates[0][1] if rates[0][0] > rates[1][0] else None
 
 
-def check_count(count, sessions):
-    totals = {bait: (tally["fish"], tally["hours"]) for bait, tally in count["tallies"].items()}
-    assert (totals, count.get("leader")) == totals_and_leader(sessions)
+def checked_leader(count, sessions):
+    totals, leader = totals_and_leader(sessions)
+    assert (count["tallies"], count.get("leader")) == (totals, leader)
+    return leader
 
 
-def check_chart(chart, sessions):
+def checked_verdict(chart, sessions):
     analysis = chart["analysis"]
-    check_count(analysis["everyone"], sessions)
+    leader, kind = checked_leader(analysis["everyone"], sessions), "recommended"
     assert len(analysis["recounts"]) == ANGLERS
     for recount in analysis["recounts"]:
         left_out = chart["angler_names"][recount["left_out"]]
-        check_count(recount["count"], [it for it in sessions if it.angler != left_out])
+        rest = [it for it in sessions if it.angler != left_out]
+        if checked_leader(recount["count"], rest) != leader:
+            kind = "luck_or_skill"
+    assert analysis["verdict"] == {kind: leader}
+    return analysis["verdict"]
 
 
 def play(log):
@@ -116,15 +123,17 @@ def play(log):
     with ThreadPoolExecutor(8) as pool:
         list(pool.map(report, sessions))
 
-    reader = cookies["angler0"]
+    reader, verdicts = cookies["angler0"], {}
     for pond in ponds:
         there = [it for it in sessions if it.pond == pond]
-        check_chart(call(reader, "ponds/one", pond_id=pond)["chart"], there)
+        verdicts[pond] = checked_verdict(call(reader, "ponds/one", pond_id=pond)["chart"], there)
         assert len(call(reader, "ponds/log", pond_id=pond)) == len(there)
 
     start = time.monotonic()
-    assert len(call(reader, "ponds/cards")) == PONDS
+    cards = call(reader, "ponds/cards")
     print(f"Summing up {SESSIONS} sessions took {time.monotonic() - start:.2f} s.")
+    assert len(cards) == PONDS
+    assert {card["listing"]["id"]: card["summary"]["verdict"] for card in cards} == verdicts
 
 
 def main():
