@@ -92,7 +92,6 @@ pub fn pond_sessions(db: State, user: User, pond_id: Str) -> List<PooledSession>
   }
 
   rows = rows_at(db, pond_id)
-  proof saved_rows_are_the_ponds(db, pond_id)
   if not rows.any(row => row.1.owner == user.id) { return none }
   rows.map(row => pool(row.1))
 }

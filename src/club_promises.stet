@@ -21,6 +21,7 @@ pub proof fn empty_sessions_add_their_hours(user: User, db: State, pond_id: Text
     count_has_all_hours(recount.count, db, pond_id, recount.left_out)
   }
 
+  // Everyone's count is one that leaves nobody out.
   count_has_all_hours(chart.analysis.everyone, db, pond_id, none)
 }
 

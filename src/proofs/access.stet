@@ -1,10 +1,5 @@
 part of access
 
-proof fn saved_rows_are_the_ponds(db: State, pond_id: Str) {
-  claim are_all_at(db, pond_id, saved_at(db, pond_id))
-  claim miss_none_at(db, pond_id, saved_at(db, pond_id))
-}
-
 // Two lists that have the same rows, in the order of their ids, are the same list.
 proof fn are_saved_rows(db: State, pond_id: Str, rows: [SessionRow]) {
   require rows.strictly_sorted((a, b) => a.0 < b.0)
@@ -12,21 +7,13 @@ proof fn are_saved_rows(db: State, pond_id: Str, rows: [SessionRow]) {
   require miss_none_at(db, pond_id, rows)
   claim identical(rows, saved_at(db, pond_id))
 
-  saved = saved_at(db, pond_id)
-  saved_rows_are_the_ponds(db, pond_id)
-  prove db.sessions.entries().strictly_sorted((a, b) => a.0 < b.0)
-  prove saved.strictly_sorted((a, b) => a.0 < b.0)
-  prove every row in rows { saved.has(row) }
-  prove every row in saved { rows.has(row) }
-  same_members_sorted(rows, saved, (a, b) => a.0 < b.0)
+  same_members_sorted(rows, saved_at(db, pond_id), (a, b) => a.0 < b.0)
 }
 
 pub proof fn same_rows_give_same_sessions(db: State, other: State, pond_id: Str) {
   require keeps_rows_at(db, other, pond_id) and keeps_rows_at(other, db, pond_id)
   claim identical(sessions_at(db, pond_id), sessions_at(other, pond_id))
 
-  saved_rows_are_the_ponds(db, pond_id)
-  prove db.sessions.entries().strictly_sorted((a, b) => a.0 < b.0)
   are_saved_rows(other, pond_id, saved_at(db, pond_id))
 }
 

@@ -8,6 +8,7 @@ proof fn names_go_by_id(db: State, pond_id: Str, bait_id: Text) {
     (bait_name(db, used_id) == bait_name(db, bait_id)) == (used_id == bait_id)
   }
 
+  // Only a bait that's listed is known to have its name to itself.
   baits_are_listed(db, pond_id)
 }
 
@@ -75,6 +76,7 @@ proof fn verdict_goes_by_id(found: verdict.Verdict, db: State, pond_id: Str, bai
   prove every pooled in sessions_at(db, pond_id) {
     have_same_lead(db, pond_id, bait_id, pooled.angler_id)
   } by {
+    // The same goes for each recount.
     lead_goes_by_id(db, pond_id, bait_id, pooled.angler_id)
   }
 }
