@@ -34,7 +34,9 @@ spec fn is_on_first_screen(db: State, angler_id: Str, pond_id: Str) -> Bool {
 spec fn is_as_listed(listing: Listing, db: State) -> Bool {
   db.listings.row(listing.id) is some(saved)
     and saved.kind == :pond
-    and listing == Listing(listing.id, saved)
+    and listing.details.name == saved.name
+    and listing.details.note == saved.note
+    and listing.is_retired == saved.is_retired
 }
 
 spec fn is_log_of(log: [LoggedSession], db: State, pond_id: Str) -> Bool {
