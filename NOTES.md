@@ -24,10 +24,11 @@ The brief is silent on these. Each has the answer that the app gives today.
 - A session is only reported for a pond and a bait that are listed and not retired, and never for a day that hasn't begun anywhere.
 - A session never moves to another pond, and can't be withdrawn once 48 hours have passed since it was reported.
 - A pond or a bait is never deleted, so no session loses its own.
+- No two ponds have the same name, and no two baits, whatever the capitals or the spaces around them. A chart tells baits apart by name.
 
 ### The chart
 - A bait's fish per hour is all its fish at that pond, divided by all its hours there.
-- Empty sessions always add their hours.
+- Empty sessions always add their hours. Each session counts once, even if another is just like it.
 - A bait has the outright lead if it has caught a fish, and its rate is higher than that of every other bait that was fished. A tie is no lead. Rates are compared exactly, before any rounding.
 - A bait is recommended exactly when it has the outright lead with everyone counted, and again with each angler left out in turn.
 - A leader that fails any of those recounts is shown as one person's luck or skill, with the anglers that it depends on.
@@ -36,7 +37,7 @@ The brief is silent on these. Each has the answer that the app gives today.
 - A session is at most 168 hours, to two decimal places, and 9,999 fish. Its day is in 1950 or later.
 - An angler can correct a session's bait, day, hours, fish and note at any time. Others then see that it was corrected.
 - A session's note is read by everyone who can see that pond's chart.
-- No two ponds have the same name, and no two baits, whatever the capitals or the spaces around them.
+- Renaming a bait renames it in every session that has used it.
 - Retiring a pond or a bait only stops new reports. Its sessions still count and can be corrected, so a retired bait can still be recommended. A retired pond stays on the first screen only for those who have fished it.
 - An angler can change the name that the charts show. Two anglers with one name are still counted apart.
 - A disabled angler's sessions still count, under their name.

@@ -14,32 +14,49 @@ Sign in at http://127.0.0.1:8081. Add ponds and baits under Club lists, and invi
     stet accept                       # records the saved types, after they change
 
 ## What's proved
-**The calculation,** for any list of sessions (src/tally.stet and src/verdict.stet):
-- Each bait's fish and hours are the sums over its sessions, empty ones included, both with everyone and with each angler left out.
+**The brief's rules,** from the saved sessions to what the server's queries return (src/club_promises.stet and src/ponds.stet):
+- Empty sessions always add their hours. Each bait's bar has the fish and the hours of every session that's saved for it at that pond, both with everyone and with each angler left out.
 - A bait is recommended exactly when it has the outright lead in all of those counts. One that leads with everyone, but not in every recount, is called luck or skill.
-- At least two different anglers have caught a fish on a recommended bait.
+- At least two different anglers have caught a fish on a recommended bait (src/verdict.stet). Anglers are told apart by their accounts, whatever their names.
+- An angler gets a pond's chart, the summary on its card and its log exactly when they have a session there.
 
-**Who gets a chart** (src/access.stet and src/ponds.stet):
-- The functions that give out a pond's sessions and its chart do so exactly when the user has a session there. The sessions are all of that pond's, and no other's.
-- The compiler checks that the only other code to open a saved session is the rules, and the function that gives anglers their own. The store's indexes also hold each session's pond and angler.
+**The rest of those replies** (src/pond_claims.stet and src/access.stet):
+- Each of the pond's saved sessions counts once, with its own angler, bait, hours and fish, and nothing else counts.
+- The empty hours, the totals, the anglers' names, and the counts of sessions and anglers are those of the saved rows. Each angler has one recount.
+- Each pond has one card, unless it's retired and the angler has no session there. A card's verdict is its chart's.
+- The log has each of the pond's sessions once, as it's saved. A logbook has each of its angler's once, and nobody else's (src/sessions.stet).
 
-**Every change to the data** (src/state.stet and src/session_rules.stet):
+**A locked pond gives nothing away** (src/privacy.stet):
+- Whatever others have reported at a pond where you have no session, the three queries on ponds give you the same replies and refusals. That says nothing of how long they take, or of the other routes.
+- The compiler checks that saved sessions are only opened by the rules, the invariants and two functions in src/access.stet, whose claims say whom they read for. The store's indexes also hold each session's pond and angler.
+
+**Every change to the data** (src/state.stet, src/session_rules.stet and src/valid_state.stet):
 - Only a secretary or an admin changes the lists, and no pond or bait is deleted.
+- No two baits have exactly the same name, and no two ponds. Each session's pond and bait stay listed.
 - Only its angler reports, corrects or withdraws a session.
 - A session is only given a pond or a bait that's listed and not retired, and never moves to another pond.
-- No change skips the test for a future day, or the deadline for withdrawing. Where those two limits fall is only tested.
+- No change skips the test for a future day, or the deadline for withdrawing.
 
-The proofs take Stet's store on trust.
+**Reporting** (src/sessions.stet):
+- A report is accepted exactly when its pond and bait are in use and its day has begun, whether or not it has any fish. It adds one session, as it was reported, and changes no other. When a day begins is only tested.
+- A correction that keeps those rules is accepted, and so is a withdrawal within 48 hours, unless the session has changed since it was shown. Each changes just that session.
+
+**Where the proofs stop.** They're about calls that return, and end at what a query returns or a mutation leaves in the tables. They take Stet's libraries on trust, including the store and its indexes, sign-in and the JSON that's sent. The store can still refuse a change, as when its disk is full.
+
+## What's checked as it runs
+- The proofs about charts rest on the saved rows having distinct names, and listed ponds and baits. Rows that another release saved are checked for that at the start, and the server doesn't start if they fail.
+- Names that differ only in their capitals or the spaces around them are refused at each change, by a unique index.
+- The limits on hours, fish, days and notes are checked as each request is read.
 
 ## What's only tested
-- That each saved session reaches the calculation once, with the right angler, bait, hours and fish. test/large_club.py checks that on the built server, with 60 anglers and 9,000 sessions.
-- That no reply gives away what was caught at a locked pond.
-- The count of empty hours, and the totals for a pond or a logbook.
+- The whole way from a request to a reply. src/club_model.tests compares the server with a plain list, on generated reports, corrections, withdrawals and crashes. test/large_club.py checks the built server's charts and verdicts, with 60 anglers and 9,000 sessions.
+- That no other route gives away what was caught at a locked pond, or whether anyone has been there.
+- A logbook's totals, and the order of the cards, the logs and the logbooks.
 - Everything on the page, including each figure and the length of the bars.
-- Accounts and unique names, the wording of refusals, screens that are out of date, simultaneous reports, lost replies and crashes.
+- Accounts, the wording of refusals, simultaneous changes, lost replies and crashes.
 
 ## The code
-src/ is the server, and site/ is the page. Start with src/state.stet for the data, src/access.stet for who sees what, and src/verdict.stet for the recommendation.
+src/ is the server, and site/ is the page. Start with src/state.stet for the data, src/access.stet for who sees what, and src/verdict.stet for the recommendation. src/club_promises.stet states the brief's rules, and src/proofs/ has the lemmas.
 
 The page uses Stet's look, data table, tabs, menus, dialogs, toasts, tooltips and icons. Stet has no part for charts, so the bars are drawn here. It leaves out the combobox, since a club's lists are short and a phone's own picker is easier on the bank. Ponds, baits and people are plain lists and not data tables, since each row is only a name and its buttons.
 
