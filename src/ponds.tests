@@ -1,10 +1,10 @@
 import tasks
-import server/scenarios { TestClient, anonymous }
+import server/scenarios { TestClient, anonymous, wait }
 import ./account { joined }
-import ./club { go_fishing, new_club }
+import ./club { go_fishing, new_club, report_of }
 import ./main { play }
 import ./people { invited }
-import ./sessions { correct_fish, latest_entry, take_back }
+import ./sessions { correct_fish, correct_to, latest_entry, take_back }
 
 with scenarios
 
@@ -58,6 +58,26 @@ test "empty hours still count once their angler is disabled, and their pond and 
     for id in [club.mill, club.corn] { club.secretary.send(Server.listings.set_retired(id, true)) }
     expect chart_for(ann, club.mill)?.analysis.everyone.tallies.get("Corn")
       == Tally { fish: 6, hours: 6, empty_hours: 4 }
+  })
+}
+
+test "empty hours that are too old to withdraw can't be corrected away either" {
+  play(() => {
+    (club, ann, bo) = (new_club(), joined("ann"), joined("bo"))
+    for angler in [ann, bo] {
+      go_fishing(angler, club.mill, club.corn, hours: 2, fish: 4)
+      go_fishing(angler, club.mill, club.worm, hours: 2, fish: 2)
+    }
+
+    go_fishing(ann, club.mill, club.corn, hours: 40, fish: 0)
+    wait(48h)
+
+    // Giving the session a fish first, so that it isn't empty, is no way round.
+    correct_fish(ann, latest_entry(ann), each(0, 1))
+    for tidied in [report_of(club.corn, 0.01, 0), report_of(club.worm, 40, 0)] {
+      expect correct_to(ann, latest_entry(ann), tidied) fails e and e.kind is :invalid
+      expect chart_for(bo, club.mill)?.analysis.verdict == :luck_or_skill("Worm")
+    }
   })
 }
 

@@ -9,9 +9,12 @@ with scenarios
 
 pub fn latest_entry(angler: TestClient) -> Entry { angler.send(Server.sessions.mine()).entries[0] }
 
+pub fn correct_to(angler: TestClient, entry: Entry, typed: Report) {
+  _ = angler.send(Server.sessions.correct(entry.id, Edit.of(entry.report, typed)))
+}
+
 pub fn correct_fish(angler: TestClient, entry: Entry, fish: tally.FishCount) {
-  change = Edit.of(entry.report, Report { ..entry.report, fish })
-  _ = angler.send(Server.sessions.correct(entry.id, change))
+  correct_to(angler, entry, Report { ..entry.report, fish })
 }
 
 pub fn take_back(angler: TestClient, entry: Entry) {
