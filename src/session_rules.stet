@@ -44,6 +44,16 @@ fn stay_at_their_ponds(before: State, after: State, now: Moment) -> Bool {
   })
 }
 
+// This covers sessions with fish too, or an empty one could be given a fish and then shortened.
+fn old_hours_stay(before: State, after: State, now: Moment) -> Bool {
+  after.sessions.all_changes(before.sessions, (_, old_row, new_row) => {
+    was = opened(old_row else return true)
+    if can_be_withdrawn(was, now) { return true }
+    report = opened(new_row else return false).report
+    report.bait_id == was.report.bait_id and report.hours >= was.report.hours
+  })
+}
+
 pub fn can_be_withdrawn(session: Session, now: Moment) -> Bool {
   now < session.reported_at + 1h * hours_to_withdraw
 }

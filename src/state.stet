@@ -120,6 +120,10 @@ pub State is saved_state.Stored {
     stay = stay_at_their_ponds(before, after, tx.now)
     kept_stay = tx.keeps_rule("a session stays at its pond, unless it's withdrawn in time", stay)
     proved require kept_stay
+
+    hours_stay = old_hours_stay(before, after, tx.now)
+    kept_hours = tx.keeps_rule("a bait never loses hours that are too old to withdraw", hours_stay)
+    proved require kept_hours
   }
 
   // A new release tests all the saved rows, with an empty `before`, and doesn't start unless

@@ -9,6 +9,7 @@ fn sample_state() -> State {
     ("lake", Kind.pond, false),
     ("moat", Kind.pond, true),
     ("corn", Kind.bait, false),
+    ("worm", Kind.bait, false),
     ("hemp", Kind.bait, true),
   ] {
     sample.listings.insert(id, Listing { kind, name: id, note: "", is_retired })
@@ -23,8 +24,9 @@ fn session_by(
   pond_id: Str = "mill",
   bait_id: Str = "corn",
   at: Moment = Moment.epoch(),
+  hours: SessionHours = 2,
 ) -> Private<Session> {
-  report = Report { bait_id, day: time.date(at), hours: 2, fish: 0 }
+  report = Report { bait_id, day: time.date(at), hours, fish: 0 }
   Private(angler, Session { pond_id, report, reported_at: at })
 }
 
@@ -96,6 +98,15 @@ test "a session stays at its pond, unless it's withdrawn in time" {
   expect not is_allowed("ann", now: deadline, current => current.sessions.remove("1"))
 
   altered = each(session_by("ann", pond_id: "lake"), session_by("ann", at: deadline))
+  expect not is_allowed("ann", now: deadline, current => current.sessions.put("1", altered))
+}
+
+test "a bait never loses hours that are too old to withdraw" {
+  (deadline, longer) = (Moment.epoch() + 48h, session_by("ann", hours: 3))
+  expect is_allowed("ann", now: deadline, current => current.sessions.put("1", longer))
+
+  altered = each(session_by("ann", hours: 1.99), session_by("ann", bait_id: "worm"))
+  expect is_allowed("ann", now: deadline - 1ms, current => current.sessions.put("1", altered))
   expect not is_allowed("ann", now: deadline, current => current.sessions.put("1", altered))
 }
 
