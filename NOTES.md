@@ -22,7 +22,7 @@ The brief is silent on these. Each has the answer that the app gives today.
 ### Sessions
 - A session has a pond, a bait, a day, more than zero hours, and a number of fish that may be zero.
 - A session is only reported for a pond and a bait that are listed and not retired, and never for a day that hasn't begun anywhere.
-- A session never moves to another pond, and can't be withdrawn once 48 hours have passed since it was reported.
+- A session never moves to another pond. Once 48 hours have passed since it was reported, its hours stay on its bait: it can't be withdrawn, shortened or given another bait.
 - A pond or a bait is never deleted, so no session loses its own.
 - No two ponds have the same name, and no two baits, whatever the capitals or the spaces around them. A chart tells baits apart by name.
 
@@ -35,7 +35,7 @@ The brief is silent on these. Each has the answer that the app gives today.
 
 ## Other rules
 - A session is at most 168 hours, to two decimal places, and 9,999 fish. Its day is in 1950 or later.
-- An angler can correct a session's bait, day, hours, fish and note at any time. Others then see that it was corrected.
+- An angler can correct a session's day, fish and note, or raise its hours, at any time. Others then see that it was corrected.
 - A session's note is read by everyone who can see that pond's chart.
 - Renaming a bait renames it in every session that has used it.
 - Retiring a pond or a bait only stops new reports. Its sessions still count and can be corrected, so a retired bait can still be recommended. A retired pond stays on the first screen only for those who have fished it.

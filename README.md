@@ -35,7 +35,8 @@ Sign in at http://127.0.0.1:8081. Add ponds and baits under Club lists, and invi
 - No two baits have exactly the same name, and no two ponds. Each session's pond and bait stay listed.
 - Only its angler reports, corrects or withdraws a session.
 - A session is only given a pond or a bait that's listed and not retired, and never moves to another pond.
-- No change skips the test for a future day, or the deadline for withdrawing.
+- No change skips the test for a future day.
+- Once a session is too old to withdraw, no change removes it, shortens it or moves it to another bait.
 
 **Reporting** (src/sessions.stet):
 - A report is accepted exactly when its pond and bait are in use and its day has begun, whether or not it has any fish. It adds one session, as it was reported, and changes no other. When a day begins is only tested.

@@ -1,6 +1,5 @@
 // Runs generated steps on the real server and on a plain list, and compares what each angler is
 // sent. That covers what the proofs take on trust: the store, its indexes, restarts and the JSON.
-import calls { Edit }
 import server/scenarios { TestClient, kill, start, wait }
 import ./account { joined }
 import ./club { go_fishing, new_club, report_of }
@@ -8,7 +7,7 @@ import ./main { play }
 import ./tally { FishCount, Hours, SessionHours, Tally }
 import ./verdict { Count, Verdict }
 import ./ponds
-import ./sessions { latest_entry, take_back }
+import ./sessions { correct_to, latest_entry, take_back }
 
 type Angler = ann | bo | cy
 type Pond = mill | lake
@@ -50,6 +49,8 @@ test "the server agrees with the list as a recommendation is won and lost" with 
     :correct(:bo, :worm, :empty),
     :withdraw(:bo),
     :withdraw(:ann),
+    :correct(:ann, :corn, :fair),
+    :correct(:cy, :worm, :good),
   ])
 }
 
@@ -70,12 +71,15 @@ fn follow(steps: [Step]) {
         }
         :correct(angler, bait, outing) => {
           at = rows.find_last_where(row => row.angler == angler) else continue
-          entry = latest_entry(clients[Int(angler)])
+          client = clients[Int(angler)]
           typed = report_of(bait_ids[Int(bait)], outing.hours, outing.fish)
-          _ = clients[Int(angler)].send(
-            Server.sessions.correct(entry.id, Edit.of(entry.report, typed))
-          )
-          rows[at] = Row { ..rows[at], bait, outing }
+          if at < settled_count
+              and (bait != rows[at].bait or outing.hours < rows[at].outing.hours) {
+            expect correct_to(client, latest_entry(client), typed) fails e and e.kind is :invalid
+          } else {
+            correct_to(client, latest_entry(client), typed)
+            rows[at] = Row { ..rows[at], bait, outing }
+          }
         }
         :withdraw(angler) => {
           at = rows.find_last_where(row => row.angler == angler) else continue

@@ -130,6 +130,29 @@ test "after two days, an empty session can't be withdrawn" {
   })
 }
 
+test "after two days, an angler is told what they can't correct, and can correct the rest" {
+  play(() => {
+    (club, ann) = (new_club(), joined("ann"))
+    go_fishing(ann, club.mill, club.corn, hours: 3, fish: 40)
+    wait(48h)
+    tab = ann.open_tab("/logbook")
+    tab.click(menu)
+    tab.click("Correct")
+    for (bait, hours, refusal) in [
+      ("Worm", "3", "its bait can't be changed"),
+      ("Corn", "2.99", "its hours can't be lowered"),
+    ] {
+      fill_in(tab, bait, hours, fish: "4")
+      tab.click("Save correction")
+      expect tab.is_visible("This was reported over 48 hours ago, so {refusal}.")
+    }
+
+    fill_in(tab, "Corn", hours: "3.5", fish: "4")
+    tab.click("Save correction")
+    expect column(tab, 4) == ["3.5"] and column(tab, 5) == ["4"]
+  })
+}
+
 test "choosing a bait shows the secretary's note on it" {
   play(() => {
     club = new_club()

@@ -88,7 +88,7 @@ export mutation correct(
   claim succeeds
     == (saved_by(old db, user.id, id) is some(was)
       and change.over(was.report) returns typed
-      and (typed == was.report or may_correct(old db, was.report, typed, tx.now)))
+      and (typed == was.report or may_correct(old db, was, typed, tx.now)))
   claim if succeeds {
     saved_by(old db, user.id, id) is some(was)
       and result == change.over(was.report)
@@ -106,6 +106,7 @@ export mutation correct(
 
   if report.bait_id != saved.report.bait_id { check_in_use(db, user, :bait, report.bait_id) }
   check_day(report, tx.now)
+  if not state.can_be_withdrawn(saved, tx.now) { check_keeps_hours(saved.report, report) }
   db.sessions.put(id, Private(tx.user_id, Session { ..saved, report, is_corrected: true }))
   report
 }
@@ -144,6 +145,18 @@ fn check_day(report: Report, now: Moment) {
   }
 }
 
+// Taking hours off a bait would be withdrawing them.
+fn check_keeps_hours(saved: Report, typed: Report) {
+  too_late = "This was reported over {hours_to_withdraw} hours ago"
+  if typed.bait_id != saved.bait_id {
+    fail calls.invalid("{too_late}, so its bait can't be changed.", field: "bait_id")
+  }
+
+  if typed.hours < saved.hours {
+    fail calls.invalid("{too_late}, so its hours can't be lowered.", field: "hours")
+  }
+}
+
 // ## What the claims mean
 
 spec fn is_own_entry(entry: Entry, db: State, angler_id: Str) -> Bool {
@@ -154,9 +167,14 @@ spec fn is_own_entry(entry: Entry, db: State, angler_id: Str) -> Bool {
     and db.listings.row(session.report.bait_id)?.name == entry.bait
 }
 
-spec fn may_correct(db: State, was: Report, typed: Report, now: Moment) -> Bool {
-  (typed.bait_id == was.bait_id or takes_sessions(db, :bait, typed.bait_id))
-    and state.has_begun(typed.day, now)
+spec fn may_correct(db: State, was: Session, typed: Report, now: Moment) -> Bool {
+  keeps_bait = typed.bait_id == was.report.bait_id
+  state.has_begun(typed.day, now)
+    and if now < was.reported_at + 48h {
+      keeps_bait or takes_sessions(db, :bait, typed.bait_id)
+    } else {
+      keeps_bait and typed.hours >= was.report.hours
+    }
 }
 
 spec fn takes_sessions(db: State, kind: Kind, id: Str) -> Bool {

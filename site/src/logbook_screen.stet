@@ -16,7 +16,7 @@ view LogbookScreen() at "/logbook" in ClubLayout {
       <hgroup>
         <h1>"Your logbook"</h1>
         <p>
-          "You can correct a session at any time, and withdraw one for {hours_to_withdraw} hours after reporting it."
+          "After reporting a session, you have {hours_to_withdraw} hours to withdraw it, change its bait or lower its hours. You can correct the rest at any time."
         </p>
       </hgroup>
       <a class="button primary" href="/report">"Report a session"</a>
