@@ -2,6 +2,7 @@ import tasks
 import test_tabs { css }
 import server/scenarios { TestClient, anonymous }
 import ./account { joined, signed_in }
+import ./club { add_listing, rename_listing }
 import ./main { play }
 import ./people { invited }
 
@@ -41,6 +42,23 @@ test "a name can't be on one list twice in any spelling" {
       and e.message == "Bread is already on the list."
     _ = admin.send(Server.listings.add(:pond, Details { name: "Bread" }))
     expect names(admin, :bait) == ["Bread"] and names(admin, :pond) == ["Bread"]
+  })
+}
+
+test "a name that looks just like another, or like none at all, is refused" {
+  play(() => {
+    admin = signed_in("admin")
+    _ = add_listing(admin, :bait, "Sweet corn")
+    worm_id = add_listing(admin, :bait, "Worm")
+    twins: [ListingName] = ["Sweet  corn", "Sweet\u{a0}corn", "Sweet corn\u{200b}"]
+    for twin in twins {
+      refusal = "Sweet corn is already on the list."
+      expect add_listing(admin, :bait, twin) fails e and e.message == refusal
+      expect rename_listing(admin, worm_id, "Worm", twin) fails e and e.message == refusal
+    }
+
+    expect add_listing(admin, :bait, "\u{200e}") fails e and e.message == "Enter a name."
+    expect names(admin, :bait) == ["Sweet corn", "Worm"]
   })
 }
 
