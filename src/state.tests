@@ -133,3 +133,35 @@ test "saved rows aren't valid if a session's pond or bait isn't listed" {
   saved.sessions.insert("3", session_by("bo", pond_id, bait_id))
   expect not saved.has_valid_rows()
 }
+
+// What may be typed or pasted into a name, and what a reader takes it for.
+table Piece         | typed: Str | read_as: Str {
+  letter            | "e"        | "e"
+  capital           | "E"        | "e"
+  accented          | "\u{e9}"   | "\u{e9}"
+  letter_and_accent | "e\u{301}" | "\u{e9}"
+  digit             | "8"        | "8"
+  space             | " "        | " "
+  tab               | "\t"       | " "
+  no_break_space    | "\u{a0}"   | " "
+  thin_space        | "\u{2009}" | " "
+  soft_hyphen       | "\u{ad}"   | ""
+  zero_width_space  | "\u{200b}" | ""
+  direction_mark    | "\u{200e}" | ""
+  byte_order_mark   | "\u{feff}" | ""
+}
+
+fn key_of(name: [Piece]) -> Text { name_key(:bait, name.map(piece => piece.typed).join("")) }
+
+fn reading_of(name: [Piece]) -> Text {
+  name.map(piece => piece.read_as).join("").words().list().join(" ")
+}
+
+// The store refuses any change that gives two listings one key.
+test "two names have one key exactly when they read the same" (
+  one: List<Piece>,
+  other: List<Piece>,
+) {
+  expect key_of(one) == name_key(:bait, reading_of(one))
+  expect (key_of(one) == key_of(other)) == (reading_of(one) == reading_of(other))
+}
