@@ -24,7 +24,7 @@ The brief is silent on these. Each has the answer that the app gives today.
 - A session is only reported for a pond and a bait that are listed and not retired, and never for a day that hasn't begun anywhere.
 - A session never moves to another pond. Once 48 hours have passed since it was reported, its hours stay on its bait: it can't be withdrawn, shortened or given another bait.
 - A pond or a bait is never deleted, so no session loses its own.
-- No two ponds have the same name, and no two baits, whatever the capitals or the spaces around them. A chart tells baits apart by name.
+- No two ponds have the same name, and no two baits, whatever their capitals, their invisible characters, or the kind and number of spaces round each word. A chart tells baits apart by name.
 
 ### The chart
 - A bait's fish per hour is all its fish at that pond, divided by all its hours there.

@@ -46,7 +46,7 @@ Sign in at http://127.0.0.1:8081. Add ponds and baits under Club lists, and invi
 
 ## What's checked as it runs
 - The proofs about charts rest on the saved rows having distinct names, and listed ponds and baits. Rows that another release saved are checked for that at the start, and the server doesn't start if they fail.
-- Names that differ only in their capitals or the spaces around them are refused at each change, by a unique index.
+- Names that differ only in capitals, extra spaces or invisible characters are refused at each change, by a unique index. The server doesn't start on two such names either. Its log has their ids, so rename one in the release that saved them.
 - The limits on hours, fish, days and notes are checked as each request is read.
 
 ## What's only tested

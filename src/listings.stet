@@ -49,8 +49,9 @@ export mutation set_retired(staff: Staff, edit db: State, id: Text, is_retired: 
 }
 
 // Returns the name without the spaces around it, and refuses it if any listing but `id` has it.
-fn free_name(db: State, kind: Kind, typed: Str, id: Str) -> ListingName {
-  name = ListingName.of(unicode.trim(typed)) else fail calls.invalid("Enter a name.", field: "name")
+fn free_name(db: State, kind: Kind, typed: ListingName, id: Str) -> ListingName {
+  if state.as_seen(typed).is_empty() { fail calls.invalid("Enter a name.", field: "name") }
+  name = ListingName.of(unicode.trim(typed)) else panic("trimming leaves what can be seen")
   if db.listings.find(it => it.name, state.name_key(kind, name)) is some((other_id, other))
       and other_id != id {
     fail calls.invalid("{other.name} is already on the list.", field: "name")

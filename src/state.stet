@@ -36,7 +36,13 @@ pub ListingIndexes is store.Indexes<Text, Listing> {
 }
 
 // If "Bread" and "bread" were both listed, one bait's hours would be split between two bars.
-pub fn name_key(kind: Kind, name: Str) -> Text { "{kind.name} {unicode.name_key(name)}" }
+pub fn name_key(kind: Kind, name: Str) -> Text { "{kind.name} {unicode.name_key(as_seen(name))}" }
+
+// A page shows any run of spaces as one, and some characters as nothing.
+pub fn as_seen(name: Str) -> Text {
+  visible = unicode.split_where(name, unicode.is_default_ignorable).join("")
+  unicode.words(visible).join(" ")
+}
 
 pub type Day = time.Date where it.year >= 1950, "Enter a day in 1950 or later."
 
