@@ -152,6 +152,16 @@ test "a pond's log has everyone's sessions there, and says which were corrected"
   })
 }
 
+test "a chart is drawn even if its pond's log doesn't come" {
+  play(() => {
+    club = new_club()
+    tab = ann_gets_lucky(club).open_tab("/")
+    tab.set_network(:lost_reply(99), only: "/_calls/ponds/log")
+    tab.click("Mill Pond")
+    expect becomes_true(5s, () => tab.texts(css(".rate")) == ["2.00", "1.50", "0.50"])
+  })
+}
+
 test "the first screen sums up the ponds that an angler has fished, and locks the rest" {
   play(() => {
     club = new_club()

@@ -1,6 +1,6 @@
 #!/usr/bin/env python3
 """Gives the built server years of a large club's sessions, and checks each pond's chart against
-a plain calculation in exact fractions."""
+a plain calculation in exact fractions. Then one angler tries to flood a pond."""
 import http.client
 import json
 import os
@@ -25,14 +25,14 @@ class Session(NamedTuple):
     fish: int
 
 
-def post(route, cookie, arguments):
+def post(route, cookie, arguments, refusal=None):
     connection = http.client.HTTPConnection("127.0.0.1", PORT, timeout=60)
     headers = {"content-type": "application/json", "origin": os.environ["URL"], "cookie": cookie}
     connection.request("POST", f"/_calls/{route}", json.dumps(arguments), headers)
     reply = connection.getresponse()
     body = reply.read()
     connection.close()
-    assert reply.status in (200, 204), (route, reply.status, body)
+    assert reply.status in (200, 204) or (refusal and refusal in body), (route, reply.status, body)
     return reply, json.loads(body or "null", parse_float=Fraction)
 
 
@@ -98,6 +98,18 @@ def checked_verdict(chart, sessions):
     return analysis["verdict"]
 
 
+def check_flood(cookie, pond, bait):
+    # JSON takes six bytes for each of these characters.
+    report = {"bait_id": bait, "day": "2020-06-16", "note": "\x01" * 300, "hours": 1, "fish": 0}
+    arguments = {"pond_id": pond, "report": report}
+    with ThreadPoolExecutor(8) as pool:
+        list(pool.map(lambda _: post("sessions/add", cookie, arguments, b"in one day"), range(3000)))
+
+    log = call(cookie, "ponds/log", pond_id=pond)
+    size = len(json.dumps(log, default=float))
+    assert log and size < 2_500_000, f"one angler made a pond's log {size:,} bytes"
+
+
 def play(log):
     wait_for(is_listening)
     admin = sign_in("admin")
@@ -134,6 +146,8 @@ def play(log):
     print(f"Summing up {SESSIONS} sessions took {time.monotonic() - start:.2f} s.")
     assert len(cards) == PONDS
     assert {card["listing"]["id"]: card["summary"]["verdict"] for card in cards} == verdicts
+
+    check_flood(invite(admin, "flooder", log), add("pond", "Flooded"), baits["Bait 0"])
 
 
 def main():
