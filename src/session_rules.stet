@@ -58,6 +58,18 @@ pub fn can_be_withdrawn(session: Session, now: Moment) -> Bool {
   now < session.reported_at + 1h * hours_to_withdraw
 }
 
+// Nobody can remove another's sessions, so one account mustn't be able to flood a pond. This leaves
+// room to type in years of a paper logbook.
+pub const max_reports_per_day = 500
+
+fn are_within_daily_limit(before: State, after: State) -> Bool {
+  after.sessions.all_new_values(
+    before.sessions,
+    stored => (Text(stored.owner), time.date(opened(stored).reported_at)),
+    key => after.sessions.count_by(it => it.reported, key) <= max_reports_per_day,
+  )
+}
+
 // The rules have to look at everyone's sessions, and can show them to nobody.
 fn opened(stored: Private<Session>) -> read Session {
   stored.read(private_rows.read_as(stored.owner)) else panic("its owner can read it")

@@ -52,12 +52,17 @@ pub data Report { bait_id: Text, day: Day, hours: SessionHours, fish: FishCount,
 // Its angler is the owner of the private row that it's in.
 pub data Session { pond_id: Text, report: Report, reported_at: Moment, is_corrected: Bool = false }
 
-pub data SessionIndexes { angler: store.Index<Text>, pond: store.Index<Text> }
+pub data SessionIndexes {
+  angler: store.Index<Text>,
+  pond: store.Index<Text>,
+  reported: store.Index<(Text, time.Date)>,  // by whom, and on which day in UTC
+}
 
 pub SessionIndexes is store.Indexes<Text, Private<Session>> {
   fn add_keys(edit self, _id: Text, stored: Private<Session>) {
     @angler.add(stored.owner)
     @pond.add(stored.read_for_index(@pond).pond_id)
+    @reported.add((stored.owner, time.date(stored.read_for_index(@reported).reported_at)))
   }
 }
 
@@ -130,6 +135,10 @@ pub State is saved_state.Stored {
     hours_stay = old_hours_stay(before, after, tx.now)
     kept_hours = tx.keeps_rule("a bait never loses hours that are too old to withdraw", hours_stay)
     proved require kept_hours
+
+    within_limit = are_within_daily_limit(before, after)
+    kept_limit = tx.keeps_rule("no angler reports too many sessions in one day", within_limit)
+    proved require kept_limit
   }
 
   // A new release tests all the saved rows, with an empty `before`, and doesn't start unless

@@ -110,6 +110,18 @@ test "a bait never loses hours that are too old to withdraw" {
   expect not is_allowed("ann", now: deadline, current => current.sessions.put("1", altered))
 }
 
+test "no angler reports too many sessions in one day" {
+  (last, is_within_limit) = each(
+    (session_by("bo", pond_id: "lake", at: Moment.epoch() + 24h - 1ms), false),
+    (session_by("bo", at: Moment.epoch() + 24h), true),
+  )
+
+  expect is_within_limit == is_allowed("bo", now: Moment.epoch() + 24h, current => {
+    for i in 0..500 { current.sessions.put("bo {i}", session_by("bo")) }
+    current.sessions.put("last", last)
+  })
+}
+
 // A release that starts on saved rows compares them with an empty State too.
 fn may_start_on(saved: State) -> Bool {
   var tx = saved_state.fake_tx("ann", Moment.epoch(), Role.secretary.rank())
