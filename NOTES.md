@@ -23,6 +23,7 @@ The brief is silent on these. Each has the answer that the app gives today.
 - A session has a pond, a bait, a day, more than zero hours, and a number of fish that may be zero.
 - A session is only reported for a pond and a bait that are listed and not retired, and never for a day that hasn't begun anywhere.
 - A session never moves to another pond. Once 48 hours have passed since it was reported, its hours stay on its bait: it can't be withdrawn, shortened or given another bait.
+- An angler adds at most 500 sessions in one day, by UTC, not counting any that they withdraw.
 - A pond or a bait is never deleted, so no session loses its own.
 - No two ponds have the same name, and no two baits, whatever their capitals, their invisible characters, or the kind and number of spaces round each word. A chart tells baits apart by name.
 

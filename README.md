@@ -28,18 +28,18 @@ Sign in at http://127.0.0.1:8081. Add ponds and baits under Club lists, and invi
 
 **A locked pond gives nothing away** (src/privacy.stet):
 - Whatever others have reported at a pond where you have no session, the three queries on ponds give you the same replies and refusals. That says nothing of how long they take, or of the other routes.
-- The compiler checks that saved sessions are only opened by the rules, the invariants and two functions in src/access.stet, whose claims say whom they read for. The store's indexes also hold each session's pond and angler.
+- The compiler checks that saved sessions are only opened by the rules, the invariants and two functions in src/access.stet, whose claims say whom they read for. The store's indexes also hold each session's pond, its angler and the day that it was reported.
 
 **Every change to the data** (src/state.stet, src/session_rules.stet and src/valid_state.stet):
 - Only a secretary or an admin changes the lists, and no pond or bait is deleted.
 - No two baits have exactly the same name, and no two ponds. Each session's pond and bait stay listed.
 - Only its angler reports, corrects or withdraws a session.
 - A session is only given a pond or a bait that's listed and not retired, and never moves to another pond.
-- No change skips the test for a future day.
+- No change skips the test for a future day, or the limit of 500 reports a day.
 - Once a session is too old to withdraw, no change removes it, shortens it or moves it to another bait.
 
 **Reporting** (src/sessions.stet):
-- A report is accepted exactly when its pond and bait are in use and its day has begun, whether or not it has any fish. It adds one session, as it was reported, and changes no other. When a day begins is only tested.
+- A report is accepted exactly when its pond and bait are in use, its day has begun and its angler is under that limit, whether or not it has any fish. It adds one session, as it was reported, and changes no other. When a day begins, and which sessions count toward the limit, are only tested.
 - A correction that keeps those rules is accepted, and so is a withdrawal within 48 hours, unless the session has changed since it was shown. Each changes just that session.
 
 **Where the proofs stop.** They're about calls that return, and end at what a query returns or a mutation leaves in the tables. They take Stet's libraries on trust, including the store and its indexes, sign-in and the JSON that's sent. The store can still refuse a change, as when its disk is full.
@@ -50,7 +50,7 @@ Sign in at http://127.0.0.1:8081. Add ponds and baits under Club lists, and invi
 - The limits on hours, fish, days and notes are checked as each request is read.
 
 ## What's only tested
-- The whole way from a request to a reply. src/club_model.tests compares the server with a plain list, on generated reports, corrections, withdrawals and crashes. test/large_club.py checks the built server's charts and verdicts, with 60 anglers and 9,000 sessions.
+- The whole way from a request to a reply. src/club_model.tests compares the server with a plain list, on generated reports, corrections, withdrawals and crashes. test/large_club.py checks the built server's charts and verdicts, with 60 anglers and 9,000 sessions, and then tries to flood a pond.
 - That no other route gives away what was caught at a locked pond, or whether anyone has been there.
 - A logbook's totals, and the order of the cards, the logs and the logbooks.
 - Everything on the page, including each figure and the length of the bars.

@@ -1,11 +1,12 @@
 // An angler's own sessions. Nothing here depends on what anyone else has reported.
 import calls { Edit, Seen }
 import fields
+import time
 import server/backend { Now, Tx, User }
 import server/private_rows { Private }
 import ../share/withdrawing { hours_to_withdraw }
 import ./access { saved_by }
-import ./state { Kind, Session, State }
+import ./state { Kind, Session, State, max_reports_per_day }
 import ./tally { Tally }
 
 pub type Report = state.Report
@@ -62,7 +63,8 @@ export mutation add(user: User, edit db: State, edit tx: Tx, pond_id: Text, repo
   claim succeeds
     == (takes_sessions(old db, :pond, pond_id)
       and takes_sessions(old db, :bait, report.bait_id)
-      and state.has_begun(report.day, tx.now))
+      and state.has_begun(report.day, tx.now)
+      and reports_on(old db, tx.user_id, time.date(tx.now)) < 500)
   claim if succeeds {
     any id: Text {
       (old db).sessions.row(id) is none
@@ -74,6 +76,7 @@ export mutation add(user: User, edit db: State, edit tx: Tx, pond_id: Text, repo
   check_in_use(db, user, :pond, pond_id)
   check_in_use(db, user, :bait, report.bait_id)
   check_day(report, tx.now)
+  check_daily_limit(db, tx.user_id, tx.now)
   session = Session { pond_id, report, reported_at: tx.now }
   db.sessions.insert(tx.new_id(), Private(tx.user_id, session))
 }
@@ -145,6 +148,14 @@ fn check_day(report: Report, now: Moment) {
   }
 }
 
+fn check_daily_limit(db: State, angler_id: Text, now: Moment) {
+  if db.sessions.count_by(it => it.reported, (angler_id, time.date(now))) >= max_reports_per_day {
+    fail calls.invalid(
+      "You can report up to {max_reports_per_day} sessions in one day. Report this one tomorrow."
+    )
+  }
+}
+
 // Taking hours off a bait would be withdrawing them.
 fn check_keeps_hours(saved: Report, typed: Report) {
   too_late = "This was reported over {hours_to_withdraw} hours ago"
@@ -179,4 +190,8 @@ spec fn may_correct(db: State, was: Session, typed: Report, now: Moment) -> Bool
 
 spec fn takes_sessions(db: State, kind: Kind, id: Str) -> Bool {
   db.listings.row(id) is some(listing) and listing.kind == kind and not listing.is_retired
+}
+
+spec fn reports_on(db: State, angler_id: Text, day: time.Date) -> Int {
+  db.sessions.rows_with(it => it.reported, (angler_id, day)).size()
 }

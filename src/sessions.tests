@@ -76,6 +76,24 @@ test "a day can be reported once it has begun somewhere" {
   })
 }
 
+test "an angler can report 500 sessions a day, and no more even if they're sent at once" {
+  set_time_limit(5m)
+  play(() => {
+    (club, ann) = (new_club(), joined("ann"))
+    for _ in 0..499 { go_fishing(ann, club.mill, club.corn, hours: 1, fish: 0) }
+    reporting = Server.sessions.add(club.lake, report_of(club.worm, 1, 0))
+    replies = tasks.map_index(3, _ => ann.post_call(reporting))
+    expect replies.count(reply => reply.status() == 200) == 1
+    expect replies.count(reply => reply.contains("up to 500 sessions in one day")) == 2
+
+    // That doesn't stop their corrections, anyone else's reports, or their own the next day.
+    correct_fish(ann, latest_entry(ann), 1)
+    joined("bo").send(reporting)
+    wait(15h)
+    ann.send(reporting)
+  })
+}
+
 test "a session is saved once, even if the server crashes or its disk fails" {
   play(() => {
     (club, ann) = (new_club(), joined("ann"))

@@ -4,7 +4,7 @@ import extra/data_table { DataTable }
 import ../../src/ponds { LoggedSession }
 import ./figures { FishCaught, hours_text }
 
-pub view PondLog(sessions: List<LoggedSession>) {
+pub view PondLog(sessions: List<LoggedSession>?) {
   live columns = [
     data_table.column("day", "Day"),
     data_table.column("angler", "Angler", filter: true),

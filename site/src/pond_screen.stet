@@ -10,7 +10,7 @@ import ./verdict_views { VerdictBanner, reason }
 
 view PondScreen(id: Text) at "/ponds/{id}" in ClubLayout {
   live pond = await Server.ponds.one(id)
-  live sessions = await Server.ponds.log(id)
+  live sessions = Server.ponds.log(id)  // This can be large, so the chart doesn't wait for it.
   live baits = await Server.listings.list(:bait)
   live details = @pond.listing.details
 
