@@ -135,6 +135,16 @@ test "nothing is recommended while there are no fish, or the best baits are tied
   })
 }
 
+test "a season's only fish doesn't show as a rate of zero" {
+  play(() => {
+    (club, ann) = (new_club(), joined("Ann"))
+    for _ in 0..13 { go_fishing(ann, club.mill, club.corn, hours: 168, fish: 0) }
+    go_fishing(ann, club.mill, club.corn, hours: 16, fish: 1)
+    go_fishing(ann, club.mill, club.worm, hours: 16, fish: 0)
+    expect ann.open_tab("/ponds/{club.mill}").texts(css(".rate")) == ["0.00045", "0.00"]
+  })
+}
+
 test "a pond's log has everyone's sessions there, and says which were corrected" {
   play(() => {
     club = new_club()
