@@ -7,9 +7,13 @@ pub fn rate(tally: Tally) -> F64 {
   if tally.hours == 0 { 0.0 } else { F64(tally.fish) * 100.0 / F64(tally.hours.units) }
 }
 
-// A carp may take days to catch, and its rate shouldn't read as none at all.
 pub fn rate_text(tally: Tally) -> Text {
-  locale.number(rate(tally), decimals: if 0.0 < rate(tally) < 0.1 { 3 } else { 2 })
+  locale.number(rate(tally), decimals: decimals_for(rate(tally)))
+}
+
+// A carp may take days to catch, and its rate shouldn't read as none at all.
+fn decimals_for(per_hour: F64) -> Int {
+  if 0.0 < per_hour < 0.1 { 3 } else { 2 }
 }
 
 pub fn hours_text(hours: Hours) -> Text { locale.number(F64(hours.units) / 100.0) }
