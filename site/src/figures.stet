@@ -11,9 +11,15 @@ pub fn rate_text(tally: Tally) -> Text {
   locale.number(rate(tally), decimals: decimals_for(rate(tally)))
 }
 
-// A carp may take days to catch, and its rate shouldn't read as none at all.
+// A carp may take weeks to catch, so even the slowest rate gets two significant digits.
 fn decimals_for(per_hour: F64) -> Int {
-  if 0.0 < per_hour < 0.1 { 3 } else { 2 }
+  var decimals = 2, shifted = per_hour
+  while 0.0 < shifted < 0.1 {
+    decimals += 1
+    shifted *= 10.0
+  }
+
+  decimals
 }
 
 pub fn hours_text(hours: Hours) -> Text { locale.number(F64(hours.units) / 100.0) }

@@ -7,3 +7,5 @@ test "a rate is never shown more than 5% from what it is" (fish: Fish, hundredth
   implied_fish = shown * F64(hundredths) / 100.0
   expect (implied_fish - F64(fish)).abs() <= 0.05 * F64(fish)
 }
+
+expect decimals_for(1.0 / 175.0) == 4
