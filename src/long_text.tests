@@ -1,10 +1,12 @@
 // What people write has to fit the screen. These need layout, so they run in Chromium.
 import calls { Edit }
-import test_tabs { css }
+import test_tabs { BrowserTab, css }
 import server/scenarios
-import ./club { add_listing, go_fishing, new_club }
+import ./account { signed_in }
+import ./club { add_listing, go_fishing, new_club, report_of }
 import ./listings { Details }
 import ./main { play }
+import ./sessions { Report }
 
 with scenarios, test_tabs
 
@@ -25,4 +27,40 @@ test "a link in a pond's note, and a long bait's name, aren't cut off" {
     tab.resize(390, 800)
     expect not tab.overflows_horizontally(css("html"))
   })
+}
+
+test "every screen fits, with each name and note as wide as it can be" {
+  set_time_limit(5m)
+  play(() => {
+    (admin, widest) = (signed_in("admin"), Details { name: "W".repeat(60), note: "W".repeat(300) })
+    _ = admin.send(Server.account.rename(Edit.of("Admin", "W".repeat(100))))
+    pond_id = admin.send(Server.listings.add(:pond, widest))
+    bait_id = admin.send(Server.listings.add(:bait, widest))
+    _ = add_listing(admin, :bait, "M".repeat(60))
+    admin.send(Server.sessions.add(pond_id, Report {
+      ..report_of(bait_id, 1, 1),
+      note: widest.note,
+    }))
+
+    tab = admin.open_tab("/")
+    for width in [390, 1280] {
+      tab.resize(width, 800)
+      for address in ["/", "/logbook", "/lists", "/people", "/account"] {
+        tab.visit(address)
+        expect fits(tab)
+      }
+
+      tab.visit("/report")
+      tab.type("Bait", widest.name)
+      expect fits(tab)
+      tab.visit("/ponds/{pond_id}")
+      tab.click(css("[role=tab]:nth-child(2)"))
+      expect fits(tab)
+    }
+  })
+}
+
+// A table, and a phone's row of recounts, may scroll sideways inside these.
+fn fits(tab: BrowserTab) -> Bool {
+  not tab.overflows_horizontally(css("html, main, .card, li, [role=tab]"))
 }
