@@ -10,7 +10,7 @@ It's written in Stet. Its tests and `stet run --watch` need Node 22.15 or later.
 Sign in at http://127.0.0.1:8081. Add ponds and baits under Club lists, and invite anglers under People, since nobody can join by themselves. `stet run` prints each invitation's link in place of mailing it. Admins give out roles, and can demote or disable each other.
 
     stet prove --thorough             # proves the claims
-    stet test --thorough --scripts    # runs the tests; the scripts use Chromium and Python 3
+    stet test --thorough --scripts    # runs the tests, which use Chromium and Python 3
     stet accept                       # records the saved types, after they change
 
 ## What's proved

@@ -14,6 +14,9 @@
 
 .locked { border-radius: var(--radius); background: linear-gradient(var(--muted), var(--selected)) }
 
+/* A name or a note may be one long word, such as a link. */
+h1, h2, p, li, small { overflow-wrap: anywhere }
+
 main.narrow { max-width: 36rem; margin-inline: auto }
 main.narrow > form { max-width: none }
 .list > li { column-gap: 0.75rem }

@@ -8,7 +8,6 @@ li {
   margin: 0;
 }
 
-.name { overflow-wrap: anywhere }
 .badge { margin-inline-start: 0.5rem; background: var(--tone-soft); color: var(--tone-ink) }
 .rate { grid-column: 3; font-size: 1.15rem; font-weight: 600; font-variant-numeric: tabular-nums }
 

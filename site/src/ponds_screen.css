@@ -8,7 +8,7 @@
 .pond-card:hover { border-color: var(--ring) }
 .pond-card :global(.locked) { flex: 1 }
 
-h2 { font: 600 1.35rem/1.3 var(--font-heading); overflow-wrap: anywhere }
+h2 { font: 600 1.35rem/1.3 var(--font-heading) }
 h2 a { color: inherit; text-decoration: none }
 
 /* The whole card is the link. */

@@ -12,7 +12,9 @@
   padding: 0.55rem 0.65rem;
   text-align: start;
   white-space: normal;
+  overflow-wrap: anywhere;
 }
+.badge { height: auto; max-width: 100%; white-space: normal }
 .choices :global([aria-selected=true]) { background: var(--selected) }
 
 .untried { max-width: none; padding-top: 0.75rem; border-top: 1px solid var(--border) }
@@ -22,5 +24,5 @@
   .recounts { grid-template-columns: minmax(0, 1fr) }
   .picker { order: -1 }
   .choices { display: flex; flex-direction: row }
-  .choices :global([role=tab]) { flex-direction: column; align-items: flex-start; border: 0; box-shadow: none }
+  .choices :global([role=tab]) { flex-direction: column; align-items: flex-start; max-width: 80%; border: 0; box-shadow: none }
 }

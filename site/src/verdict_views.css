@@ -19,6 +19,6 @@
 }
 .seal :global(svg) { width: 1.5rem; height: 1.5rem }
 
-p { margin: 0; overflow-wrap: anywhere }
+p { margin: 0 }
 .kind { color: var(--tone-ink); font-weight: 600 }
 .headline { font: 600 1.75rem/1.3 var(--font-heading) }
