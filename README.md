@@ -53,7 +53,7 @@ Sign in at http://127.0.0.1:8081. Add ponds and baits under Club lists, and invi
 - The whole way from a request to a reply. src/club_model.tests compares the server with a plain list, on generated reports, corrections, withdrawals and crashes. test/large_club.py checks the built server's charts and verdicts, with 60 anglers and 9,000 sessions, and then tries to flood a pond.
 - That no other route gives away what was caught at a locked pond, or whether anyone has been there.
 - A logbook's totals, and the order of the cards, the logs and the logbooks.
-- Everything on the page, including each figure and the length of the bars.
+- Everything on the page, including each figure, the length of the bars, and that long names and notes fit.
 - Accounts, the wording of refusals, simultaneous changes, lost replies and crashes.
 
 ## The code
