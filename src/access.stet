@@ -44,9 +44,16 @@ pub fn own(user: User, stored: Private<Session>) -> read Session? {
 }
 
 // Someone else's session gets the same answer as one that doesn't exist.
-pub fn own_session(db: State, user: User, id: Str) -> Session {
-  if db.sessions.get(id) is some(stored) and own(user, stored) is some(session) { return session }
-  fail calls.not_found("That session isn't in your logbook. You may have withdrawn it.")
+pub fn session_to_change(db: State, user: User, id: Str) -> Session {
+  if db.sessions.get(id) is some(stored) and own(user, stored) is some(session) {
+    if session.is_withdrawn {
+      fail calls.forbidden("You've already withdrawn that session.")
+    }
+
+    return session
+  }
+
+  fail calls.not_found("That session isn't in your logbook.")
 }
 
 // Each comes with its id.
@@ -71,9 +78,9 @@ pub data PooledSession { angler_id: Text, session: Session }
 type SessionRow = (Text, Private<Session>)
 
 // This is the only way to another angler's sessions. It returns none unless the user has one of
-// their own at the pond, whatever their role.
+// their own that counts at the pond, whatever their role. The withdrawn ones come with the rest.
 pub fn pond_sessions(db: State, user: User, pond_id: Str) -> List<PooledSession>? {
-  claim (result is not none) == has_reported(db, user.id, pond_id)
+  claim (result is not none) == has_unlocked(db, user.id, pond_id)
 
   // Each session that's saved at the pond comes once, even if another is just like it.
   claim if result is some(found) { identical(found, sessions_at(db, pond_id)) }
@@ -92,7 +99,7 @@ pub fn pond_sessions(db: State, user: User, pond_id: Str) -> List<PooledSession>
   }
 
   rows = rows_at(db, pond_id)
-  if not rows.any(row => row.1.owner == user.id) { return none }
+  if not rows.any(row => own(user, row.1)?.is_withdrawn == false) { return none }
   rows.map(row => pool(row.1))
 }
 
@@ -127,6 +134,10 @@ pub spec fn sessions_at(db: State, pond_id: Str) -> [PooledSession] {
   saved_at(db, pond_id).map(row => pool(row.1))
 }
 
+pub spec fn counted_at(db: State, pond_id: Str) -> [PooledSession] {
+  sessions_at(db, pond_id).filter(pooled => not pooled.session.is_withdrawn)
+}
+
 spec fn saved_at(db: State, pond_id: Str) -> [SessionRow] {
   db.sessions.entries().filter(row => is_at(row.1, pond_id))
 }
@@ -135,10 +146,12 @@ pub spec fn is_at(stored: Private<Session>, pond_id: Str) -> Bool {
   stored.read(private_rows.read_as(stored.owner))?.pond_id == pond_id
 }
 
-pub spec fn has_reported(db: State, angler_id: Str, pond_id: Str) -> Bool {
+pub spec fn has_unlocked(db: State, angler_id: Str, pond_id: Str) -> Bool {
   any id: Text {
     db.sessions.row(id) is some(stored)
-      and stored.read(private_rows.read_as(angler_id))?.pond_id == pond_id
+      and stored.read(private_rows.read_as(angler_id)) is some(session)
+      and session.pond_id == pond_id
+      and not session.is_withdrawn
   }
 }
 

@@ -1,3 +1,4 @@
+import calls { Seen }
 import server/access_test { Customer }
 import server/scenarios { anonymous }
 import server/two_worlds
@@ -5,7 +6,7 @@ import ./account { joined, signed_in }
 import ./club { add_listing, go_fishing, new_club, report_of }
 import ./main { play }
 import ./people { invited }
-import ./sessions { Report }
+import ./sessions { Report, latest_entry, take_back }
 
 // This fails if a user can see or change what's another's, or use what's only for a secretary. It
 // finds each export by itself, and what the club is meant to share is listed here.
@@ -73,6 +74,25 @@ test "nobody learns whether anyone has been to a pond that they haven't fished" 
         owner: ann,
         outsiders: [bo, club.secretary],
         () => ann.post_call(Server.sessions.add(club.mill, report_of(club.corn, 2, 9))),
+      )
+    },
+    except: ["POST /_calls/sessions/add"],
+  )
+}
+
+test "someone who has withdrawn their only session can't tell who else has" with scenarios {
+  set_time_limit(5m)
+  two_worlds.run(
+    play,
+    worlds => {
+      (club, ann, bo) = (new_club(), joined("ann"), joined("bo"))
+      for angler in [ann, bo] { go_fishing(angler, club.mill, club.corn, hours: 1, fish: 1) }
+      take_back(bo, latest_entry(bo))
+      entry = latest_entry(ann)
+      _ = worlds.secretly(
+        owner: ann,
+        outsiders: [bo, club.secretary],
+        () => ann.post_call(Server.sessions.withdraw(entry.id, Seen.of(entry.report))),
       )
     },
     except: ["POST /_calls/sessions/add"],

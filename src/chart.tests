@@ -25,7 +25,7 @@ pub fn ann_gets_lucky(club: Club) -> TestClient {
   ann
 }
 
-fn verdict_in(tab: BrowserTab) -> List<Text> { tab.texts(css(".verdict p")) }
+pub fn verdict_in(tab: BrowserTab) -> List<Text> { tab.texts(css(".verdict p")) }
 
 // The style of one part of a bait's row, which counts from 1.
 fn style_of(tab: BrowserTab, row: Int, part: Str) -> Text? {

@@ -2,7 +2,7 @@
 import calls { Edit }
 import time
 import server/scenarios { TestClient }
-import ./account { signed_in }
+import ./account { joined, signed_in }
 import ./listings { Details, Kind }
 import ./state { Day, ListingName, Report }
 import ./tally { FishCount, SessionHours }
@@ -46,4 +46,15 @@ pub fn go_fishing(
   fish: FishCount,
 ) {
   angler.send(Server.sessions.add(pond_id, report_of(bait_id, hours, fish)))
+}
+
+// At Mill Pond, Ann and Bo each have 4 fish in 2 hours on corn, and 2 in 2 on worm. Returns Ann.
+pub fn corn_is_recommended(club: Club) -> TestClient {
+  ann = joined("Ann")
+  for angler in [ann, joined("Bo")] {
+    go_fishing(angler, club.mill, club.corn, hours: 2, fish: 4)
+    go_fishing(angler, club.mill, club.worm, hours: 2, fish: 2)
+  }
+
+  ann
 }

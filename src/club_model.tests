@@ -26,7 +26,10 @@ table Outing | hours: SessionHours | fish: FishCount {
 
 data Row { angler: Angler, pond: Pond, bait: Bait, outing: Outing }
 
-// A correction or a withdrawal is of that angler's latest session.
+// Nothing ever leaves the list.
+data Kept { row: Row, is_withdrawn: Bool = false }
+
+// A correction or a withdrawal is of that angler's latest session that isn't withdrawn.
 type Step = report(Row) | correct(Angler, Bait, Outing) | withdraw(Angler) | two_days_pass | crash
 type Rows = List<Row> where it.size <= 12
 type Steps = List<Step> where it.size <= 8
@@ -61,39 +64,38 @@ fn follow(steps: [Step]) {
     (pond_ids, bait_ids) = ([club.mill, club.lake], [club.corn, club.worm])
 
     // The rows before `settled_count` are too old to withdraw.
-    var rows = List<Row>(), settled_count = 0
+    var kept = List<Kept>(), settled_count = 0
     for step in steps {
       match step {
         :report(row) => {
           (pond_id, bait_id) = (pond_ids[Int(row.pond)], bait_ids[Int(row.bait)])
           go_fishing(clients[Int(row.angler)], pond_id, bait_id, row.outing.hours, row.outing.fish)
-          rows.push(row)
+          kept.push(Kept { row })
         }
         :correct(angler, bait, outing) => {
-          at = rows.find_last_where(row => row.angler == angler) else continue
-          client = clients[Int(angler)]
+          at = latest_of(kept, angler) else continue
+          (client, was) = (clients[Int(angler)], kept[at].row)
           typed = report_of(bait_ids[Int(bait)], outing.hours, outing.fish)
-          if at < settled_count
-              and (bait != rows[at].bait or outing.hours < rows[at].outing.hours) {
+          if at < settled_count and (bait != was.bait or outing.hours < was.outing.hours) {
             expect correct_to(client, latest_entry(client), typed) fails e and e.kind is :invalid
           } else {
             correct_to(client, latest_entry(client), typed)
-            rows[at] = Row { ..rows[at], bait, outing }
+            kept[at].row = Row { ..was, bait, outing }
           }
         }
         :withdraw(angler) => {
-          at = rows.find_last_where(row => row.angler == angler) else continue
+          at = latest_of(kept, angler) else continue
           client = clients[Int(angler)]
           if at < settled_count {
             expect take_back(client, latest_entry(client)) fails e and e.kind is :forbidden
           } else {
             take_back(client, latest_entry(client))
-            rows.remove(at)
+            kept[at].is_withdrawn = true
           }
         }
         :two_days_pass => {
           wait(48h)
-          settled_count = rows.size
+          settled_count = kept.size
         }
         :crash => {
           kill()
@@ -103,7 +105,7 @@ fn follow(steps: [Step]) {
 
       for angler in Angler.all {
         for pond in Pond.all {
-          there = rows.filter(row => row.pond == pond)
+          there = kept.filter(it => it.row.pond == pond)
           check_pond(clients[Int(angler)], angler, pond_ids[Int(pond)], there)
         }
       }
@@ -111,7 +113,12 @@ fn follow(steps: [Step]) {
   })
 }
 
-fn check_pond(client: TestClient, angler: Angler, pond_id: Str, rows: [Row]) {
+fn latest_of(kept: [Kept], angler: Angler) -> Size? {
+  kept.find_last_where(it => it.row.angler == angler and not it.is_withdrawn)
+}
+
+fn check_pond(client: TestClient, angler: Angler, pond_id: Str, kept: [Kept]) {
+  rows = kept.filter(it => not it.is_withdrawn).map(it => it.row)
   card = client.send(Server.ponds.cards()).first_where(it => it.listing.id == pond_id)
     else panic("each pond has a card")
   (pond, log) = (client.send(Server.ponds.one(pond_id)), client.send(Server.ponds.log(pond_id)))
@@ -125,8 +132,15 @@ fn check_pond(client: TestClient, angler: Angler, pond_id: Str, rows: [Row]) {
   expect chart.analysis.everyone == count_of(rows) and chart.total == tally_of(rows)
   expect Map.of(chart.analysis.recounts, it => (chart.angler_names[it.left_out], it.count))
     == Map.of(rows, row => (Text(row.angler.name), count_of(without(rows, row.angler))))
-  expect log.reversed().map(it => "{it.angler} {it.bait} {it.hours} {it.fish}")
-    == rows.map(it => "{it.angler.name} {it.bait.title} {it.outing.hours} {it.outing.fish}")
+  expect chart.session_count == rows.size and log.size == kept.size
+  for i, logged in log.reversed() { check_logged(logged, kept[i]) }
+}
+
+fn check_logged(logged: ponds.LoggedSession, kept: Kept) {
+  Row { angler, bait, outing, .. } = kept.row
+  expect logged.angler == angler.name and logged.bait == bait.title
+  expect logged.hours == outing.hours and logged.fish == outing.fish
+  expect logged.is_withdrawn == kept.is_withdrawn
 }
 
 fn without(rows: [Row], angler: Angler) -> List<Row> { rows.filter(row => row.angler != angler) }

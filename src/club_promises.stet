@@ -3,14 +3,14 @@
 part proofs/club_promises
 
 import server/backend { User }
-import ./access { PooledSession, sessions_at }
+import ./access { PooledSession, counted_at }
 import ./ponds { Chart, bait_name }
 import ./state { State }
 import ./tally
 import ./verdict { Count }
 
-// Every session's bait has a bar, which has all the hours that were reported for it there. That's
-// so with everyone counted, and again with each angler left out.
+// Every session that isn't withdrawn has a bar for its bait, with the hours of all such sessions.
+// That's so with everyone counted, and again with each angler left out.
 pub proof fn empty_sessions_add_their_hours(user: User, db: State, pond_id: Text, chart: Chart) {
   require db.is_valid()
   require ponds.one(user, db, pond_id) returns pond and identical(pond.chart, some(chart))
@@ -36,7 +36,7 @@ pub proof fn no_recommendation_rests_on_one_angler(
   require db.is_valid() and db.is_listed(:bait, bait_id)
   require ponds.one(user, db, pond_id) returns pond and identical(pond.chart, some(chart))
   claim (chart.analysis.verdict == :recommended(bait_name(db, bait_id)))
-    == stays_on_top(sessions_at(db, pond_id), bait_id)
+    == stays_on_top(counted_at(db, pond_id), bait_id)
 
   verdict_goes_by_id(chart.analysis.verdict, db, pond_id, bait_id)
 }
@@ -52,7 +52,7 @@ pub proof fn a_card_has_its_charts_verdict(user: User, db: State, pond_id: Text)
 // ## What the claims mean
 
 spec fn has_all_hours(count: Count, db: State, pond_id: Str, left_out: Text?) -> Bool {
-  sessions = sessions_at(db, pond_id)
+  sessions = counted_at(db, pond_id)
   every pooled in sessions {
     bait_id = pooled.session.report.bait_id
     left_out == pooled.angler_id

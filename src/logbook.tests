@@ -112,8 +112,9 @@ test "an angler corrects a session, and then withdraws it, even if its bait is r
 
     tab.click(menu)
     tab.click("Withdraw")
+    expect tab.has_text(css("dialog"), "others will still see it in the pond's log")
     tab.click("Withdraw it")
-    expect ann.send(Server.sessions.mine()).entries.is_empty()
+    expect column(tab, 5) == ["4"] and column(tab, 6) == ["Withdrawn"] and not tab.is_visible(menu)
   })
 }
 

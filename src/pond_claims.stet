@@ -10,7 +10,7 @@ pub spec fn is_chart_of(chart: Chart, db: State, pond_id: Str) -> Bool {
 }
 
 spec fn sums_up_its_pond(card: PondCard, db: State, angler_id: Str) -> Bool {
-  (card.summary is not none) == access.has_reported(db, angler_id, card.listing.id)
+  (card.summary is not none) == access.has_unlocked(db, angler_id, card.listing.id)
     and if card.summary is some(summary) { is_summary_of(summary, db, card.listing.id) }
 }
 
@@ -28,7 +28,7 @@ spec fn is_summary_of(summary: Summary, db: State, pond_id: Str) -> Bool {
 spec fn is_on_first_screen(db: State, angler_id: Str, pond_id: Str) -> Bool {
   db.listings.row(pond_id) is some(saved)
     and saved.kind == :pond
-    and (not saved.is_retired or access.has_reported(db, angler_id, pond_id))
+    and (not saved.is_retired or access.has_unlocked(db, angler_id, pond_id))
 }
 
 spec fn is_as_listed(listing: Listing, db: State) -> Bool {
@@ -55,6 +55,8 @@ spec fn shows(logged: LoggedSession, db: State, pooled: PooledSession) -> Bool {
     and logged.fish == report.fish
     and logged.note == report.note
     and logged.is_corrected == pooled.session.is_corrected
+    and logged.is_withdrawn == pooled.session.is_withdrawn
+    and (not logged.is_withdrawn or logged.note == "")
 }
 
 spec fn are_names_of(names: Map<Text, Text>, db: State, trips: [Trip]) -> Bool {
@@ -65,7 +67,7 @@ spec fn are_names_of(names: Map<Text, Text>, db: State, trips: [Trip]) -> Bool {
 }
 
 pub spec fn trips_at(db: State, pond_id: Str) -> [Trip] {
-  access.sessions_at(db, pond_id).map(pooled => saved_trip(db, pooled))
+  access.counted_at(db, pond_id).map(pooled => saved_trip(db, pooled))
 }
 
 spec fn saved_trip(db: State, pooled: PooledSession) -> Trip {

@@ -13,7 +13,7 @@ import ./state { State, UserName }
 import ./tally { Hours, Tally, Trip }
 import ./verdict { Analysis, Count, Verdict }
 
-// `chart` is none until the user has reported a session at the pond.
+// `chart` is none unless the user has a session that counts at the pond.
 pub data Pond { listing: Listing, chart: Chart? }
 
 // The analysis knows each bait by its name, and each angler by their id.
@@ -38,11 +38,12 @@ pub data LoggedSession {
   fish: Int,
   note: Text,
   is_corrected: Bool,
+  is_withdrawn: Bool,
 }
 
 pub LoggedSession is fields.Fields
 
-// A retired pond can't be unlocked any more, so it's only listed for those who have fished it.
+// A retired pond can't be unlocked any more, so it's only listed for those who can see its chart.
 export query cards(user: User, db: State) -> List<PondCard> {
   claim if db.is_valid() { succeeds }
   claim if succeeds {
@@ -72,7 +73,7 @@ export query one(user: User, db: State, pond_id: Text) -> Pond {
   }
 
   claim if succeeds {
-    (result.chart is not none) == access.has_reported(db, user.id, pond_id)
+    (result.chart is not none) == access.has_unlocked(db, user.id, pond_id)
   }
 
   claim if succeeds and result.chart is some(chart) { is_chart_of(chart, db, pond_id) }
@@ -83,11 +84,12 @@ export query one(user: User, db: State, pond_id: Text) -> Pond {
   }
 }
 
-// The sessions behind a chart, with the latest report first. It's empty while the chart is locked.
+// A pond's sessions, withdrawn or not, with the latest report first. It's empty while the chart is
+// locked.
 export query log(user: User, db: State, pond_id: Text) -> List<LoggedSession> {
   claim if db.is_valid() { succeeds }
-  claim if not access.has_reported(db, user.id, pond_id) { succeeds and result.is_empty() }
-  claim if succeeds and access.has_reported(db, user.id, pond_id) { is_log_of(result, db, pond_id) }
+  claim if not access.has_unlocked(db, user.id, pond_id) { succeeds and result.is_empty() }
+  claim if succeeds and access.has_unlocked(db, user.id, pond_id) { is_log_of(result, db, pond_id) }
 
   var logged = List<LoggedSession>()
   for pooled in access.pond_sessions(db, user, pond_id) else [] {
@@ -101,6 +103,7 @@ export query log(user: User, db: State, pond_id: Text) -> List<LoggedSession> {
       fish,
       note: pooled.session.report.note,
       is_corrected: pooled.session.is_corrected,
+      is_withdrawn: pooled.session.is_withdrawn,
     })
   }
 
@@ -124,7 +127,7 @@ pub fn card_of(db: State, user: User, id: Str, saved: state.Listing) -> PondCard
 
 fn chart_of(db: State, user: User, pond_id: Str) -> Chart? {
   claim if succeeds {
-    (result is not none) == access.has_reported(db, user.id, pond_id)
+    (result is not none) == access.has_unlocked(db, user.id, pond_id)
   }
 
   claim if succeeds and result is some(chart) { is_chart_of(chart, db, pond_id) }
@@ -137,8 +140,9 @@ fn chart_of(db: State, user: User, pond_id: Str) -> Chart? {
     }
   }
 
-  pooled = try access.pond_sessions(db, user, pond_id)
-  trips = pooled.map(it => trip_of(db, user, it))
+  var counted = try access.pond_sessions(db, user, pond_id)
+  counted.retain(pooled => not pooled.session.is_withdrawn)
+  trips = counted.map(it => trip_of(db, user, it))
   prove identical(trips, trips_at(db, pond_id))
   chart_from(trips, db.names)
 }

@@ -3,7 +3,7 @@
 part proofs/privacy
 
 import server/backend { User }
-import ./access { has_reported, is_at }
+import ./access { has_unlocked, is_at }
 import ./ponds
 import ./state { State }
 
@@ -13,12 +13,13 @@ fn outcome<T, E>(query: fn() -> T fails E) -> Outcome<T, E> {
   :replied(query() catch refusal { return :refused(refusal) })
 }
 
-// The sessions at that pond may be any at all, in either State, as long as none is the user's.
+// The sessions at that pond may be any at all, in either State, as long as the user has withdrawn
+// any of their own.
 spec fn differ_only_at_locked_pond(db: State, other: State, user: User, pond_id: Str) -> Bool {
   db.is_valid()
     and other.is_valid()
-    and not has_reported(db, user.id, pond_id)
-    and not has_reported(other, user.id, pond_id)
+    and not has_unlocked(db, user.id, pond_id)
+    and not has_unlocked(other, user.id, pond_id)
     and identical(db.names, other.names)
     and identical(db.listings, other.listings)
     and keeps_the_rest(db, other, pond_id)

@@ -36,12 +36,16 @@ fn days_have_begun(before: State, after: State, now: Moment) -> Bool {
 pub fn has_begun(day: time.Date, now: Moment) -> Bool { day <= time.date(now + 14h) }
 
 // A correction can't restart the clock either.
-fn stay_at_their_ponds(before: State, after: State, now: Moment) -> Bool {
+fn stay_at_their_ponds(before: State, after: State) -> Bool {
   after.sessions.all_changes(before.sessions, (_, old_row, new_row) => {
     was = opened(old_row else return true)
-    session = opened(new_row else return can_be_withdrawn(was, now))
+    session = opened(new_row else return false)
     session.pond_id == was.pond_id and session.reported_at == was.reported_at
   })
+}
+
+fn withdrawals_are_final(before: State, after: State) -> Bool {
+  after.sessions.all_old_rows(before.sessions, stored => not opened(stored).is_withdrawn)
 }
 
 // This covers sessions with fish too, or an empty one could be given a fish and then shortened.
@@ -49,8 +53,10 @@ fn old_hours_stay(before: State, after: State, now: Moment) -> Bool {
   after.sessions.all_changes(before.sessions, (_, old_row, new_row) => {
     was = opened(old_row else return true)
     if can_be_withdrawn(was, now) { return true }
-    report = opened(new_row else return false).report
-    report.bait_id == was.report.bait_id and report.hours >= was.report.hours
+    session = opened(new_row else return false)
+    session.is_withdrawn == was.is_withdrawn
+      and session.report.bait_id == was.report.bait_id
+      and session.report.hours >= was.report.hours
   })
 }
 

@@ -18,13 +18,14 @@ pub data Entry {
   pond: Text,
   bait: Text,
   report: Report,
+  is_withdrawn: Bool,
   may_withdraw: Bool,
 }
 
 pub Entry is fields.Fields
 
-// The latest report comes first.
-pub data Logbook { entries: List<Entry>, total: Tally }
+// The latest report comes first. The count and the total leave out those that are withdrawn.
+pub data Logbook { entries: List<Entry>, session_count: Int, total: Tally }
 
 export query mine(user: User, now: Now, db: State) -> Logbook {
   claim if db.is_valid() { succeeds }
@@ -41,17 +42,23 @@ export query mine(user: User, now: Now, db: State) -> Logbook {
   }
 
   claim if succeeds { result.entries.all_distinct(entry => entry.id) }
+  claim if succeeds { adds_up(result) }
 
-  var logbook = Logbook { entries: [], total: Tally {} }
+  var logbook = Logbook { entries: [], session_count: 0, total: Tally {} }
   for (id, session) in access.own_sessions(db, user).reversed() {
-    logbook.total.add(session.report.hours, session.report.fish)
+    if not session.is_withdrawn {
+      logbook.session_count += 1
+      logbook.total.add(session.report.hours, session.report.fish)
+    }
+
     logbook.entries.push(Entry {
       id,
       pond_id: session.pond_id,
       pond: access.listing(db, user, :pond, session.pond_id).name,
       bait: access.listing(db, user, :bait, session.report.bait_id).name,
       report: session.report,
-      may_withdraw: state.can_be_withdrawn(session, now),
+      is_withdrawn: session.is_withdrawn,
+      may_withdraw: not session.is_withdrawn and state.can_be_withdrawn(session, now),
     })
   }
 
@@ -90,6 +97,7 @@ export mutation correct(
 ) -> Report {
   claim succeeds
     == (saved_by(old db, user.id, id) is some(was)
+      and not was.is_withdrawn
       and change.over(was.report) returns typed
       and (typed == was.report or may_correct(old db, was, typed, tx.now)))
   claim if succeeds {
@@ -103,7 +111,7 @@ export mutation correct(
       }
   }
 
-  saved = access.own_session(db, user, id)
+  saved = access.session_to_change(db, user, id)
   report = change.over(saved.report)
   if report == saved.report { return report }
 
@@ -117,13 +125,17 @@ export mutation correct(
 export mutation withdraw(user: User, edit db: State, edit tx: Tx, id: Text, seen: Seen<Report>) {
   claim succeeds
     == (saved_by(old db, user.id, id) is some(was)
+      and not was.is_withdrawn
       and tx.now < was.reported_at + 48h
       and seen.value == was.report)
   claim if succeeds {
-    db.sessions.row(id) is none and db.sessions.differs_only_at((old db).sessions, id)
+    saved_by(old db, user.id, id) is some(was)
+      and db.sessions.differs_only_at((old db).sessions, id)
+      and saved_by(db, tx.user_id, id)
+        == Session { ..was, report: Report { ..was.report, note: "" }, is_withdrawn: true }
   }
 
-  saved = access.own_session(db, user, id)
+  saved = access.session_to_change(db, user, id)
   if not state.can_be_withdrawn(saved, tx.now) {
     fail calls.forbidden(
       "A session can only be withdrawn for {hours_to_withdraw} hours. You can still correct it."
@@ -131,7 +143,8 @@ export mutation withdraw(user: User, edit db: State, edit tx: Tx, id: Text, seen
   }
 
   seen.check_unchanged(saved.report)
-  db.sessions.remove(id)
+  report = Report { ..saved.report, note: "" }
+  db.sessions.put(id, Private(tx.user_id, Session { ..saved, report, is_withdrawn: true }))
 }
 
 fn check_in_use(db: State, user: User, kind: Kind, id: Str) {
@@ -174,8 +187,19 @@ spec fn is_own_entry(entry: Entry, db: State, angler_id: Str) -> Bool {
   saved_by(db, angler_id, entry.id) is some(session)
     and entry.pond_id == session.pond_id
     and entry.report == session.report
+    and entry.is_withdrawn == session.is_withdrawn
+    and (not entry.is_withdrawn or entry.report.note == "")
     and db.listings.row(session.pond_id)?.name == entry.pond
     and db.listings.row(session.report.bait_id)?.name == entry.bait
+}
+
+spec fn adds_up(logbook: Logbook) -> Bool {
+  counted = logbook.entries.filter(entry => not entry.is_withdrawn)
+  logbook.session_count == counted.size
+    and logbook.total.fish == counted.sum(it => it.report.fish)
+    and logbook.total.hours.units == counted.sum(it => it.report.hours.units)
+    and logbook.total.empty_hours.units
+      == counted.sum(it => if it.report.fish == 0 { it.report.hours.units } else { 0 })
 }
 
 spec fn may_correct(db: State, was: Session, typed: Report, now: Moment) -> Bool {

@@ -86,9 +86,13 @@ test "an angler can report 500 sessions a day, and no more even if they're sent 
     expect replies.count(reply => reply.status() == 200) == 1
     expect replies.count(reply => reply.contains("up to 500 sessions in one day")) == 2
 
-    // That doesn't stop their corrections, anyone else's reports, or their own the next day.
+    // That doesn't stop their corrections, or anyone else's reports.
     correct_fish(ann, latest_entry(ann), 1)
     joined("bo").send(reporting)
+
+    // A withdrawal makes no room, so they have to wait for the next day.
+    take_back(ann, latest_entry(ann))
+    expect ann.post_call(reporting).contains("up to 500 sessions in one day")
     wait(15h)
     ann.send(reporting)
   })
@@ -110,6 +114,9 @@ test "nobody can correct or withdraw another's session, not even a secretary" {
     (club, ann) = (new_club(), joined("ann"))
     go_fishing(ann, club.mill, club.corn, hours: 3, fish: 0)
     entry = latest_entry(ann)
+
+    // Nor does the refusal say whether it has been withdrawn.
+    if each(false, true) { take_back(ann, entry) }
     for other in [joined("bo"), club.secretary] {
       expect correct_fish(other, entry, 9) fails e and e.kind is :not_found
       expect take_back(other, entry) fails e and e.kind is :not_found
@@ -141,9 +148,9 @@ test "when a session is corrected and withdrawn at once, just one of those is sa
         else => ann.post_call(Server.sessions.withdraw(id, Seen.of(report))).status() == 200
       })
 
-      left = ann.send(Server.sessions.mine()).entries.map(entry => entry.report)
+      left = ann.send(Server.sessions.mine()).entries.map(it => (it.report, it.is_withdrawn))
       expect were_saved[0] != were_saved[1]
-      expect if were_saved[0] { left == [typed] } else { left.is_empty() }
+      expect left == [if were_saved[0] { (typed, false) } else { (report, true) }]
     })
   })
 }

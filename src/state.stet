@@ -49,8 +49,15 @@ pub type Day = time.Date where it.year >= 1950, "Enter a day in 1950 or later."
 // What an angler says about a session.
 pub data Report { bait_id: Text, day: Day, hours: SessionHours, fish: FishCount, note: Note = "" }
 
-// Its angler is the owner of the private row that it's in.
-pub data Session { pond_id: Text, report: Report, reported_at: Moment, is_corrected: Bool = false }
+// Its angler is the owner of the private row that it's in. One that's withdrawn stays in the log,
+// but counts for nothing.
+pub data Session {
+  pond_id: Text,
+  report: Report,
+  reported_at: Moment,
+  is_corrected: Bool = false,
+  is_withdrawn: Bool = false,
+} where not is_withdrawn or report.note == ""
 
 pub data SessionIndexes {
   angler: store.Index<Text>,
@@ -128,9 +135,13 @@ pub State is saved_state.Stored {
     kept_days = tx.keeps_rule("no session is in the future", days_have_begun(before, after, tx.now))
     proved require kept_days
 
-    stay = stay_at_their_ponds(before, after, tx.now)
-    kept_stay = tx.keeps_rule("a session stays at its pond, unless it's withdrawn in time", stay)
+    stay = stay_at_their_ponds(before, after)
+    kept_stay = tx.keeps_rule("a session stays at its pond for good", stay)
     proved require kept_stay
+
+    are_final = withdrawals_are_final(before, after)
+    kept_final = tx.keeps_rule("a withdrawn session never changes", are_final)
+    proved require kept_final
 
     hours_stay = old_hours_stay(before, after, tx.now)
     kept_hours = tx.keeps_rule("a bait never loses hours that are too old to withdraw", hours_stay)

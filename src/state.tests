@@ -30,14 +30,18 @@ fn session_by(
   Private(angler, Session { pond_id, report, reported_at: at })
 }
 
+fn withdrawn(stored: Private<Session>) -> Private<Session> {
+  Private(stored.owner, Session { ..opened(stored), is_withdrawn: true })
+}
+
 // Returns whether the rules let `user_id` make this edit to the sample.
 fn is_allowed(
   user_id: Str,
   role: Int = 0,
   now: Moment = Moment.epoch(),
+  before: State = sample_state(),
   make_edit: fn(edit State),
 ) -> Bool {
-  before = sample_state()
   var after = copy before, tx = saved_state.fake_tx(user_id, now, role)
   make_edit(edit after)
   saved_state.run_rules(before, after, edit tx)
@@ -64,12 +68,14 @@ test "a pond is never deleted, or turned into a bait" {
 
 test "only its angler can report, correct or withdraw a session" {
   expect is_allowed("bo", current => current.sessions.put("2", session_by("bo")))
-  expect is_allowed("ann", current => current.sessions.remove("1"))
+  taken_back = withdrawn(session_by("ann"))
+  expect is_allowed("ann", current => current.sessions.put("1", taken_back))
 
   role = each(Role.angler, Role.admin).rank()
   expect not is_allowed("bo", role, current => current.sessions.put("2", session_by("ann")))
   expect not is_allowed("bo", role, current => current.sessions.put("1", session_by("bo")))
   expect not is_allowed("bo", role, current => current.sessions.remove("1"))
+  expect not is_allowed("bo", role, current => current.sessions.put("1", taken_back))
 }
 
 test "a session is for a pond and a bait that are in use" {
@@ -92,20 +98,31 @@ test "a day begins when it does in the zone that's furthest ahead" {
   expect not has_begun(tomorrow, Moment.epoch() + 10h - 1ms)
 }
 
-test "a session stays at its pond, unless it's withdrawn in time" {
+test "a session stays at its pond for good" {
   deadline = Moment.epoch() + 48h
-  expect is_allowed("ann", now: deadline - 1ms, current => current.sessions.remove("1"))
+  expect not is_allowed("ann", now: deadline - 1ms, current => current.sessions.remove("1"))
   expect not is_allowed("ann", now: deadline, current => current.sessions.remove("1"))
 
   altered = each(session_by("ann", pond_id: "lake"), session_by("ann", at: deadline))
   expect not is_allowed("ann", now: deadline, current => current.sessions.put("1", altered))
 }
 
+test "a withdrawn session never changes" {
+  var before = sample_state()
+  before.sessions.put("1", withdrawn(session_by("ann")))
+  altered = each(session_by("ann"), withdrawn(session_by("ann", hours: 3)))
+  expect not is_allowed("ann", before: before, current => current.sessions.put("1", altered))
+}
+
 test "a bait never loses hours that are too old to withdraw" {
   (deadline, longer) = (Moment.epoch() + 48h, session_by("ann", hours: 3))
   expect is_allowed("ann", now: deadline, current => current.sessions.put("1", longer))
 
-  altered = each(session_by("ann", hours: 1.99), session_by("ann", bait_id: "worm"))
+  altered = each(
+    session_by("ann", hours: 1.99),
+    session_by("ann", bait_id: "worm"),
+    withdrawn(session_by("ann")),
+  )
   expect is_allowed("ann", now: deadline - 1ms, current => current.sessions.put("1", altered))
   expect not is_allowed("ann", now: deadline, current => current.sessions.put("1", altered))
 }
@@ -116,8 +133,9 @@ test "no angler reports too many sessions in one day" {
     (session_by("bo", at: Moment.epoch() + 24h), true),
   )
 
+  earlier = each(session_by("bo"), withdrawn(session_by("bo")))
   expect is_within_limit == is_allowed("bo", now: Moment.epoch() + 24h, current => {
-    for i in 0..500 { current.sessions.put("bo {i}", session_by("bo")) }
+    for i in 0..500 { current.sessions.put("bo {i}", earlier) }
     current.sessions.put("last", last)
   })
 }

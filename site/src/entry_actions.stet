@@ -16,7 +16,7 @@ pub view EntryActions(entry: Entry, on.correct) {
   action withdraw() {
     skip if running
 
-    detail = "This is for a session that you reported by mistake. If it's your only one at this pond, you'll no longer see the chart."
+    detail = "This is for a session that you reported by mistake. It will no longer count, but others will still see it in the pond's log, marked Withdrawn and without its note. If it's your only one that counts at this pond, you'll no longer see the chart."
     if await dialog.confirm(
       "Withdraw {@title}?",
       detail,

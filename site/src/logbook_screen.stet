@@ -4,7 +4,7 @@ import extra/data_table { DataTable }
 import ../../share/withdrawing { hours_to_withdraw }
 import ../../src/sessions { Entry }
 import ./entry_actions { CorrectionDialog, EntryActions }
-import ./figures { FishCaught, Totals, hours_text }
+import ./figures { FishCaught, Totals, WithdrawnMark, hours_text }
 import ./layout { ClubLayout }
 
 view LogbookScreen() at "/logbook" in ClubLayout {
@@ -24,7 +24,7 @@ view LogbookScreen() at "/logbook" in ClubLayout {
     if @logbook.entries.is_empty() {
       <p class="empty">"Nothing yet. Report your last trip, even if you caught nothing."</p>
     } else {
-      <Totals sessions={@logbook.entries.size} tally={@logbook.total}/>
+      <Totals sessions={@logbook.session_count} tally={@logbook.total}/>
       <EntryTable entries={@logbook.entries}/>
     }
   </main>
@@ -50,12 +50,14 @@ view EntryTable(entries: List<Entry>) {
         "pond" => <a href="/ponds/{entry.pond_id}">{entry.pond}</a>
         "report.hours" => "{hours_text(entry.report.hours)}"
         "report.fish" => <FishCaught fish={entry.report.fish}/>
+        "report.note" if entry.is_withdrawn => <WithdrawnMark/>
+        "actions" if entry.is_withdrawn => {}
         "actions" => <EntryActions entry={entry} on.correct={@correcting_id = entry.id}/>
         else => "{@table.cell_text(entry, field)}"
       }
     }
   </DataTable>
-  if entries.first_where(it => @correcting_id == it.id) is some(entry) {
+  if entries.first_where(it => @correcting_id == it.id and not it.is_withdrawn) is some(entry) {
     <CorrectionDialog entry={entry} on.close={@correcting_id = none}/>
   }
 }

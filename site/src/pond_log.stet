@@ -2,7 +2,7 @@
 import locale
 import extra/data_table { DataTable }
 import ../../src/ponds { LoggedSession }
-import ./figures { FishCaught, hours_text }
+import ./figures { FishCaught, WithdrawnMark, hours_text }
 
 pub view PondLog(sessions: List<LoggedSession>?) {
   live columns = [
@@ -22,11 +22,17 @@ pub view PondLog(sessions: List<LoggedSession>?) {
         "day" => "{locale.date(session.day)}"
         "hours" => "{hours_text(session.hours)}"
         "fish" => <FishCaught fish={session.fish}/>
-        "note" if session.is_corrected => <span>
-          <span class="badge">"Corrected"</span> " {session.note}"
-        </span>
+        "note" if session.is_corrected or session.is_withdrawn => <MarkedNote session={session}/>
         else => "{@table.cell_text(session, field)}"
       }
     }
   </DataTable>
+}
+
+view MarkedNote(session: LoggedSession) {
+  <span>
+    if session.is_withdrawn { <WithdrawnMark/> " " }
+    if session.is_corrected { <span class="badge">"Corrected"</span> " " }
+    {session.note}
+  </span>
 }

@@ -3,7 +3,7 @@ part of club_promises
 
 proof fn names_go_by_id(db: State, pond_id: Str, bait_id: Text) {
   require db.is_valid() and db.is_listed(:bait, bait_id)
-  claim every pooled in sessions_at(db, pond_id) {
+  claim every pooled in counted_at(db, pond_id) {
     used_id = pooled.session.report.bait_id
     (bait_name(db, used_id) == bait_name(db, bait_id)) == (used_id == bait_id)
   }
@@ -14,7 +14,7 @@ proof fn names_go_by_id(db: State, pond_id: Str, bait_id: Text) {
 
 proof fn baits_are_listed(db: State, pond_id: Str) {
   require db.is_valid()
-  claim every pooled in sessions_at(db, pond_id) {
+  claim every pooled in counted_at(db, pond_id) {
     db.is_listed(:bait, pooled.session.report.bait_id)
   }
 }
@@ -28,7 +28,7 @@ proof fn sums_go_by_id(db: State, pond_id: Str, bait_id: Text, left_out: Text?) 
 
 proof fn all_sums_go_by_id(db: State, pond_id: Str, left_out: Text?) {
   require db.is_valid()
-  claim every pooled in sessions_at(db, pond_id) {
+  claim every pooled in counted_at(db, pond_id) {
     have_same_sums(db, pond_id, pooled.session.report.bait_id, left_out)
   } by {
     sums_go_by_id(db, pond_id, pooled.session.report.bait_id, left_out)
@@ -39,7 +39,7 @@ proof fn all_sums_go_by_id(db: State, pond_id: Str, left_out: Text?) {
 
 spec fn have_same_sums(db: State, pond_id: Str, bait_id: Text, left_out: Text?) -> Bool {
   trips = ponds.trips_at(db, pond_id)
-  sessions = sessions_at(db, pond_id)
+  sessions = counted_at(db, pond_id)
   tally.time_on(trips, bait_name(db, bait_id), left_out) == hours_with(sessions, bait_id, left_out)
     and tally.fish_on(trips, bait_name(db, bait_id), left_out)
       == fish_with(sessions, bait_id, left_out)
@@ -63,17 +63,17 @@ proof fn lead_goes_by_id(db: State, pond_id: Str, bait_id: Text, left_out: Text?
 
 spec fn have_same_lead(db: State, pond_id: Str, bait_id: Text, left_out: Text?) -> Bool {
   verdict.leads(ponds.trips_at(db, pond_id), bait_name(db, bait_id), left_out)
-    == is_on_top(sessions_at(db, pond_id), bait_id, left_out)
+    == is_on_top(counted_at(db, pond_id), bait_id, left_out)
 }
 
 proof fn verdict_goes_by_id(found: verdict.Verdict, db: State, pond_id: Str, bait_id: Text) {
   require db.is_valid() and db.is_listed(:bait, bait_id)
   require verdict.is_verdict_on(found, ponds.trips_at(db, pond_id))
   claim (found == :recommended(bait_name(db, bait_id)))
-    == stays_on_top(sessions_at(db, pond_id), bait_id)
+    == stays_on_top(counted_at(db, pond_id), bait_id)
 
   lead_goes_by_id(db, pond_id, bait_id, none)
-  prove every pooled in sessions_at(db, pond_id) {
+  prove every pooled in counted_at(db, pond_id) {
     have_same_lead(db, pond_id, bait_id, pooled.angler_id)
   } by {
     // The same goes for each recount.

@@ -1,8 +1,8 @@
 part of privacy
 
 spec fn looks_the_same(db: State, other: State, user: User, pond_id: Str) -> Bool {
-  has_reported(db, user.id, pond_id) == has_reported(other, user.id, pond_id)
-    and if has_reported(db, user.id, pond_id) {
+  has_unlocked(db, user.id, pond_id) == has_unlocked(other, user.id, pond_id)
+    and if has_unlocked(db, user.id, pond_id) {
       identical(access.sessions_at(db, pond_id), access.sessions_at(other, pond_id))
         and identical(ponds.trips_at(db, pond_id), ponds.trips_at(other, pond_id))
     }
