@@ -158,7 +158,7 @@ test "a pond's log has everyone's sessions there, and says which were corrected"
     expect column(tab, 3) == ["Bread", "Corn", "Worm", "Corn", "Corn", "Worm"]
     expect column(tab, 4) == ["2", "3", "1", "2.5", "2.5", "3"]
     expect column(tab, 5) == ["3", "14", "2", "Empty", "2", "4"]
-    expect column(tab, 6) == ["Corrected", "", "", "", "", ""]
+    expect column(tab, 6) == ["Corrected First reported as 1 fish", "", "", "", "", ""]
   })
 }
 

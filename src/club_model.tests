@@ -27,7 +27,7 @@ table Outing | hours: SessionHours | fish: FishCount {
 data Row { angler: Angler, pond: Pond, bait: Bait, outing: Outing }
 
 // Nothing ever leaves the list.
-data Kept { row: Row, is_withdrawn: Bool = false }
+data Kept { row: Row, first: Row, is_corrected: Bool = false, is_withdrawn: Bool = false }
 
 // A correction or a withdrawal is of that angler's latest session that isn't withdrawn.
 type Step = report(Row) | correct(Angler, Bait, Outing) | withdraw(Angler) | two_days_pass | crash
@@ -70,7 +70,7 @@ fn follow(steps: [Step]) {
         :report(row) => {
           (pond_id, bait_id) = (pond_ids[Int(row.pond)], bait_ids[Int(row.bait)])
           go_fishing(clients[Int(row.angler)], pond_id, bait_id, row.outing.hours, row.outing.fish)
-          kept.push(Kept { row })
+          kept.push(Kept { row, first: row })
         }
         :correct(angler, bait, outing) => {
           at = latest_of(kept, angler) else continue
@@ -81,6 +81,7 @@ fn follow(steps: [Step]) {
           } else {
             correct_to(client, latest_entry(client), typed)
             kept[at].row = Row { ..was, bait, outing }
+            if kept[at].row != was { kept[at].is_corrected = true }
           }
         }
         :withdraw(angler) => {
@@ -140,7 +141,17 @@ fn check_logged(logged: ponds.LoggedSession, kept: Kept) {
   Row { angler, bait, outing, .. } = kept.row
   expect logged.angler == angler.name and logged.bait == bait.title
   expect logged.hours == outing.hours and logged.fish == outing.fish
-  expect logged.is_withdrawn == kept.is_withdrawn
+  expect logged.is_withdrawn == kept.is_withdrawn and logged.is_corrected == kept.is_corrected
+  expect logged.first == ponds.FirstReported {
+    day: none,
+    bait: if_other(Text(kept.first.bait.title), logged.bait),
+    hours: if_other<Hours>(kept.first.outing.hours, logged.hours),
+    fish: if_other<Int>(kept.first.outing.fish, logged.fish),
+  }
+}
+
+fn if_other<T: Equal + Copy + Owned>(first: T, present: T) -> T? {
+  if first == present { none } else { first }
 }
 
 fn without(rows: [Row], angler: Angler) -> List<Row> { rows.filter(row => row.angler != angler) }

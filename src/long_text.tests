@@ -6,7 +6,7 @@ import ./account { signed_in }
 import ./club { add_listing, go_fishing, new_club, report_of }
 import ./listings { Details }
 import ./main { play }
-import ./sessions { Report }
+import ./sessions { Report, correct_to, latest_entry, take_back }
 
 with scenarios, test_tabs
 
@@ -37,10 +37,16 @@ test "every screen fits, with each name and note as wide as it can be" {
     pond_id = admin.send(Server.listings.add(:pond, widest))
     bait_id = admin.send(Server.listings.add(:bait, widest))
     _ = add_listing(admin, :bait, "M".repeat(60))
-    admin.send(Server.sessions.add(pond_id, Report {
-      ..report_of(bait_id, 1, 1),
-      note: widest.note,
-    }))
+    first_bait_id = add_listing(admin, :bait, "Q".repeat(60))
+    for is_withdrawn in [false, true] {
+      go_fishing(admin, pond_id, first_bait_id, hours: 167.25, fish: 9_999)
+      correct_to(admin, latest_entry(admin), Report {
+        ..report_of(bait_id, 1, 1),
+        note: widest.note,
+      })
+
+      if is_withdrawn { take_back(admin, latest_entry(admin)) }
+    }
 
     tab = admin.open_tab("/")
     for width in [390, 1280] {

@@ -57,6 +57,19 @@ spec fn shows(logged: LoggedSession, db: State, pooled: PooledSession) -> Bool {
     and logged.is_corrected == pooled.session.is_corrected
     and logged.is_withdrawn == pooled.session.is_withdrawn
     and (not logged.is_withdrawn or logged.note == "")
+    and shows_first(logged.first, db, pooled.session)
+}
+
+spec fn shows_first(shown: FirstReported, db: State, session: Session) -> Bool {
+  (first, present) = (session.first_figures(), session.report)
+  (shown.day is none) == (first.day == present.day)
+    and (shown.bait is none) == (first.bait_id == present.bait_id)
+    and (shown.hours is none) == (first.hours == present.hours)
+    and (shown.fish is none) == (first.fish == present.fish)
+    and (shown.day is none or shown.day == first.day)
+    and (shown.bait is none or shown.bait == bait_name(db, first.bait_id))
+    and (shown.hours is none or shown.hours == first.hours)
+    and (shown.fish is none or shown.fish == first.fish)
 }
 
 spec fn are_names_of(names: Map<Text, Text>, db: State, trips: [Trip]) -> Bool {

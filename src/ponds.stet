@@ -9,7 +9,7 @@ import server/store
 import ./access { PooledSession }
 import ./account
 import ./listings { Listing }
-import ./state { State, UserName }
+import ./state { Session, State, UserName }
 import ./tally { Hours, Tally, Trip }
 import ./verdict { Analysis, Count, Verdict }
 
@@ -39,9 +39,15 @@ pub data LoggedSession {
   note: Text,
   is_corrected: Bool,
   is_withdrawn: Bool,
+  first: FirstReported,
 }
 
 pub LoggedSession is fields.Fields
+
+// Each figure is none unless it differs from the present one. The bait has its present name.
+pub data FirstReported { day: time.Date?, bait: Text?, hours: Hours?, fish: Int? }
+
+pub FirstReported is fields.Fields
 
 // A retired pond can't be unlocked any more, so it's only listed for those who can see its chart.
 export query cards(user: User, db: State) -> List<PondCard> {
@@ -104,10 +110,28 @@ export query log(user: User, db: State, pond_id: Text) -> List<LoggedSession> {
       note: pooled.session.report.note,
       is_corrected: pooled.session.is_corrected,
       is_withdrawn: pooled.session.is_withdrawn,
+      first: first_reported(db, user, pooled.session),
     })
   }
 
   logged.reversed()
+}
+
+fn first_reported(db: State, user: User, session: Session) -> FirstReported {
+  claim if db.is_listed(:bait, session.first_figures().bait_id) { succeeds }
+  claim if succeeds { shows_first(result, db, session) }
+
+  (first, present) = (session.first_figures(), session.report)
+  FirstReported {
+    day: if first.day != present.day { first.day } else { none },
+    bait: if first.bait_id != present.bait_id {
+      access.listing(db, user, :bait, first.bait_id).name
+    } else {
+      none
+    },
+    hours: if first.hours != present.hours { first.hours } else { none },
+    fish: if first.fish != present.fish { first.fish } else { none },
+  }
 }
 
 fn for_first_screen(take found: List<PondCard>) -> List<PondCard> {

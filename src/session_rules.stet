@@ -44,6 +44,14 @@ fn stay_at_their_ponds(before: State, after: State) -> Bool {
   })
 }
 
+fn first_figures_stay(before: State, after: State) -> Bool {
+  after.sessions.all_changes(before.sessions, (_, old_row, new_row) => {
+    session = opened(new_row else return false)
+    was = opened(old_row else return session.first_figures() == session.report.figures())
+    session.first_figures() == was.first_figures()
+  })
+}
+
 fn withdrawals_are_final(before: State, after: State) -> Bool {
   after.sessions.all_old_rows(before.sessions, stored => not opened(stored).is_withdrawn)
 }

@@ -107,7 +107,12 @@ export mutation correct(
       and if result == was.report {
         identical(db, old db)
       } else {
-        saved_by(db, tx.user_id, id) == Session { ..was, report: result, is_corrected: true }
+        saved_by(db, tx.user_id, id) == Session {
+          ..was,
+          report: result,
+          is_corrected: true,
+          before_corrections: was.first_figures(),
+        }
       }
   }
 
@@ -118,7 +123,14 @@ export mutation correct(
   if report.bait_id != saved.report.bait_id { check_in_use(db, user, :bait, report.bait_id) }
   check_day(report, tx.now)
   if not state.can_be_withdrawn(saved, tx.now) { check_keeps_hours(saved.report, report) }
-  db.sessions.put(id, Private(tx.user_id, Session { ..saved, report, is_corrected: true }))
+  session = Session {
+    ..saved,
+    report,
+    is_corrected: true,
+    before_corrections: saved.first_figures(),
+  }
+
+  db.sessions.put(id, Private(tx.user_id, session))
   report
 }
 

@@ -49,6 +49,13 @@ pub type Day = time.Date where it.year >= 1950, "Enter a day in 1950 or later."
 // What an angler says about a session.
 pub data Report { bait_id: Text, day: Day, hours: SessionHours, fish: FishCount, note: Note = "" }
 
+// A report without its note.
+pub data Figures { bait_id: Text, day: Day, hours: SessionHours, fish: FishCount }
+
+pub fn Report.figures(self) -> Figures {
+  Figures { bait_id: @bait_id, day: @day, hours: @hours, fish: @fish }
+}
+
 // Its angler is the owner of the private row that it's in. One that's withdrawn stays in the log,
 // but counts for nothing.
 pub data Session {
@@ -57,7 +64,23 @@ pub data Session {
   reported_at: Moment,
   is_corrected: Bool = false,
   is_withdrawn: Bool = false,
+  before_corrections: Figures? = none,
 } where not is_withdrawn or report.note == ""
+
+// An older release kept no figures when it corrected a session, so its present ones stand for them.
+pub fn Session.first_figures(self) -> Figures {
+  // The rules and the other claims call this too, so only this one would notice a mistake in it.
+  claim if @before_corrections is some(kept) {
+    result == kept
+  } else {
+    result.bait_id == @report.bait_id
+      and result.day == @report.day
+      and result.hours == @report.hours
+      and result.fish == @report.fish
+  }
+
+  @before_corrections else @report.figures()
+}
 
 pub data SessionIndexes {
   angler: store.Index<Text>,
@@ -138,6 +161,10 @@ pub State is saved_state.Stored {
     stay = stay_at_their_ponds(before, after)
     kept_stay = tx.keeps_rule("a session stays at its pond for good", stay)
     proved require kept_stay
+
+    first_stay = first_figures_stay(before, after)
+    kept_first = tx.keeps_rule("what a session was first reported as never changes", first_stay)
+    proved require kept_first
 
     are_final = withdrawals_are_final(before, after)
     kept_final = tx.keeps_rule("a withdrawn session never changes", are_final)

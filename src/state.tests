@@ -30,6 +30,16 @@ fn session_by(
   Private(angler, Session { pond_id, report, reported_at: at })
 }
 
+// The sample's session, once Ann has corrected it.
+fn corrected(bait_id: Str = "corn", hours: SessionHours = 2) -> Private<Session> {
+  (first, typed) = (session_by("ann"), session_by("ann", bait_id: bait_id, hours: hours))
+  Private("ann", Session {
+    ..opened(typed),
+    is_corrected: true,
+    before_corrections: opened(first).report.figures(),
+  })
+}
+
 fn withdrawn(stored: Private<Session>) -> Private<Session> {
   Private(stored.owner, Session { ..opened(stored), is_withdrawn: true })
 }
@@ -103,26 +113,47 @@ test "a session stays at its pond for good" {
   expect not is_allowed("ann", now: deadline - 1ms, current => current.sessions.remove("1"))
   expect not is_allowed("ann", now: deadline, current => current.sessions.remove("1"))
 
-  altered = each(session_by("ann", pond_id: "lake"), session_by("ann", at: deadline))
+  saved = session_by("ann")
+  restarted = Private("ann", Session { ..opened(saved), reported_at: deadline })
+  altered = each(session_by("ann", pond_id: "lake"), restarted)
   expect not is_allowed("ann", now: deadline, current => current.sessions.put("1", altered))
+}
+
+test "a correction can't lose what a session was first reported as" {
+  var before = sample_state()
+  before.sessions.put("1", each(session_by("ann"), corrected(hours: 3)))
+  (keeps, forgets) = (corrected(hours: 4), session_by("ann", hours: 4))
+  expect is_allowed("ann", before: before, current => current.sessions.put("1", keeps))
+  expect not is_allowed("ann", before: before, current => current.sessions.put("1", forgets))
+}
+
+test "no session, old or new, can be given first figures that it wasn't reported with" {
+  saved = session_by("ann")
+  first = opened(saved).report.figures()
+  made_up = each(
+    Figures { ..first, bait_id: "worm" },
+    Figures { ..first, day: time.date(Moment.epoch() - 24h) },
+    Figures { ..first, hours: 3 },
+    Figures { ..first, fish: 1 },
+  )
+
+  (id, forged) =
+    (each("1", "2"), Private("ann", Session { ..opened(saved), before_corrections: made_up }))
+  expect not is_allowed("ann", current => current.sessions.put(id, forged))
 }
 
 test "a withdrawn session never changes" {
   var before = sample_state()
   before.sessions.put("1", withdrawn(session_by("ann")))
-  altered = each(session_by("ann"), withdrawn(session_by("ann", hours: 3)))
+  altered = each(session_by("ann"), withdrawn(corrected(hours: 3)))
   expect not is_allowed("ann", before: before, current => current.sessions.put("1", altered))
 }
 
 test "a bait never loses hours that are too old to withdraw" {
-  (deadline, longer) = (Moment.epoch() + 48h, session_by("ann", hours: 3))
+  (deadline, longer) = (Moment.epoch() + 48h, corrected(hours: 3))
   expect is_allowed("ann", now: deadline, current => current.sessions.put("1", longer))
 
-  altered = each(
-    session_by("ann", hours: 1.99),
-    session_by("ann", bait_id: "worm"),
-    withdrawn(session_by("ann")),
-  )
+  altered = each(corrected(hours: 1.99), corrected(bait_id: "worm"), withdrawn(session_by("ann")))
   expect is_allowed("ann", now: deadline - 1ms, current => current.sessions.put("1", altered))
   expect not is_allowed("ann", now: deadline, current => current.sessions.put("1", altered))
 }
@@ -161,6 +192,14 @@ test "saved rows aren't valid if a session's pond or bait isn't listed" {
   saved.sessions.insert("2", session_by("bo", "moat", "hemp"))
   expect saved.has_valid_rows()
   saved.sessions.insert("3", session_by("bo", pond_id, bait_id))
+  expect not saved.has_valid_rows()
+}
+
+test "saved rows aren't valid if a session's first bait isn't listed" {
+  var saved = sample_state()
+  saved.sessions.put("1", corrected(bait_id: "worm"))
+  expect saved.has_valid_rows()
+  saved.listings.remove("corn")
   expect not saved.has_valid_rows()
 }
 

@@ -21,7 +21,9 @@ spec fn State.has_distinct_names(self) -> Bool {
 spec fn State.has_listed_sessions(self) -> Bool {
   every id: Text {
     if @sessions.row(id) is some(stored) {
-      @is_listed(:pond, opened(stored).pond_id) and @is_listed(:bait, opened(stored).report.bait_id)
+      @is_listed(:pond, opened(stored).pond_id)
+        and @is_listed(:bait, opened(stored).report.bait_id)
+        and @is_listed(:bait, opened(stored).first_figures().bait_id)
     }
   }
 }
@@ -55,6 +57,7 @@ fn sessions_are_listed(saved: State) -> Bool {
     session = opened(stored)
     if not saved.is_listed(:pond, session.pond_id) { return false }
     if not saved.is_listed(:bait, session.report.bait_id) { return false }
+    if not saved.is_listed(:bait, session.first_figures().bait_id) { return false }
   }
 
   true

@@ -1,7 +1,7 @@
 // Everyone's sessions at one pond, so that an angler can check the chart for themselves.
 import locale
 import extra/data_table { DataTable }
-import ../../src/ponds { LoggedSession }
+import ../../src/ponds { FirstReported, LoggedSession }
 import ./figures { FishCaught, WithdrawnMark, hours_text }
 
 pub view PondLog(sessions: List<LoggedSession>?) {
@@ -33,6 +33,23 @@ view MarkedNote(session: LoggedSession) {
   <span>
     if session.is_withdrawn { <WithdrawnMark/> " " }
     if session.is_corrected { <span class="badge">"Corrected"</span> " " }
+    if first_text(session.first) is some(text) { <small class="muted">{text}</small> <br/> }
     {session.note}
   </span>
+}
+
+// Returns none if every figure is as it was first reported.
+fn first_text(first: FirstReported) -> Text? {
+  var parts = List<Text>()
+  if first.day is some(day) { parts.push(locale.date(day)) }
+  if first.bait is some(bait) { parts.push(bait) }
+  if first.hours is some(hours) {
+    parts.push(if hours == 1 { "1 hour" } else { "{hours_text(hours)} hours" })
+  }
+
+  if first.fish is some(fish) {
+    parts.push(if fish == 0 { "no fish" } else { "{locale.number(fish)} fish" })
+  }
+
+  if parts.is_empty() { none } else { "First reported as {locale.list(parts)}" }
 }
