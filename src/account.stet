@@ -4,7 +4,7 @@ import server/backend { Password, Session, User }
 import ../share/joining { anyone_may_join }
 import ./account_mail
 import ./roles { Role }
-import ./state { database, State }
+import ./state { State, as_read, as_seen, database }
 
 pub type UserName = state.UserName
 
@@ -14,12 +14,29 @@ fn own_name(db: State, user: User) -> UserName {
   db.names.get(user.id) else panic("an account is saved with its name")
 }
 
+// Members check each other's sessions by name, so nobody may take another's.
+pub fn set_name(edit db: State, member_id: Str, name: UserName) {
+  claim succeeds == may_be_called(old db, member_id, name)
+  claim if succeeds {
+    db.names.row(member_id) == name and db.names.differs_only_at((old db).names, member_id)
+  }
+
+  if as_seen(name).is_empty() { fail calls.invalid("Enter a name.", field: "name") }
+  wanted = as_read(name)
+  is_own = db.names.get(member_id) is some(own) and as_read(own) == wanted
+  if not is_own and db.names.all().values().any(other => as_read(other) == wanted) {
+    fail calls.invalid("Another member already has that name.", field: "name")
+  }
+
+  db.names.put(member_id, name)
+}
+
 export query my_name(user: User, db: State) -> UserName { own_name(db, user) }
 
 // A chart names its anglers, and the first admin would otherwise always be "Admin".
 export mutation rename(user: User, edit db: State, change: Edit<UserName>) -> UserName {
   name = change.over(own_name(db, user))
-  db.names.put(user.id, name)
+  set_name(edit db, user.id, name)
   name
 }
 
@@ -59,4 +76,15 @@ export mutation change_password(
   new_password: Password,
 ) {
   backend.change_password(edit session, user, old_password, new_password, database, (_, _) => {})
+}
+
+// ## What the claims mean
+
+spec fn may_be_called(db: State, member_id: Str, name: Str) -> Bool {
+  not as_seen(name).is_empty()
+    and (is_called(db, member_id, name) or every id: Text { not is_called(db, id, name) })
+}
+
+spec fn is_called(db: State, member_id: Str, name: Str) -> Bool {
+  db.names.row(member_id) is some(saved) and as_read(saved) == as_read(name)
 }

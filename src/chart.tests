@@ -1,8 +1,7 @@
 // Reads a pond's screen back, and compares it with figures that were worked out by hand.
-import calls { Edit }
 import test_tabs { BrowserTab, css }
 import server/scenarios { TestClient, becomes_true }
-import ./account { joined }
+import ./account { joined, second_admin }
 import ./club { Club, add_listing, date, go_fishing, new_club, rename_listing, report_of }
 import ./logbook { column, fill_in }
 import ./main { play }
@@ -239,15 +238,14 @@ test "a narrow lead can depend on each of several anglers, and a card has only t
 // Counted as one angler, they would be the only one to have caught on corn.
 test "two anglers with one name are counted apart" {
   play(() => {
-    (club, ann, bo) = (new_club(), joined("Ann"), joined("Bo"))
-    _ = bo.send(Server.account.rename(Edit.of("Bo", "Ann")))
-    go_fishing(ann, club.mill, club.corn, hours: 2, fish: 6)
-    go_fishing(bo, club.mill, club.corn, hours: 2, fish: 2)
-    tab = ann.open_tab("/")
+    club = new_club()
+    go_fishing(club.secretary, club.mill, club.corn, hours: 2, fish: 6)
+    go_fishing(second_admin(), club.mill, club.corn, hours: 2, fish: 2)
+    tab = club.secretary.open_tab("/")
     expect verdict_in(tab) == ["Club recommendation", "Corn", "From 2 sessions by 2 anglers"]
 
     tab.click("Mill Pond")
-    expect tab.texts(css(".who")) == ["With everyone", "Without Ann", "Without Ann"]
+    expect tab.texts(css(".who")) == ["With everyone", "Without Admin", "Without Admin"]
     for (position, rate) in [(2, "1.00"), (3, "3.00"), (1, "2.00")] {
       tab.click(css("[role=tab]:nth-child({position})"))
       expect tab.texts(css(".rate")) == [rate]

@@ -1,5 +1,6 @@
 // What the server saves, and the rules that it follows. Rows are held in memory, and each change is
 // synced to a log on disk before the reply is sent.
+part member_names
 part session_rules
 part valid_state
 
@@ -36,7 +37,10 @@ pub ListingIndexes is store.Indexes<Text, Listing> {
 }
 
 // If "Bread" and "bread" were both listed, one bait's hours would be split between two bars.
-pub fn name_key(kind: Kind, name: Str) -> Text { "{kind.name} {unicode.name_key(as_seen(name))}" }
+pub fn name_key(kind: Kind, name: Str) -> Text { "{kind.name} {as_read(name)}" }
+
+// This is equal for two names that read the same.
+pub fn as_read(name: Str) -> Text { unicode.name_key(as_seen(name)) }
 
 // A page shows any run of spaces as one, and some characters as nothing.
 pub fn as_seen(name: Str) -> Text {
@@ -133,6 +137,10 @@ pub State is saved_state.Stored {
 
     only_own_name = names.all_changes(before.names, (member_id, _, _) => member_id == tx.user_id)
     tx.guard_rule("only a secretary can set someone else's name", only_own_name or is_secretary)
+
+    are_free = new_names_are_free(before, after, tx.user_id, tx.role)
+    kept_free = tx.keeps_rule("nobody takes another member's name, or an invisible one", are_free)
+    proved require kept_free
 
     kept_secretary = tx.keeps_rule(
       "only a secretary can change the lists of ponds and baits",

@@ -64,6 +64,20 @@ test "only a secretary can set someone else's name" {
   expect is_allowed("bo", Role.secretary.rank(), current => current.names.put("ann", "Ann"))
 }
 
+test "nobody takes another member's name, or an invisible one" {
+  var before = sample_state()
+  for id in ["ann", "bo"] { before.names.put(id, id) }
+  name: UserName = each("ANN ", "\u{200e}")
+  (user_id, role, member_id) = each(
+    ("bo", Role.angler, "bo"),
+    ("bo", Role.admin, "bo"),
+    ("bo", Role.admin, "new"),
+    ("new", Role.angler, "new"),
+  )
+  expect is_allowed(user_id, role.rank(), before: before, it => it.names.put(member_id, "Cy"))
+  expect not is_allowed(user_id, role.rank(), before: before, it => it.names.put(member_id, name))
+}
+
 test "only a secretary can change the lists of ponds and baits" {
   (id, lake) = (each("mill", "new"), Listing { kind: :pond, name: "Long Lake", note: "" })
   expect is_allowed("sam", Role.secretary.rank(), current => current.listings.put(id, lake))

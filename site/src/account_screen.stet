@@ -55,7 +55,10 @@ view NameForm(name: UserName) {
       toasts.show("Your name has been saved.", kind: :success)
     }
   >
-    <Field label="Your name on the charts" value={edit @draft} required autocomplete="name"/>
+    // The draft is only a text, so it has no part called "name" for a refusal to be shown at.
+    <fieldset name="name">
+      <Field label="Your name on the charts" value={edit @draft} required autocomplete="name"/>
+    </fieldset>
     <footer><button>"Save name"</button></footer>
   </form>
 }
