@@ -51,14 +51,17 @@ test "every screen fits, with each name and note as wide as it can be" {
     tab = admin.open_tab("/")
     for width in [390, 1280] {
       tab.resize(width, 800)
+      admin.send(Server.listings.set_retired(bait_id, false))
+      tab.visit("/report")
+      tab.type("Bait", widest.name)
+      expect fits(tab)
+
+      admin.send(Server.listings.set_retired(bait_id, true))
       for address in ["/", "/logbook", "/lists", "/people", "/account"] {
         tab.visit(address)
         expect fits(tab)
       }
 
-      tab.visit("/report")
-      tab.type("Bait", widest.name)
-      expect fits(tab)
       tab.visit("/ponds/{pond_id}")
       tab.click(css("[role=tab]:nth-child(2)"))
       expect fits(tab)

@@ -4,26 +4,34 @@ import ../../src/ponds { Chart, Summary }
 import ../../src/tally { Tally }
 import ../../src/verdict { Analysis, Count }
 import ./figures { hours_text, rate, rate_text }
+import ./retired_baits { RetiredMark }
 import ./verdict_views { left_out_name, tone }
 
 // `shown` is everyone's count, or one of the chart's recounts.
-pub view BaitChart(chart: Chart, shown: Count) {
+pub view BaitChart(chart: Chart, shown: Count, retired: [Text]) {
   live scale = highest_rate(chart.analysis)
 
   <ol class="bait-chart {tone(chart.analysis.verdict)}">
     for bait in best_first(chart.analysis.everyone) {
-      <BaitRow chart={chart} shown={shown} bait={bait} scale={@scale}/>
+      <BaitRow
+        chart={chart}
+        shown={shown}
+        bait={bait}
+        scale={@scale}
+        is_retired={retired.has(bait)}
+      />
     }
   </ol>
 }
 
-view BaitRow(chart: Chart, shown: Count, bait: Text, scale: F64) {
+view BaitRow(chart: Chart, shown: Count, bait: Text, scale: F64, is_retired: Bool) {
   live overall = tally_in(chart.analysis.everyone, bait)
   live current = tally_in(shown, bait)
 
   <li class.leader={shown.leader == bait}>
     <span class="name">
       <strong>{bait}</strong>
+      if is_retired { <RetiredMark/> }
       if shown.leader == bait { <span class="badge">"On top"</span> }
     </span>
     <small class="muted">{evidence(@current)}</small>
@@ -47,7 +55,7 @@ view BaitRow(chart: Chart, shown: Count, bait: Text, scale: F64) {
 }
 
 // The best three baits, small enough for a pond's card.
-pub view MiniChart(summary: Summary) {
+pub view MiniChart(summary: Summary, retired: [Text]) {
   live best = best_first(summary.everyone)
 
   scale = rate(tally_in(summary.everyone, @best.first() else return))
@@ -56,7 +64,10 @@ pub view MiniChart(summary: Summary) {
     for bait in @best[..min(3, @best.size)] {
       tally = tally_in(summary.everyone, bait)
       <li class.leader={summary.everyone.leader == bait}>
-        <span class="name">{bait}</span>
+        <span class="name">
+          {bait}
+          if retired.has(bait) { <RetiredMark/> }
+        </span>
         <span class="rate">"{rate_text(tally)} fish/h"</span>
         <div class="track"><div class="bar" style.width="{percent(tally, scale)}%"></div></div>
       </li>

@@ -6,12 +6,14 @@ import ./figures { Totals }
 import ./layout { ClubLayout }
 import ./pond_log { PondLog }
 import ./recounts { Recounts }
+import ./retired_baits { retired_names }
 import ./verdict_views { VerdictBanner, reason }
 
 view PondScreen(id: Text) at "/ponds/{id}" in ClubLayout {
   live pond = await Server.ponds.one(id)
   live sessions = Server.ponds.log(id)  // This can be large, so the chart doesn't wait for it.
   live baits = await Server.listings.list(:bait)
+  live retired = retired_names(@baits)
   live details = @pond.listing.details
 
   <title>{@details.name}</title>
@@ -29,8 +31,9 @@ view PondScreen(id: Text) at "/ponds/{id}" in ClubLayout {
         found={chart.analysis.verdict}
         everyone={chart.analysis.everyone}
         detail={reason(chart)}
+        retired={@retired}
       />
-      <Recounts chart={chart} untried_baits={untried(@baits, chart)}/>
+      <Recounts chart={chart} untried_baits={untried(@baits, chart)} retired={@retired}/>
       <h2>"The sessions behind the chart"</h2>
       <Totals sessions={chart.session_count} tally={chart.total}/>
       <PondLog sessions={@sessions}/>

@@ -1,14 +1,18 @@
 // The first screen has a card for each pond, beginning with those whose charts the angler can see.
 import ../../src/account
+import ../../src/listings
 import ../../src/ponds { PondCard, Summary }
 import ./bait_chart { MiniChart }
 import ./layout { ClubLayout }
 import ./pond_screen { Locked }
+import ./retired_baits { retired_names }
 import ./verdict_views { VerdictBanner }
 
 view PondsScreen() at "/" in ClubLayout {
   live cards = await Server.ponds.cards()
   live is_secretary = await Server.account.is_secretary()
+  live baits = await Server.listings.list(:bait)
+  live retired = retired_names(@baits)
 
   <title>"Ponds"</title>
   <main class="flow">
@@ -31,13 +35,13 @@ view PondsScreen() at "/" in ClubLayout {
     }
     <div class="pond-cards">
       for card in @cards.sorted_by(it => it.summary is none) key card.listing.id {
-        <Card card={card}/>
+        <Card card={card} retired={@retired}/>
       }
     </div>
   </main>
 }
 
-view Card(card: PondCard) {
+view Card(card: PondCard, retired: [Text]) {
   live pond = card.listing
 
   <article class="card pond-card">
@@ -49,8 +53,13 @@ view Card(card: PondCard) {
       <p class="muted">{@pond.details.note}</p>
     </div>
     if card.summary is some(summary) {
-      <VerdictBanner found={summary.verdict} everyone={summary.everyone} detail={basis(summary)}/>
-      <MiniChart summary={summary}/>
+      <VerdictBanner
+        found={summary.verdict}
+        everyone={summary.everyone}
+        detail={basis(summary)}
+        retired={retired}
+      />
+      <MiniChart summary={summary} retired={retired}/>
     } else {
       <Locked pond={@pond}/>
     }

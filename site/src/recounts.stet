@@ -9,7 +9,7 @@ import ./verdict_views { left_out_name, outcome }
 // The choice that leaves nobody out. Every other is an angler's id.
 const everyone = ""
 
-pub view Recounts(chart: Chart, untried_baits: [Text]) {
+pub view Recounts(chart: Chart, untried_baits: [Text], retired: [Text]) {
   var picked: Text = everyone
 
   // The angler who was picked may since have withdrawn their only session.
@@ -18,7 +18,7 @@ pub view Recounts(chart: Chart, untried_baits: [Text]) {
   <div class="recounts">
     <tabs.Panel id="recounts" class="card stack">
       <h2>"Fish per hour, {phrase(chart, @choice)}"</h2>
-      <BaitChart chart={chart} shown={count_for(chart, @choice)}/>
+      <BaitChart chart={chart} shown={count_for(chart, @choice)} retired={retired}/>
       <small class="muted">
         "Each ring is the bait's rate with one of its anglers left out."
         if @choice != everyone { " A dashed outline is its rate with everyone." }

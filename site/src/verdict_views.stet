@@ -3,13 +3,17 @@ import icons { Icon }
 import locale
 import ../../src/ponds { Chart }
 import ../../src/verdict { Count, Recount, Verdict }
+import ./retired_baits { RetiredMark }
 
-pub view VerdictBanner(found: Verdict, everyone: Count, detail: Str) {
+pub view VerdictBanner(found: Verdict, everyone: Count, detail: Str, retired: [Text]) {
   <div class="verdict {tone(found)}">
     <span class="seal"><Icon name={icon_for(found)}/></span>
     <div>
       <p class="kind">{kind_of(found)}</p>
-      <p class="headline">{headline(found, everyone)}</p>
+      <p class="headline">
+        {headline(found, everyone)}
+        if everyone.leader is some(bait) and retired.has(bait) { <RetiredMark/> }
+      </p>
       <p>{detail}</p>
     </div>
   </div>

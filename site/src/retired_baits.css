@@ -1,0 +1,1 @@
+.retired { font-family: var(--font-sans); vertical-align: middle }
