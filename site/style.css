@@ -15,8 +15,7 @@
 .locked { border-radius: var(--radius); background: linear-gradient(var(--muted), var(--selected)) }
 
 /* A withdrawn session's row is set apart from those that count. */
-tr:has(.withdrawn) { --row-background: var(--muted); color: var(--muted-foreground) }
-tr:has(.withdrawn) > :not(:has(.withdrawn)) { text-decoration: line-through }
+tr.withdrawn { --row-background: var(--muted); color: var(--muted-foreground); font-style: italic }
 
 /* A name or a note may be one long word, such as a link. */
 h1, h2, p, li, small { overflow-wrap: anywhere }

@@ -37,7 +37,7 @@ test "a withdrawn session has its first figures too, with the bait's present nam
     correct_to(bo, latest_entry(bo), report_of(club.corn, 2.5, 1))
     take_back(bo, latest_entry(bo))
     rename_listing(club.secretary, club.worm, "Worm", "Lobworm")
-    expect ann.open_tab("/ponds/{club.mill}").texts(css("tr:has(.withdrawn) > *")) == [
+    expect ann.open_tab("/ponds/{club.mill}").texts(css("tr.withdrawn > *")) == [
       "Feb 28, 2027",
       "Bo",
       "Corn",

@@ -33,7 +33,7 @@ test "a withdrawn session stays in the pond's log, without its note, and counts 
     expect tab.texts(css(".stats dd")) == ["4", "12", "8", "0 of them empty", "1.50"]
     expect tab.texts(css(".who")) == ["With everyone", "Without Ann", "Without Bo"]
     expect column(tab, 2) == ["Cy", "Bo", "Bo", "Ann", "Ann"]
-    expect tab.texts(css("tr:has(.withdrawn) > *"))
+    expect tab.texts(css("tr.withdrawn > *"))
       == ["Feb 28, 2027", "Cy", "Corn", "8", "Empty", "Withdrawn"]
     expect not ann.post_call(Server.ponds.log(club.mill)).contains("Windy")
 
@@ -53,7 +53,7 @@ test "a withdrawn session unlocks nothing, and stays in its logbook for good" {
     expect tab.count(css(".locked")) == 1 and cy.send(Server.ponds.log(club.mill)).is_empty()
 
     tab.click("Logbook")
-    expect tab.texts(css("tbody tr > *"))
+    expect tab.texts(css("tr.withdrawn > *"))
       == ["Feb 28, 2027", "Mill Pond", "Corn", "8", "Empty", "Withdrawn", ""]
     expect tab.texts(css(".stats dd")) == ["0", "0", "0", "0 of them empty", "0.00"]
     (entry, refusal) = (latest_entry(cy), "You've already withdrawn that session.")

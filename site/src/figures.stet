@@ -37,8 +37,7 @@ pub view Totals(sessions: Int, tally: Tally) {
   </dl>
 }
 
-// A table's row that has this is set apart from those that count, by style.css.
-pub view WithdrawnMark() { <span class="badge warning withdrawn">"Withdrawn"</span> }
+pub view WithdrawnMark() { <span class="badge warning">"Withdrawn"</span> }
 
 pub view FishCaught(fish: Int) {
   if fish == 0 { <span class="badge">"Empty"</span> } else { {locale.number(fish)} }

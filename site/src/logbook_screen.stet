@@ -1,6 +1,6 @@
 // An angler's own sessions, at every pond.
 import locale
-import extra/data_table { DataTable }
+import extra/data_table
 import ../../share/withdrawing { hours_to_withdraw }
 import ../../src/sessions { Entry }
 import ./entry_actions { CorrectionDialog, EntryActions }
@@ -43,20 +43,31 @@ view EntryTable(entries: List<Entry>) {
   live table = data_table.table(entries, entry => entry.id, @columns, default_sort: "-report.day")
   var correcting_id: Text? = none
 
-  <DataTable table={@table} label="Your sessions">
-    view cell(entry, field) {
-      match field {
-        "report.day" => "{locale.date(entry.report.day)}"
-        "pond" => <a href="/ponds/{entry.pond_id}">{entry.pond}</a>
-        "report.hours" => "{hours_text(entry.report.hours)}"
-        "report.fish" => <FishCaught fish={entry.report.fish}/>
-        "report.note" if entry.is_withdrawn => <WithdrawnMark/>
-        "actions" if entry.is_withdrawn => {}
-        "actions" => <EntryActions entry={entry} on.correct={@correcting_id = entry.id}/>
-        else => "{@table.cell_text(entry, field)}"
-      }
+  <data_table.Toolbar table={@table}/>
+  <data_table.Table table={@table} label="Your sessions">
+    view row(index, row) {
+      <data_table.TableRow
+        table={@table}
+        index={index}
+        row={row}
+        class.withdrawn={row.record.is_withdrawn}
+      >
+        view cell(entry, field) {
+          match field {
+            "report.day" => "{locale.date(entry.report.day)}"
+            "pond" => <a href="/ponds/{entry.pond_id}">{entry.pond}</a>
+            "report.hours" => "{hours_text(entry.report.hours)}"
+            "report.fish" => <FishCaught fish={entry.report.fish}/>
+            "report.note" if entry.is_withdrawn => <WithdrawnMark/>
+            "actions" if entry.is_withdrawn => {}
+            "actions" => <EntryActions entry={entry} on.correct={@correcting_id = entry.id}/>
+            else => "{@table.cell_text(entry, field)}"
+          }
+        }
+      </data_table.TableRow>
     }
-  </DataTable>
+  </data_table.Table>
+  <data_table.Footer table={@table}/>
   if entries.first_where(it => @correcting_id == it.id and not it.is_withdrawn) is some(entry) {
     <CorrectionDialog entry={entry} on.close={@correcting_id = none}/>
   }

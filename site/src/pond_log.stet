@@ -1,6 +1,6 @@
 // Everyone's sessions at one pond, so that an angler can check the chart for themselves.
 import locale
-import extra/data_table { DataTable }
+import extra/data_table
 import ../../src/ponds { FirstReported, LoggedSession }
 import ./figures { FishCaught, WithdrawnMark, hours_text }
 
@@ -16,24 +16,37 @@ pub view PondLog(sessions: List<LoggedSession>?) {
   live table =
     data_table.table(sessions, session => "{session.number}", @columns, default_sort: "-day")
 
-  <DataTable table={@table} label="Sessions at this pond">
-    view cell(session, field) {
-      match field {
-        "day" => "{locale.date(session.day)}"
-        "hours" => "{hours_text(session.hours)}"
-        "fish" => <FishCaught fish={session.fish}/>
-        "note" if session.is_corrected or session.is_withdrawn => <MarkedNote session={session}/>
-        else => "{@table.cell_text(session, field)}"
-      }
+  <data_table.Toolbar table={@table}/>
+  <data_table.Table table={@table} label="Sessions at this pond">
+    view row(index, row) {
+      <data_table.TableRow
+        table={@table}
+        index={index}
+        row={row}
+        class.withdrawn={row.record.is_withdrawn}
+      >
+        view cell(session, field) {
+          match field {
+            "day" => "{locale.date(session.day)}"
+            "hours" => "{hours_text(session.hours)}"
+            "fish" => <FishCaught fish={session.fish}/>
+            "note" if session.is_corrected or session.is_withdrawn => <MarkedNote
+              session={session}
+            />
+            else => "{@table.cell_text(session, field)}"
+          }
+        }
+      </data_table.TableRow>
     }
-  </DataTable>
+  </data_table.Table>
+  <data_table.Footer table={@table}/>
 }
 
 view MarkedNote(session: LoggedSession) {
   <span>
     if session.is_withdrawn { <WithdrawnMark/> " " }
     if session.is_corrected { <span class="badge">"Corrected"</span> " " }
-    if first_text(session.first) is some(text) { <small class="muted">{text}</small> <br/> }
+    if first_text(session.first) is some(text) { <small class="muted">{text}</small> " " }
     {session.note}
   </span>
 }
