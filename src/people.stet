@@ -23,7 +23,13 @@ pub fn add_first_admin() {
     "ADMIN_PASSWORD",
     database,
     Role.admin.rank(),
-    (draft, admin) => { draft.state.names.insert(admin.id, "Admin") },
+    (draft, admin) => {
+      if draft.tx.user_id != admin.id or draft.tx.role < Role.admin.rank() {
+        panic("the rules see this change as the new admin's own")
+      }
+
+      draft.state.names.insert(admin.id, "Admin")
+    },
   )
 }
 
