@@ -1,20 +1,17 @@
 #!/usr/bin/env python3
 """Gives the built server years of a large club's sessions, and checks each pond's chart against
 a plain calculation in exact fractions. Then one angler tries to flood a pond."""
-import http.client
 import json
-import os
 import random
-import re
-import subprocess
 import tempfile
 import time
 from concurrent.futures import ThreadPoolExecutor
 from fractions import Fraction
 from typing import NamedTuple
 
+from built_server import call, invite, post, running, sign_in
+
 ANGLERS, PONDS, BAITS, SESSIONS = 60, 3, 15, 9000
-PORT, PASSWORD = int(os.environ["PORT"]), "a-long-test-password"
 
 
 class Session(NamedTuple):
@@ -23,49 +20,6 @@ class Session(NamedTuple):
     bait: str
     hours: Fraction
     fish: int
-
-
-def post(route, cookie, arguments, refusal=None):
-    connection = http.client.HTTPConnection("127.0.0.1", PORT, timeout=60)
-    headers = {"content-type": "application/json", "origin": os.environ["URL"], "cookie": cookie}
-    connection.request("POST", f"/_calls/{route}", json.dumps(arguments), headers)
-    reply = connection.getresponse()
-    body = reply.read()
-    connection.close()
-    assert reply.status in (200, 204) or (refusal and refusal in body), (route, reply.status, body)
-    return reply, json.loads(body or "null", parse_float=Fraction)
-
-
-def call(cookie, route, **arguments):
-    return post(route, cookie, arguments)[1]
-
-
-def sign_in(name):
-    reply, _ = post("account/sign_in", "", {"email": f"{name}@example.com", "password": PASSWORD})
-    return reply.getheader("set-cookie").split(";")[0]
-
-
-def wait_for(find):
-    deadline = time.monotonic() + 60
-    while not (found := find()):
-        assert time.monotonic() < deadline, "the server took over a minute"
-        time.sleep(0.02)
-    return found
-
-
-def is_listening():
-    try:
-        http.client.HTTPConnection("127.0.0.1", PORT).connect()
-        return True
-    except ConnectionRefusedError:
-        return False
-
-
-def invite(admin, name, log):
-    call(admin, "people/invite", name=name, email=f"{name}@example.com", role="angler")
-    code = wait_for(lambda: re.search(r"/reset#([\w.-]+)", log.read()))[1]
-    call("", "reset/set_password", code=code, password=PASSWORD)
-    return sign_in(name)
 
 
 def totals_and_leader(sessions):
@@ -111,7 +65,6 @@ def check_flood(cookie, pond, bait):
 
 
 def play(log):
-    wait_for(is_listening)
     admin = sign_in("admin")
 
     def add(kind, name):
@@ -150,18 +103,5 @@ def play(log):
     check_flood(invite(admin, "flooder", log), add("pond", "Flooded"), baits["Bait 0"])
 
 
-def main():
-    with tempfile.TemporaryDirectory() as folder, open(f"{folder}/log", "w") as output:
-        settings = {"DATA": f"{folder}/data", "SMTP": "log",
-                    "ADMIN_EMAIL": "admin@example.com", "ADMIN_PASSWORD": PASSWORD}
-        server = subprocess.Popen(
-            [os.environ["PROGRAM"]], env=os.environ | settings, stdout=output, stderr=output)
-        try:
-            with open(f"{folder}/log") as log:
-                play(log)
-        finally:
-            server.kill()
-            server.wait()
-
-
-main()
+with tempfile.TemporaryDirectory() as folder, running(folder) as server_log:
+    play(server_log)

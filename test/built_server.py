@@ -1,0 +1,70 @@
+"""Starts the built server and calls it, for the scripts beside this file."""
+import http.client
+import json
+import os
+import re
+import subprocess
+import time
+from contextlib import contextmanager
+from fractions import Fraction
+
+PORT, PASSWORD = int(os.environ["PORT"]), "a-long-test-password"
+
+
+def post(route, cookie, arguments, refusal=None):
+    connection = http.client.HTTPConnection("127.0.0.1", PORT, timeout=60)
+    headers = {"content-type": "application/json", "origin": os.environ["URL"], "cookie": cookie}
+    connection.request("POST", f"/_calls/{route}", json.dumps(arguments, default=float), headers)
+    reply = connection.getresponse()
+    body = reply.read()
+    connection.close()
+    assert reply.status in (200, 204) or (refusal and refusal in body), (route, reply.status, body)
+    return reply, json.loads(body or "null", parse_float=Fraction)
+
+
+def call(cookie, route, **arguments):
+    return post(route, cookie, arguments)[1]
+
+
+def sign_in(name):
+    reply, _ = post("account/sign_in", "", {"email": f"{name}@example.com", "password": PASSWORD})
+    return reply.getheader("set-cookie").split(";")[0]
+
+
+def wait_for(find):
+    deadline = time.monotonic() + 60
+    while not (found := find()):
+        assert time.monotonic() < deadline, "the server took over a minute"
+        time.sleep(0.02)
+    return found
+
+
+def is_listening():
+    try:
+        http.client.HTTPConnection("127.0.0.1", PORT).connect()
+        return True
+    except ConnectionRefusedError:
+        return False
+
+
+def invite(admin, name, log):
+    call(admin, "people/invite", name=name, email=f"{name}@example.com", role="angler")
+    code = wait_for(lambda: re.search(r"/reset#([\w.-]+)", log.read()))[1]
+    call("", "reset/set_password", code=code, password=PASSWORD)
+    return sign_in(name)
+
+
+@contextmanager
+def running(folder):
+    """Serves the data in `folder`/data, and gives the server's log."""
+    settings = {"DATA": f"{folder}/data", "SMTP": "log",
+                "ADMIN_EMAIL": "admin@example.com", "ADMIN_PASSWORD": PASSWORD}
+    with open(f"{folder}/log", "w") as output, open(f"{folder}/log") as log:
+        server = subprocess.Popen(
+            [os.environ["PROGRAM"]], env=os.environ | settings, stdout=output, stderr=output)
+        try:
+            wait_for(is_listening)
+            yield log
+        finally:
+            server.kill()
+            server.wait()
