@@ -11,7 +11,7 @@ from typing import NamedTuple
 
 from built_server import call, invite, post, running, sign_in
 
-ANGLERS, PONDS, BAITS, SESSIONS = 60, 3, 15, 9000
+ANGLERS, PONDS, BAITS, SESSIONS, WITHDRAWN = 60, 3, 15, 9000, 600
 
 
 class Session(NamedTuple):
@@ -20,6 +20,7 @@ class Session(NamedTuple):
     bait: str
     hours: Fraction
     fish: int
+    is_withdrawn: bool
 
 
 def totals_and_leader(sessions):
@@ -75,24 +76,34 @@ def play(log):
     cookies = {f"angler{n}": invite(admin, f"angler{n}", log) for n in range(ANGLERS)}
 
     def report(session):
-        details = {"bait_id": baits[session.bait], "day": "2020-06-16", "note": "n" * 300,
-                   "hours": float(session.hours), "fish": session.fish}
+        details = {"bait_id": baits[session.bait], "day": "2020-06-16", "hours": session.hours,
+                   "fish": session.fish, "note": "Oops" if session.is_withdrawn else "n" * 300}
         call(cookies[session.angler], "sessions/add", pond_id=session.pond, report=details)
+
+    def withdraw_mistakes(cookie):
+        for entry in call(cookie, "sessions/mine")["entries"]:
+            if entry["report"]["note"] == "Oops":
+                call(cookie, "sessions/withdraw", id=entry["id"], seen=entry["report"])
 
     draw = random.Random(1)
     sessions = [
         Session(draw.choice(list(cookies)), draw.choice(ponds), draw.choice(list(baits)),
-                Fraction(draw.randint(1, 168 * 4), 4), draw.choice([0, 0, 1, 7, 9999]))
-        for _ in range(SESSIONS)
+                Fraction(draw.randint(1, 168 * 4), 4), draw.choice([0, 0, 1, 7, 9999]),
+                is_withdrawn=n >= SESSIONS)
+        for n in range(SESSIONS + WITHDRAWN)
     ]
     with ThreadPoolExecutor(8) as pool:
         list(pool.map(report, sessions))
+        list(pool.map(withdraw_mistakes, cookies.values()))
 
     reader, verdicts = cookies["angler0"], {}
     for pond in ponds:
         there = [it for it in sessions if it.pond == pond]
-        verdicts[pond] = checked_verdict(call(reader, "ponds/one", pond_id=pond)["chart"], there)
-        assert len(call(reader, "ponds/log", pond_id=pond)) == len(there)
+        counted = [it for it in there if not it.is_withdrawn]
+        verdicts[pond] = checked_verdict(call(reader, "ponds/one", pond_id=pond)["chart"], counted)
+        logged = call(reader, "ponds/log", pond_id=pond)
+        assert len(logged) == len(there)
+        assert sum(not it["is_withdrawn"] for it in logged) == len(counted)
 
     start = time.monotonic()
     cards = call(reader, "ponds/cards")
