@@ -4,7 +4,7 @@
 Each has the answer that the app gives today.
 
 - **Is joining or splitting words only a change of spacing?** No, as with baits. So "Ann Lee" may always become "ANN  LEE", but may only become "AnnLee" if no other member has that name.
-- **Should a letter from another alphabet count as the one that it looks like?** It doesn't for baits, so it doesn't for members. Bo can still pass for Ann by spelling her name with a Cyrillic A.
+- **Should members' names be compared more strictly than baits'?** They aren't, though it's a trusted secretary who names a bait. So Bo can still pass for Ann by spelling her name with a Cyrillic A, backwards after a right-to-left override, or with a blank Braille cell at its end.
 
 ## Rules that always hold
 

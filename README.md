@@ -1,6 +1,6 @@
 # Catches and Empty Hours
 
-A web app for one fishing club. Anglers pool their sessions, including the empty ones, and each pond gets a chart of fish per hour for every bait. The chart is then worked out again with each angler left out. A bait that stays on top every time is the club's recommendation, and any other leader is one person's luck or skill. You see a pond's chart once you've reported a session there. NOTES.md has the rules in full.
+A web app for one fishing club. Anglers pool their sessions, including the empty ones, and each pond gets a chart of fish per hour for every bait. The chart is then worked out again with each angler left out. A bait that stays on top every time is the club's recommendation, and any other leader is one person's luck or skill. You see a pond's chart once you've reported a session there. Its log also shows what was withdrawn, and what a corrected session was first reported as, so that members can check each other. NOTES.md has the rules in full.
 
 ## Starting it
 It's written in Stet. Its tests and `stet run --watch` need Node 22.15 or later.
@@ -15,46 +15,62 @@ Sign in at http://127.0.0.1:8081. Add ponds and baits under Club lists, and invi
 
 ## What's proved
 **The brief's rules,** from the saved sessions to what the server's queries return (src/club_promises.stet and src/ponds.stet):
-- Empty sessions always add their hours. Each bait's bar has the fish and the hours of every session that's saved for it at that pond, both with everyone and with each angler left out.
+- Empty sessions always add their hours. Each bait's bar has the fish and the hours of every session that's saved for it at that pond and isn't withdrawn, both with everyone and with each angler left out.
 - A bait is recommended exactly when it has the outright lead in all of those counts. One that leads with everyone, but not in every recount, is called luck or skill.
 - At least two different anglers have caught a fish on a recommended bait (src/verdict.stet). Anglers are told apart by their accounts, whatever their names.
-- An angler gets a pond's chart, the summary on its card and its log exactly when they have a session there.
+- An angler gets a pond's chart, the summary on its card and its log exactly when they have a session there that isn't withdrawn.
 
 **The rest of those replies** (src/pond_claims.stet and src/access.stet):
-- Each of the pond's saved sessions counts once, with its own angler, bait, hours and fish, and nothing else counts.
-- The empty hours, the totals, the anglers' names, and the counts of sessions and anglers are those of the saved rows. Each angler has one recount.
-- Each pond has one card, unless it's retired and the angler has no session there. A card's verdict is its chart's.
-- The log has each of the pond's sessions once, as it's saved. A logbook has each of its angler's once, and nobody else's (src/sessions.stet).
+- Each of the pond's sessions that isn't withdrawn counts once, with its own angler, bait, hours and fish. Nothing else counts.
+- The empty hours, the totals, the anglers' names, and the counts of sessions and anglers are those of the sessions that count. Each angler has one recount.
+- Each pond has one card, unless it's retired and the angler has no session there that counts. A card's verdict is its chart's.
+- The log has each of the pond's sessions once, as it's saved, with each first figure exactly where that differs from the present one.
+- A logbook has each of its angler's sessions once, and nobody else's. Its totals are those of the ones that count (src/sessions.stet).
+- Both say which sessions are withdrawn, and neither has a note for those.
 
 **A locked pond gives nothing away** (src/privacy.stet):
-- Whatever others have reported at a pond where you have no session, the three queries on ponds give you the same replies and refusals. That says nothing of how long they take, or of the other routes.
+- Whatever others have reported or withdrawn at a pond where you have no session that counts, the three queries on ponds give you the same replies and refusals. That says nothing of how long they take, or of the other routes.
 - The compiler checks that saved sessions are only opened by the rules, the invariants and two functions in src/access.stet, whose claims say whom they read for. The store's indexes also hold each session's pond, its angler and the day that it was reported.
 
-**Every change to the data** (src/state.stet, src/session_rules.stet and src/valid_state.stet):
+**Every change to the data** (src/state.stet, src/session_rules.stet, src/member_names.stet and src/valid_state.stet):
 - Only a secretary or an admin changes the lists, and no pond or bait is deleted.
-- No two baits have exactly the same name, and no two ponds. Each session's pond and bait stay listed.
+- No two baits have exactly the same name, and no two ponds. Each session's pond, bait and first bait stay listed.
 - Only its angler reports, corrects or withdraws a session.
-- A session is only given a pond or a bait that's listed and not retired, and never moves to another pond.
+- A session is only given a pond or a bait that's listed and not retired.
+- No session is removed or moves to another pond, and what it was first reported as never changes. A withdrawn one never changes at all.
 - No change skips the test for a future day, or the limit of 500 reports a day.
-- Once a session is too old to withdraw, no change removes it, shortens it or moves it to another bait.
+- Once a session is too old to withdraw, no change withdraws it, shortens it or moves it to another bait.
+- Nobody gets a name that can't be seen or that reads as another member's, unless theirs already read that way. The exception is an admin who arrives by a change of their own, as one from the server's settings does. Which names read the same, or can't be seen, is only tested.
 
 **Reporting** (src/sessions.stet):
 - A report is accepted exactly when its pond and bait are in use, its day has begun and its angler is under that limit, whether or not it has any fish. It adds one session, as it was reported, and changes no other. When a day begins, and which sessions count toward the limit, are only tested.
-- A correction that keeps those rules is accepted, and so is a withdrawal within 48 hours, unless the session has changed since it was shown. Each changes just that session.
+- A correction that keeps those rules is accepted, and so is a withdrawal within 48 hours, unless the session is withdrawn or has changed since it was shown. Each changes just that session.
 
 **Where the proofs stop.** They're about calls that return, and end at what a query returns or a mutation leaves in the tables. They take Stet's libraries on trust, including the store and its indexes, sign-in and the JSON that's sent. The store can still refuse a change, as when its disk is full.
 
 ## What's checked as it runs
-- The proofs about charts rest on the saved rows having distinct names, and listed ponds and baits. Rows that another release saved are checked for that at the start, and the server doesn't start if they fail.
-- Names that differ only in capitals, extra spaces or invisible characters are refused at each change, by a unique index. The server doesn't start on two such names either. Its log has their ids, so rename one in the release that saved them.
+- The proofs about charts rest on the saved rows having distinct names for baits, and listed ponds and baits. Rows that another release saved are checked for that at the start, and the server doesn't start if they fail.
+- Ponds' or baits' names that differ only in capitals, extra spaces or invisible characters are refused at each change, by a unique index. The server doesn't start on two such names either. Its log has their ids, so rename one in the release that saved them.
 - The limits on hours, fish, days and notes are checked as each request is read.
 
 ## What's only tested
-- The whole way from a request to a reply. src/club_model.tests compares the server with a plain list, on generated reports, corrections, withdrawals and crashes. test/large_club.py checks the built server's charts and verdicts, with 60 anglers and 9,000 sessions, and then tries to flood a pond.
+- The whole way from a request to a reply. src/club_model.tests compares the server with a plain list, on generated reports, corrections, withdrawals and crashes. test/large_club.py checks the built server's charts and verdicts, with 60 anglers, 9,000 sessions that count and 600 that are withdrawn, and then tries to flood a pond.
+- That the server starts on an earlier release's data, with its namesakes and its corrected sessions (test/upgrade.py).
 - That no other route gives away what was caught at a locked pond, or whether anyone has been there.
-- A logbook's totals, and the order of the cards, the logs and the logbooks.
-- Everything on the page, including each figure, the length of the bars, and that long names and notes fit.
+- The order of the cards, the logs and the logbooks.
+- Everything on the page, including each figure, the marks on withdrawn sessions and retired baits, the length of the bars, and that long names and notes fit.
+- That a refused invitation adds nobody and sends no mail, and that the settings' admin is added even if their name is taken.
 - Accounts, the wording of refusals, simultaneous changes, lost replies and crashes.
+
+## How large a pond's log can grow
+A log is sent whole, and no session ever leaves it. Each angler can add 500 a day, withdrawn or not. These sizes were measured on the built server, before compression.
+
+| Sessions with | Each takes | 10,000 take | Still sent | Refused |
+|-|-|-|-|-|
+| a short note | 210 bytes | 2 MB | 250,000 | 300,000 |
+| the bulkiest note that's allowed | 2 KB | 20 MB | 95,000 | 100,000 |
+
+So 100 anglers who each fish one pond weekly add about 1 MB a year. One account that floods a pond adds 1 MB a day, and would need some six months to have its log refused. The chart doesn't wait for the log. But by 300,000 sessions it's refused too, and so is the first screen of anyone who can see it.
 
 ## The code
 src/ is the server, and site/ is the page. Start with src/state.stet for the data, src/access.stet for who sees what, and src/verdict.stet for the recommendation. src/club_promises.stet states the brief's rules, and src/proofs/ has the lemmas.
@@ -70,3 +86,5 @@ For a hosting service, run `stet release --verify --target x86_64-linux-gnu` and
 - DATA is the folder that it saves in, which has to be on a disk that lasts. After the first start, set DATA_THERE=1, so that it won't start empty if that disk is missing. Back it up with `out/backup --from FOLDER --to NEW_FOLDER`, and never with cp.
 - ADMIN_EMAIL and ADMIN_PASSWORD add an admin. Use an address that's yours, since its mail can reset the password. If no admin can sign in, a new address adds another.
 - SMTP is the mail relay's HOST:PORT, and SMTP_LOGIN is user:password@HOST if it needs a login. MAIL_FROM is the sender's address, and SITE_URL is where a mail's links lead.
+
+A release from before withdrawals were kept won't start on the data once a session has been withdrawn or corrected in this one, since it would lose that. Take a backup before upgrading. Don't force the old release to start, since it would count the withdrawn sessions.
