@@ -7,7 +7,7 @@ import ./main { play }
 import ./tally { FishCount, Hours, SessionHours, Tally }
 import ./verdict { Count, Verdict }
 import ./ponds
-import ./sessions { correct_to, latest_entry, take_back }
+import ./sessions { Entry, correct_to, take_back }
 
 type Angler = ann | bo | cy
 type Pond = mill | lake
@@ -57,6 +57,12 @@ test "the server agrees with the list as a recommendation is won and lost" with 
   ])
 }
 
+test "the server agrees with the list as an angler withdraws one session after another"
+    with scenarios {
+  empty = Step.report(Row { angler: :ann, pond: :mill, bait: :corn, outing: :empty })
+  follow([empty, empty, :withdraw(:ann), :correct(:ann, :worm, :good), :withdraw(:ann)])
+}
+
 fn follow(steps: [Step]) {
   play(() => {
     club = new_club()
@@ -77,9 +83,9 @@ fn follow(steps: [Step]) {
           (client, was) = (clients[Int(angler)], kept[at].row)
           typed = report_of(bait_ids[Int(bait)], outing.hours, outing.fish)
           if at < settled_count and (bait != was.bait or outing.hours < was.outing.hours) {
-            expect correct_to(client, latest_entry(client), typed) fails e and e.kind is :invalid
+            expect correct_to(client, latest_counted(client), typed) fails e and e.kind is :invalid
           } else {
-            correct_to(client, latest_entry(client), typed)
+            correct_to(client, latest_counted(client), typed)
             kept[at].row = Row { ..was, bait, outing }
             if kept[at].row != was { kept[at].is_corrected = true }
           }
@@ -88,9 +94,9 @@ fn follow(steps: [Step]) {
           at = latest_of(kept, angler) else continue
           client = clients[Int(angler)]
           if at < settled_count {
-            expect take_back(client, latest_entry(client)) fails e and e.kind is :forbidden
+            expect take_back(client, latest_counted(client)) fails e and e.kind is :forbidden
           } else {
-            take_back(client, latest_entry(client))
+            take_back(client, latest_counted(client))
             kept[at].is_withdrawn = true
           }
         }
@@ -116,6 +122,11 @@ fn follow(steps: [Step]) {
 
 fn latest_of(kept: [Kept], angler: Angler) -> Size? {
   kept.find_last_where(it => it.row.angler == angler and not it.is_withdrawn)
+}
+
+fn latest_counted(client: TestClient) -> Entry {
+  entries = client.send(Server.sessions.mine()).entries
+  entries.first_where(it => not it.is_withdrawn) else panic("the list has one that counts")
 }
 
 fn check_pond(client: TestClient, angler: Angler, pond_id: Str, kept: [Kept]) {
