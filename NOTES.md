@@ -1,10 +1,7 @@
 # Notes
 
 ## Open questions
-Each has the answer that the app gives today.
-
-- **Is joining or splitting words only a change of spacing?** No, as with baits. So "Ann Lee" may always become "ANN  LEE", but may only become "AnnLee" if no other member has that name.
-- **Should members' names be compared more strictly than baits'?** They aren't, though it's a trusted secretary who names a bait. So Bo can still pass for Ann by spelling her name with a Cyrillic A, backwards after a right-to-left override, or with a blank Braille cell at its end.
+None.
 
 ## Rules that always hold
 
@@ -14,11 +11,12 @@ Each has the answer that the app gives today.
 - An angler sees the club's ponds and baits, reports sessions, and reads their own logbook.
 - A secretary is an angler who also lists ponds and baits, and invites and disables anglers. An admin is a secretary who also gives out roles.
 - I see a pond's chart, its verdict, its totals and anything of others' sessions there, withdrawn or not, only while I have a session there that counts. An empty one counts, and a withdrawn one doesn't. That goes for a secretary too.
+- Such a session unlocks every period of its pond, even one that I never fished. Without one, no period, month or card tells me anything about that pond.
 - Nobody can report a session under my account, or correct, withdraw or strike out one of mine, not even a secretary.
 
 ### Members' names
-- An invitation or a change of name is refused, with a message at the name, if that name can't be seen at all, or reads the same as another member's. Names are compared as baits' are. Invited and disabled members count.
-- A member can always change the capitals or spacing of their own name, and an address that's invited can always be invited again under the same name.
+- An invitation or a change of name is refused, with a message at the name, if that name can't be seen at all, or reads the same as another member's. Names are compared as baits' are, and no more strictly, so look-alike letters can pass. Invited and disabled members count.
+- A member can always change the capitals or spacing of their own name, and an address that's invited can always be invited again under the same name. Joining or splitting words isn't spacing.
 - An admin who's added by the server's settings is never refused over their name. Namesakes who are already saved keep their names, and don't stop the server from starting. Namesakes are always counted apart.
 
 ### Sessions
@@ -27,30 +25,44 @@ Each has the answer that the app gives today.
 - No session ever leaves its pond's log or its angler's logbook, or moves to another pond.
 - Nobody can change the day, bait, hours and fish that a session was first reported with. For one that was saved before those were kept, its figures at the upgrade stand for them.
 - A withdrawn session can't be corrected or withdrawn again, and nobody is shown its note.
-- A session can be withdrawn for 48 hours. Once those have passed since it was reported, its hours stay on its bait: it can't be withdrawn, shortened or given another bait.
+- A session can be withdrawn for 48 hours. Once those have passed since it was reported, its hours stay on its bait and its day, and so never leave a period: it can't be withdrawn, shortened, or given another bait or day. That goes for sessions that an earlier release saved too, which count on their present day.
 - An angler adds at most 500 sessions in one day, by UTC, including any that they withdraw.
 - A pond or a bait is never deleted, so no session loses its own.
 - No two ponds have the same name, and no two baits, whatever their capitals, their invisible characters, or the kind and number of spaces round each word. A chart tells baits apart by name.
 
+### Periods
+- A period is any months, a first day and a last day, each optional. A session is in it if its present day is in a chosen month, of any year, and within those days, both included. With no month chosen, every month counts. A session counts whole on its day, however long.
+- A period counts each of its sessions that isn't withdrawn once, empty or not, and no others. So the twelve months' fish and hours add up to the whole.
+- A period's log has just its sessions, withdrawn ones too.
+- A first day after the last, or a month or day that doesn't exist, gets a message and no chart.
+
 ### The chart
+These hold for all time, and for each period on its sessions alone.
+
 - A bait's fish per hour is all its fish at that pond, divided by all its hours there.
 - A withdrawn session is in no bar, recount, verdict, total, or count of sessions or anglers.
 - Every other session counts once, even if another is just like it. Empty sessions always add their hours.
 - A bait has the outright lead if it has caught a fish, and its rate is higher than that of every other bait that was fished. A tie is no lead. Rates are compared exactly, before any rounding.
 - A bait with no rival is on top once it has caught a fish, and there's no minimum of hours.
-- A bait is recommended exactly when it has the outright lead with everyone counted, and again with each angler left out in turn.
+- A bait is recommended exactly when it has the outright lead with everyone counted, and again with each angler left out in turn. Only anglers with a session that counts in the period get a recount.
 - A leader that fails any of those recounts is shown as one person's luck or skill, with the anglers that it depends on.
 
 ## Other rules
 - A session is at most 168 hours, to two decimal places, and 9,999 fish. Its day is in 1950 or later.
-- An angler can correct a session's day, fish and note, or raise its hours, at any time. The pond's log then marks it "Corrected".
+- An angler can correct a session's fish and note, or raise its hours, at any time. The pond's log marks a session "Corrected" after any correction. A change of day that comes too late is refused with a message at the day.
 - Beside that mark, the log gives the day, bait, hours and fish as first reported, each only where it differs from the present one, even once the session is withdrawn. Versions in between, and earlier notes, aren't kept.
 - A withdrawn session is marked "Withdrawn" and set apart, in the log and the logbook, with its last day, bait, hours and fish. Withdrawing it deletes its note. The question before withdrawing says that others will still see it.
 - The report form starts on today's date. If a half-filled one is reloaded on a later day, it has that day's date, unless the angler had chosen one.
 - A session's note is read by everyone who can see that pond's chart.
 - Renaming a bait renames it in every session that has used it, and in their first figures. Its recommendation goes with it.
 - Retiring a pond or a bait only stops new reports. Its sessions still count and can be corrected, so a retired bait can still be recommended. A retired pond stays on the first screen only for those who have a session there that counts.
-- For as long as a bait is retired, it's marked "Retired" on its bars, and in a verdict that names it, on the pond's screen and on its card.
+- For as long as a bait is retired, it's marked "Retired" on its bars, and in every verdict that names it, on the pond's screen and on its card.
 - The verdict says so if a recommended bait had no rival.
+- A pond's screen starts on "All time", and one click returns there. The period is in the address. A locked pond has no period to choose, and looks the same at every address.
+- A verdict names its period, and says nothing that's untrue of it. The all-time verdict is given underneath if it's of another kind or for another bait. A tie and no fish are the same verdict: no bait in the lead.
+- A period where no session counts says so, and has no verdict, not even the all-time one.
+- The year at a glance has all twelve months, each with its verdict, sessions and hours, or "No sessions". They keep to the first and last day, and ignore the chosen months. Clicking one charts that month alone, keeping those days.
+- An unlocked card has a line with the verdict for last month, this month and next together, over all years, by the date on the angler's device. It names those months, says so if they have no sessions, and opens that period.
+- A bar is marked "Few hours" when it shows under 10 hours, on a card too, and even if a recount leaves it none. A verdict is marked, wherever it appears, if its bait has under 10 hours in that period with everyone counted. Neither changes a figure or a verdict.
 - An angler can change the name that the charts show. Their old one is then free, and so is the name on an invitation that's withdrawn.
 - A disabled angler's sessions still count, under their name.

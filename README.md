@@ -40,7 +40,7 @@ Sign in at http://127.0.0.1:8081. Add ponds and baits under Club lists, and invi
 - No session is removed or moves to another pond, and what it was first reported as never changes. A withdrawn one never changes at all.
 - No change skips the test for a future day, or the limit of 500 reports a day.
 - Once a session is too old to withdraw, no change withdraws it, shortens it or moves it to another bait.
-- Nobody gets a name that can't be seen or that reads as another member's, unless theirs already read that way. The exception is an admin who arrives by a change of their own, as one from the server's settings does. Which names read the same, or can't be seen, is only tested.
+- Nobody gets a name that can't be seen or that reads as another member's, unless theirs already read that way. The exception is an admin who arrives by a change of their own, as one from the server's settings does. Which names read the same, or can't be seen, is only tested. Look-alike letters can pass, so a Cyrillic A makes a second "Ann".
 
 **Reporting** (src/sessions.stet):
 - A report is accepted exactly when its pond and bait are in use, its day has begun and its angler is under that limit, whether or not it has any fish. It adds one session, as it was reported, and changes no other. When a day begins, and which sessions count toward the limit, are only tested.
