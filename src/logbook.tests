@@ -137,6 +137,7 @@ test "after two days, an angler is told what they can't correct, and can correct
     go_fishing(ann, club.mill, club.corn, hours: 3, fish: 40)
     wait(48h)
     tab = ann.open_tab("/logbook")
+    expect tab.has_text(css("hgroup"), "48 hours to withdraw it, change its day or bait")
     tab.click(menu)
     tab.click("Correct")
     for (bait, hours, refusal) in [
@@ -149,6 +150,12 @@ test "after two days, an angler is told what they can't correct, and can correct
     }
 
     fill_in(tab, "Corn", hours: "3.5", fish: "4")
+    tab.type("Day", "2027-02-27")
+    tab.click("Save correction")
+    expect tab.texts(css("dialog .field-pair > div:has([type=date])"))
+      == ["Day This was reported over 48 hours ago, so its day can't be changed."]
+
+    tab.type("Day", "2027-02-28")
     tab.click("Save correction")
     expect column(tab, 4) == ["3.5"] and column(tab, 5) == ["4"]
   })

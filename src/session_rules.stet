@@ -64,6 +64,7 @@ fn old_hours_stay(before: State, after: State, now: Moment) -> Bool {
     session = opened(new_row else return false)
     session.is_withdrawn == was.is_withdrawn
       and session.report.bait_id == was.report.bait_id
+      and session.report.day == was.report.day
       and session.report.hours >= was.report.hours
   })
 }

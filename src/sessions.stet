@@ -181,11 +181,15 @@ fn check_daily_limit(db: State, angler_id: Text, now: Moment) {
   }
 }
 
-// Taking hours off a bait would be withdrawing them.
+// Taking hours off a bait, or moving them out of a period, would be withdrawing them.
 fn check_keeps_hours(saved: Report, typed: Report) {
   too_late = "This was reported over {hours_to_withdraw} hours ago"
   if typed.bait_id != saved.bait_id {
     fail calls.invalid("{too_late}, so its bait can't be changed.", field: "bait_id")
+  }
+
+  if typed.day != saved.day {
+    fail calls.invalid("{too_late}, so its day can't be changed.", field: "day")
   }
 
   if typed.hours < saved.hours {
@@ -220,7 +224,7 @@ spec fn may_correct(db: State, was: Session, typed: Report, now: Moment) -> Bool
     and if now < was.reported_at + 48h {
       keeps_bait or takes_sessions(db, :bait, typed.bait_id)
     } else {
-      keeps_bait and typed.hours >= was.report.hours
+      keeps_bait and typed.day == was.report.day and typed.hours >= was.report.hours
     }
 }
 

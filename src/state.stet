@@ -179,7 +179,7 @@ pub State is saved_state.Stored {
     proved require kept_final
 
     hours_stay = old_hours_stay(before, after, tx.now)
-    kept_hours = tx.keeps_rule("a bait never loses hours that are too old to withdraw", hours_stay)
+    kept_hours = tx.keeps_rule("hours too old to withdraw stay on their bait and day", hours_stay)
     proved require kept_hours
 
     within_limit = are_within_daily_limit(before, after)

@@ -172,6 +172,14 @@ test "a bait never loses hours that are too old to withdraw" {
   expect not is_allowed("ann", now: deadline, current => current.sessions.put("1", altered))
 }
 
+test "hours that are too old to withdraw stay on their day" {
+  (deadline, saved) = (Moment.epoch() + 48h, corrected())
+  report = Report { ..opened(saved).report, day: time.date(Moment.epoch() + each(-24h, 24h)) }
+  moved = Private("ann", Session { ..opened(saved), report })
+  expect is_allowed("ann", now: deadline - 1ms, current => current.sessions.put("1", moved))
+  expect not is_allowed("ann", now: deadline, current => current.sessions.put("1", moved))
+}
+
 test "no angler reports too many sessions in one day" {
   (last, is_within_limit) = each(
     (session_by("bo", pond_id: "lake", at: Moment.epoch() + 24h - 1ms), false),

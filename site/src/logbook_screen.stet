@@ -16,7 +16,7 @@ view LogbookScreen() at "/logbook" in ClubLayout {
       <hgroup>
         <h1>"Your logbook"</h1>
         <p>
-          "After reporting a session, you have {hours_to_withdraw} hours to withdraw it, change its bait or lower its hours. You can correct the rest at any time."
+          "After reporting a session, you have {hours_to_withdraw} hours to withdraw it, change its day or bait, or lower its hours. You can correct its fish and note, or raise its hours, at any time."
         </p>
       </hgroup>
       <a class="button primary" href="/report">"Report a session"</a>
