@@ -5,6 +5,7 @@ part proofs/access
 import calls
 import server/backend { Staff, User }
 import server/private_rows { Private }
+import ./periods { Period }
 import ./state { Kind, Listing, Session, State }
 
 // ## Ponds and baits
@@ -134,8 +135,12 @@ pub spec fn sessions_at(db: State, pond_id: Str) -> [PooledSession] {
   saved_at(db, pond_id).map(row => pool(row.1))
 }
 
-pub spec fn counted_at(db: State, pond_id: Str) -> [PooledSession] {
-  sessions_at(db, pond_id).filter(pooled => not pooled.session.is_withdrawn)
+pub spec fn logged_at(db: State, pond_id: Str, period: Period) -> [PooledSession] {
+  sessions_at(db, pond_id).filter(pooled => periods.is_in(pooled.session.report.day, period))
+}
+
+pub spec fn counted_at(db: State, pond_id: Str, period: Period) -> [PooledSession] {
+  logged_at(db, pond_id, period).filter(pooled => not pooled.session.is_withdrawn)
 }
 
 spec fn saved_at(db: State, pond_id: Str) -> [SessionRow] {

@@ -48,6 +48,30 @@ pub fn go_fishing(
   angler.send(Server.sessions.add(pond_id, report_of(bait_id, hours, fish)))
 }
 
+pub fn fish_at_mill(
+  angler: TestClient,
+  club: Club,
+  day: Str,
+  bait_id: Str,
+  hours: SessionHours,
+  fish: FishCount,
+) {
+  angler.send(Server.sessions.add(club.mill, Report { bait_id, day: date(day), hours, fish }))
+}
+
+// At Mill Pond, corn is better in July, and worm in winter. Returns Ann and Bo.
+pub fn baits_have_seasons(club: Club) -> (TestClient, TestClient) {
+  (ann, bo) = (joined("Ann"), joined("Bo"))
+  for (angler, winter_day) in [(ann, "2026-01-15"), (bo, "2026-12-20")] {
+    fish_at_mill(angler, club, winter_day, club.corn, hours: 2, fish: 0)
+    fish_at_mill(angler, club, winter_day, club.worm, hours: 2, fish: 2)
+    fish_at_mill(angler, club, "2026-07-10", club.corn, hours: 4, fish: 12)
+    fish_at_mill(angler, club, "2026-07-10", club.worm, hours: 4, fish: 4)
+  }
+
+  (ann, bo)
+}
+
 // At Mill Pond, Ann and Bo each have 4 fish in 2 hours on corn, and 2 in 2 on worm. Returns Ann.
 pub fn corn_is_recommended(club: Club) -> TestClient {
   ann = joined("Ann")

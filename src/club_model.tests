@@ -1,13 +1,15 @@
 // Runs generated steps on the real server and on a plain list, and compares what each angler is
 // sent. That covers what the proofs take on trust: the store, its indexes, restarts and the JSON.
+import time
 import server/scenarios { TestClient, kill, start, wait }
 import ./account { joined }
-import ./club { go_fishing, new_club, report_of }
+import ./club { date, new_club, report_of }
 import ./main { play }
+import ./periods { Period }
 import ./tally { FishCount, Hours, SessionHours, Tally }
 import ./verdict { Count, Verdict }
 import ./ponds
-import ./sessions { Entry, correct_to, take_back }
+import ./sessions { Entry, Report, correct_to, take_back }
 
 type Angler = ann | bo | cy
 type Pond = mill | lake
@@ -24,19 +26,61 @@ table Outing | hours: SessionHours | fish: FishCount {
   good       | 3                   | 4
 }
 
-data Row { angler: Angler, pond: Pond, bait: Bait, outing: Outing }
+table Day       | text: Str {
+  last_january  | "2025-01-31"
+  new_years_eve | "2025-12-31"
+  new_year      | "2026-01-01"
+  july          | "2026-07-10"
+}
+
+// Each stands for a period.
+type Season = all_time | january | winter | from_new_year | to_new_year | one_day | late_winter
+
+fn period_of(season: Season) -> Period {
+  (winter, new_year) = (Set<time.Month>.of([12, 1, 2]), date("2026-01-01"))
+  match season {
+    :all_time => Period {}
+    :january => Period { months: Set.of([1]) }
+    :winter => Period { months: winter }
+    :from_new_year => Period { first_day: new_year }
+    :to_new_year => Period { last_day: new_year }
+    :one_day => Period { first_day: new_year, last_day: new_year }
+    :late_winter => Period { months: winter, first_day: date("2025-02-01") }
+  }
+}
+
+// This was worked out by hand.
+table has_day(season: Season, day: Day) -> Bool {
+  :all_time               | _                           => true
+  :january                | :last_january or :new_year  => true
+  :winter or :to_new_year | :last_january or :new_years_eve or :new_year => true
+  :from_new_year          | :new_year or :july          => true
+  :one_day                | :new_year                   => true
+  :late_winter            | :new_years_eve or :new_year => true
+  _                       | _                           => false
+}
+
+data Row { angler: Angler, pond: Pond, bait: Bait, outing: Outing, day: Day = :july }
 
 // Nothing ever leaves the list.
 data Kept { row: Row, first: Row, is_corrected: Bool = false, is_withdrawn: Bool = false }
 
 // A correction or a withdrawal is of that angler's latest session that isn't withdrawn.
-type Step = report(Row) | correct(Angler, Bait, Outing) | withdraw(Angler) | two_days_pass | crash
+type Step =
+  | report(Row)
+  | correct(Angler, Bait, Outing)
+  | move(Angler, Day)
+  | withdraw(Angler)
+  | two_days_pass
+  | crash
+
 type Rows = List<Row> where it.size <= 12
 type Steps = List<Step> where it.size <= 8
 
-test "the server agrees with a plain list of sessions" (first: Rows, steps: Steps) with scenarios {
+test "the server agrees with a plain list of sessions" (first: Rows, steps: Steps, season: Season)
+    with scenarios {
   set_time_limit(5m)
-  follow(first.map(row => Step.report(row)) + steps)
+  follow(first.map(row => Step.report(row)) + steps, season)
 }
 
 // Generated steps seldom earn a recommendation.
@@ -63,7 +107,26 @@ test "the server agrees with the list as an angler withdraws one session after a
   follow([empty, empty, :withdraw(:ann), :correct(:ann, :worm, :good), :withdraw(:ann)])
 }
 
-fn follow(steps: [Step]) {
+test "the server agrees with the list in each period, as sessions move and settle" with scenarios {
+  set_time_limit(5m)
+  var steps = List<Step>()
+  for day in Day.all {
+    steps.push(:report(Row { angler: :ann, pond: :mill, bait: :corn, outing: :good, day }))
+  }
+
+  steps += [
+    :report(Row { angler: :bo, pond: :mill, bait: :corn, outing: :fair }),
+    :move(:bo, :new_year),
+    :two_days_pass,
+    :move(:bo, :july),
+    :report(Row { angler: :cy, pond: :mill, bait: :worm, outing: :empty, day: :new_years_eve }),
+    :withdraw(:cy),
+  ]
+  follow(steps, Season.all[each(0..7)])
+}
+
+// After each step, this compares all time, and that season.
+fn follow(steps: [Step], season: Season = :winter) {
   play(() => {
     club = new_club()
     clients = Angler.all.map(angler => joined(angler.name))
@@ -75,19 +138,42 @@ fn follow(steps: [Step]) {
       match step {
         :report(row) => {
           (pond_id, bait_id) = (pond_ids[Int(row.pond)], bait_ids[Int(row.bait)])
-          go_fishing(clients[Int(row.angler)], pond_id, bait_id, row.outing.hours, row.outing.fish)
+          report = Report {
+            ..report_of(bait_id, row.outing.hours, row.outing.fish),
+            day: date(row.day.text),
+          }
+
+          clients[Int(row.angler)].send(Server.sessions.add(pond_id, report))
           kept.push(Kept { row, first: row })
         }
         :correct(angler, bait, outing) => {
           at = latest_of(kept, angler) else continue
           (client, was) = (clients[Int(angler)], kept[at].row)
-          typed = report_of(bait_ids[Int(bait)], outing.hours, outing.fish)
+          typed = Report {
+            ..report_of(bait_ids[Int(bait)], outing.hours, outing.fish),
+            day: date(was.day.text),
+          }
+
           if at < settled_count and (bait != was.bait or outing.hours < was.outing.hours) {
             expect correct_to(client, latest_counted(client), typed) fails e and e.kind is :invalid
           } else {
             correct_to(client, latest_counted(client), typed)
             kept[at].row = Row { ..was, bait, outing }
             if kept[at].row != was { kept[at].is_corrected = true }
+          }
+        }
+        :move(angler, day) => {
+          at = latest_of(kept, angler) else continue
+          if day == kept[at].row.day { continue }
+          client = clients[Int(angler)]
+          entry = latest_counted(client)
+          typed = Report { ..entry.report, day: date(day.text) }
+          if at < settled_count {
+            expect correct_to(client, entry, typed) fails e and e.kind is :invalid
+          } else {
+            correct_to(client, entry, typed)
+            kept[at].row.day = day
+            kept[at].is_corrected = true
           }
         }
         :withdraw(angler) => {
@@ -113,7 +199,9 @@ fn follow(steps: [Step]) {
       for angler in Angler.all {
         for pond in Pond.all {
           there = kept.filter(it => it.row.pond == pond)
-          check_pond(clients[Int(angler)], angler, pond_ids[Int(pond)], there)
+          for asked in [Season.all_time, season] {
+            check_pond(clients[Int(angler)], angler, pond_ids[Int(pond)], there, asked)
+          }
         }
       }
     }
@@ -129,12 +217,14 @@ fn latest_counted(client: TestClient) -> Entry {
   entries.first_where(it => not it.is_withdrawn) else panic("the list has one that counts")
 }
 
-fn check_pond(client: TestClient, angler: Angler, pond_id: Str, kept: [Kept]) {
+fn check_pond(client: TestClient, angler: Angler, pond_id: Str, there: [Kept], season: Season) {
+  (period, kept) = (period_of(season), there.filter(it => has_day(season, it.row.day)))
   rows = kept.filter(it => not it.is_withdrawn).map(it => it.row)
-  card = client.send(Server.ponds.cards()).first_where(it => it.listing.id == pond_id)
+  card = client.send(Server.ponds.cards(period)).first_where(it => it.listing.id == pond_id)
     else panic("each pond has a card")
-  (pond, log) = (client.send(Server.ponds.one(pond_id)), client.send(Server.ponds.log(pond_id)))
-  if not rows.any(row => row.angler == angler) {
+  (pond, log) =
+    (client.send(Server.ponds.one(pond_id, period)), client.send(Server.ponds.log(pond_id, period)))
+  if latest_of(there, angler) is none {
     expect pond.chart is none and card.summary is none and log.is_empty()
     return
   }
@@ -149,12 +239,12 @@ fn check_pond(client: TestClient, angler: Angler, pond_id: Str, kept: [Kept]) {
 }
 
 fn check_logged(logged: ponds.LoggedSession, kept: Kept) {
-  Row { angler, bait, outing, .. } = kept.row
-  expect logged.angler == angler.name and logged.bait == bait.title
+  Row { angler, bait, outing, day, .. } = kept.row
+  expect logged.angler == angler.name and logged.bait == bait.title and logged.day == date(day.text)
   expect logged.hours == outing.hours and logged.fish == outing.fish
   expect logged.is_withdrawn == kept.is_withdrawn and logged.is_corrected == kept.is_corrected
   expect logged.first == ponds.FirstReported {
-    day: none,
+    day: if_other<time.Date>(date(kept.first.day.text), logged.day),
     bait: if_other(Text(kept.first.bait.title), logged.bait),
     hours: if_other<Hours>(kept.first.outing.hours, logged.hours),
     fish: if_other<Int>(kept.first.outing.fish, logged.fish),

@@ -4,45 +4,55 @@ part proofs/club_promises
 
 import server/backend { User }
 import ./access { PooledSession, counted_at }
+import ./periods { Period }
 import ./ponds { Chart, bait_name }
 import ./state { State }
 import ./tally
 import ./verdict { Count }
 
-// Every session that isn't withdrawn has a bar for its bait, with the hours of all such sessions.
-// That's so with everyone counted, and again with each angler left out.
-pub proof fn empty_sessions_add_their_hours(user: User, db: State, pond_id: Text, chart: Chart) {
+// Every session in the period that isn't withdrawn has a bar for its bait, with the hours of all
+// such sessions. That's so with everyone counted, and again with each angler left out.
+pub proof fn empty_sessions_add_their_hours(
+  user: User,
+  db: State,
+  pond_id: Text,
+  period: Period,
+  chart: Chart,
+) {
   require db.is_valid()
-  require ponds.one(user, db, pond_id) returns pond and identical(pond.chart, some(chart))
-  claim has_all_hours(chart.analysis.everyone, db, pond_id, none)
+  require ponds.one(user, db, pond_id, period) returns pond and identical(pond.chart, some(chart))
+  claim has_all_hours(chart.analysis.everyone, db, pond_id, period, none)
   claim every recount in chart.analysis.recounts {
-    has_all_hours(recount.count, db, pond_id, recount.left_out)
+    has_all_hours(recount.count, db, pond_id, period, recount.left_out)
   } by {
-    count_has_all_hours(recount.count, db, pond_id, recount.left_out)
+    count_has_all_hours(recount.count, db, pond_id, period, recount.left_out)
   }
 
   // Everyone's count is one that leaves nobody out.
-  count_has_all_hours(chart.analysis.everyone, db, pond_id, none)
+  count_has_all_hours(chart.analysis.everyone, db, pond_id, period, none)
 }
 
-// A bait is recommended exactly when it leads outright, and still does whoever is left out.
+// A bait is recommended for a period exactly when it leads outright there, and still does whoever
+// is left out.
 pub proof fn no_recommendation_rests_on_one_angler(
   user: User,
   db: State,
   pond_id: Text,
+  period: Period,
   chart: Chart,
   bait_id: Text,
 ) {
   require db.is_valid() and db.is_listed(:bait, bait_id)
-  require ponds.one(user, db, pond_id) returns pond and identical(pond.chart, some(chart))
+  require ponds.one(user, db, pond_id, period) returns pond and identical(pond.chart, some(chart))
   claim (chart.analysis.verdict == :recommended(bait_name(db, bait_id)))
-    == stays_on_top(counted_at(db, pond_id), bait_id)
+    == stays_on_top(counted_at(db, pond_id, period), bait_id)
 
-  verdict_goes_by_id(chart.analysis.verdict, db, pond_id, bait_id)
+  verdict_goes_by_id(chart.analysis.verdict, db, pond_id, period, bait_id)
 }
 
-pub proof fn a_card_has_its_charts_verdict(user: User, db: State, pond_id: Text) {
-  claim if ponds.cards(user, db) returns cards and ponds.one(user, db, pond_id) returns pond {
+pub proof fn a_card_has_its_charts_verdict(user: User, db: State, pond_id: Text, period: Period) {
+  claim if ponds.cards(user, db, period) returns cards
+      and ponds.one(user, db, pond_id, period) returns pond {
     every card in cards {
       if card.listing.id == pond_id { card.summary?.verdict == pond.chart?.analysis.verdict }
     }
@@ -51,8 +61,14 @@ pub proof fn a_card_has_its_charts_verdict(user: User, db: State, pond_id: Text)
 
 // ## What the claims mean
 
-spec fn has_all_hours(count: Count, db: State, pond_id: Str, left_out: Text?) -> Bool {
-  sessions = counted_at(db, pond_id)
+spec fn has_all_hours(
+  count: Count,
+  db: State,
+  pond_id: Str,
+  period: Period,
+  left_out: Text?,
+) -> Bool {
+  sessions = counted_at(db, pond_id, period)
   every pooled in sessions {
     bait_id = pooled.session.report.bait_id
     left_out == pooled.angler_id

@@ -1,22 +1,22 @@
 // What the claims in ponds.stet mean. None of this runs, and it calls none of that code.
 part of ponds
 
-pub spec fn is_chart_of(chart: Chart, db: State, pond_id: Str) -> Bool {
-  trips = trips_at(db, pond_id)
+pub spec fn is_chart_of(chart: Chart, db: State, pond_id: Str, period: Period) -> Bool {
+  trips = trips_at(db, pond_id, period)
   verdict.is_analysis_of(chart.analysis, trips)
     and are_names_of(chart.angler_names, db, trips)
     and chart.session_count == trips.size
     and tally.is_total_of(chart.total, trips)
 }
 
-spec fn sums_up_its_pond(card: PondCard, db: State, angler_id: Str) -> Bool {
+spec fn sums_up_its_pond(card: PondCard, db: State, angler_id: Str, period: Period) -> Bool {
   (card.summary is not none) == access.has_unlocked(db, angler_id, card.listing.id)
-    and if card.summary is some(summary) { is_summary_of(summary, db, card.listing.id) }
+    and if card.summary is some(summary) { is_summary_of(summary, db, card.listing.id, period) }
 }
 
-spec fn is_summary_of(summary: Summary, db: State, pond_id: Str) -> Bool {
+spec fn is_summary_of(summary: Summary, db: State, pond_id: Str, period: Period) -> Bool {
   opaque
-  trips = trips_at(db, pond_id)
+  trips = trips_at(db, pond_id, period)
   verdict.is_verdict_on(summary.verdict, trips)
     and verdict.is_count_of(summary.everyone, trips, none)
     and summary.session_count == trips.size
@@ -39,8 +39,8 @@ spec fn is_as_listed(listing: Listing, db: State) -> Bool {
     and listing.is_retired == saved.is_retired
 }
 
-spec fn is_log_of(log: [LoggedSession], db: State, pond_id: Str) -> Bool {
-  sessions = access.sessions_at(db, pond_id)
+spec fn is_log_of(log: [LoggedSession], db: State, pond_id: Str, period: Period) -> Bool {
+  sessions = access.logged_at(db, pond_id, period)
   log.size == sessions.size and every i in 0..log.size {
     log[log.size - 1 - i].number == i + 1 and shows(log[log.size - 1 - i], db, sessions[i])
   }
@@ -79,8 +79,8 @@ spec fn are_names_of(names: Map<Text, Text>, db: State, trips: [Trip]) -> Bool {
     }
 }
 
-pub spec fn trips_at(db: State, pond_id: Str) -> [Trip] {
-  access.counted_at(db, pond_id).map(pooled => saved_trip(db, pooled))
+pub spec fn trips_at(db: State, pond_id: Str, period: Period) -> [Trip] {
+  access.counted_at(db, pond_id, period).map(pooled => saved_trip(db, pooled))
 }
 
 spec fn saved_trip(db: State, pooled: PooledSession) -> Trip {

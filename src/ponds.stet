@@ -9,11 +9,12 @@ import server/store
 import ./access { PooledSession }
 import ./account
 import ./listings { Listing }
+import ./periods { Period }
 import ./state { Session, State, UserName }
 import ./tally { Hours, Tally, Trip }
 import ./verdict { Analysis, Count, Verdict }
 
-// `chart` is none unless the user has a session that counts at the pond.
+// `chart` is none unless the user has a session that counts at the pond, in any period.
 pub data Pond { listing: Listing, chart: Chart? }
 
 // The analysis knows each bait by its name, and each angler by their id.
@@ -50,11 +51,11 @@ pub data FirstReported { day: time.Date?, bait: Text?, hours: Hours?, fish: Int?
 pub FirstReported is fields.Fields
 
 // A retired pond can't be unlocked any more, so it's only listed for those who can see its chart.
-export query cards(user: User, db: State) -> List<PondCard> {
+export query cards(user: User, db: State, period: Period = Period {}) -> List<PondCard> {
   claim if db.is_valid() { succeeds }
   claim if succeeds {
     every card in result {
-      is_as_listed(card.listing, db) and sums_up_its_pond(card, db, user.id)
+      is_as_listed(card.listing, db) and sums_up_its_pond(card, db, user.id, period)
     }
   }
 
@@ -67,12 +68,12 @@ export query cards(user: User, db: State) -> List<PondCard> {
   claim if succeeds { result.all_distinct(card => card.listing.id) }
 
   ponds = access.listings(db, user, :pond)
-  found = ponds.map(((id, saved)) => card_of(db, user, id, saved))
+  found = ponds.map(((id, saved)) => card_of(db, user, id, saved, period))
   prove every i in 0..ponds.size { found[i].listing.id == ponds[i].0 }
   for_first_screen(found)
 }
 
-export query one(user: User, db: State, pond_id: Text) -> Pond {
+export query one(user: User, db: State, pond_id: Text, period: Period = Period {}) -> Pond {
   claim if db.is_valid() { succeeds == db.is_listed(:pond, pond_id) }
   claim if succeeds {
     result.listing.id == pond_id and is_as_listed(result.listing, db)
@@ -82,23 +83,33 @@ export query one(user: User, db: State, pond_id: Text) -> Pond {
     (result.chart is not none) == access.has_unlocked(db, user.id, pond_id)
   }
 
-  claim if succeeds and result.chart is some(chart) { is_chart_of(chart, db, pond_id) }
+  claim if succeeds and result.chart is some(chart) { is_chart_of(chart, db, pond_id, period) }
 
   Pond {
     listing: Listing(pond_id, access.listing(db, user, :pond, pond_id)),
-    chart: chart_of(db, user, pond_id),
+    chart: chart_of(db, user, pond_id, period),
   }
 }
 
-// A pond's sessions, withdrawn or not, with the latest report first. It's empty while the chart is
-// locked.
-export query log(user: User, db: State, pond_id: Text) -> List<LoggedSession> {
+// A pond's sessions in that period, withdrawn or not, with the latest report first. It's empty
+// while the chart is locked.
+export query log(
+  user: User,
+  db: State,
+  pond_id: Text,
+  period: Period = Period {},
+) -> List<LoggedSession> {
   claim if db.is_valid() { succeeds }
   claim if not access.has_unlocked(db, user.id, pond_id) { succeeds and result.is_empty() }
-  claim if succeeds and access.has_unlocked(db, user.id, pond_id) { is_log_of(result, db, pond_id) }
+  claim if succeeds and access.has_unlocked(db, user.id, pond_id) {
+    is_log_of(result, db, pond_id, period)
+  }
+
+  var sessions = access.pond_sessions(db, user, pond_id) else return []
+  sessions.retain(pooled => period.has(pooled.session.report.day))
 
   var logged = List<LoggedSession>()
-  for pooled in access.pond_sessions(db, user, pond_id) else [] {
+  for pooled in sessions {
     Trip { angler, bait, hours, fish } = trip_of(db, user, pooled)
     logged.push(LoggedSession {
       number: logged.size + 1,
@@ -140,34 +151,36 @@ fn for_first_screen(take found: List<PondCard>) -> List<PondCard> {
   found
 }
 
-pub fn card_of(db: State, user: User, id: Str, saved: state.Listing) -> PondCard {
+pub fn card_of(db: State, user: User, id: Str, saved: state.Listing, period: Period) -> PondCard {
   claim if db.is_valid() { succeeds }
   claim if succeeds {
-    result.listing == Listing(id, saved) and sums_up_its_pond(result, db, user.id)
+    result.listing == Listing(id, saved) and sums_up_its_pond(result, db, user.id, period)
   }
 
-  PondCard { listing: Listing(id, saved), summary: chart_of(db, user, id).map(summarize) }
+  PondCard { listing: Listing(id, saved), summary: chart_of(db, user, id, period).map(summarize) }
 }
 
-fn chart_of(db: State, user: User, pond_id: Str) -> Chart? {
+fn chart_of(db: State, user: User, pond_id: Str, period: Period) -> Chart? {
   claim if succeeds {
     (result is not none) == access.has_unlocked(db, user.id, pond_id)
   }
 
-  claim if succeeds and result is some(chart) { is_chart_of(chart, db, pond_id) }
+  claim if succeeds and result is some(chart) { is_chart_of(chart, db, pond_id, period) }
   claim if db.is_valid() { succeeds }
 
   // Nothing else in the State goes into it, not even into the order of its baits or anglers.
   claim if succeeds and result is some(chart) {
     any trips: List<Trip> {
-      identical(trips, trips_at(db, pond_id)) and identical(chart, chart_from(trips, db.names))
+      identical(trips, trips_at(db, pond_id, period))
+        and identical(chart, chart_from(trips, db.names))
     }
   }
 
   var counted = try access.pond_sessions(db, user, pond_id)
+  counted.retain(pooled => period.has(pooled.session.report.day))
   counted.retain(pooled => not pooled.session.is_withdrawn)
   trips = counted.map(it => trip_of(db, user, it))
-  prove identical(trips, trips_at(db, pond_id))
+  prove identical(trips, trips_at(db, pond_id, period))
   chart_from(trips, db.names)
 }
 

@@ -1,7 +1,7 @@
 import tasks
 import server/scenarios { TestClient, anonymous, wait }
 import ./account { joined }
-import ./club { go_fishing, new_club, report_of }
+import ./club { baits_have_seasons, date, fish_at_mill, go_fishing, new_club, report_of }
 import ./main { play }
 import ./people { invited }
 import ./sessions { correct_fish, correct_to, latest_entry, take_back }
@@ -98,5 +98,38 @@ test "when four anglers report at once, every session counts" {
       _ = tasks.map_index(4, i => go_fishing(anglers[i], club.mill, club.corn, hours: 2, fish: i))
       expect chart_for(anglers[0], club.mill)?.total == Tally { fish: 6, hours: 8, empty_hours: 2 }
     })
+  })
+}
+
+test "a period has its months of every year, and a long session counts whole on its day" {
+  play(() => {
+    club = new_club()
+    (ann, bo) = baits_have_seasons(club)
+    fish_at_mill(bo, club, "2024-01-31", club.bread, hours: 168, fish: 0)
+    for (period, total) in [
+      (Period { months: Set.of([1]) }, Tally { fish: 2, hours: 172, empty_hours: 170 }),
+      (Period { months: Set.of([2]) }, Tally {}),
+      (Period { last_day: date("2024-01-31") }, Tally { hours: 168, empty_hours: 168 }),
+      (Period { first_day: date("2026-12-20") }, Tally { fish: 2, hours: 4, empty_hours: 2 }),
+      (Period { first_day: date("9999-12-31") }, Tally {}),
+    ] {
+      expect ann.send(Server.ponds.one(club.mill, period)).chart?.total == total
+    }
+  })
+}
+
+test "the server refuses a period that the page wouldn't send" {
+  play(() => {
+    (club, ann) = (new_club(), joined("ann"))
+    for (period, status) in [
+      (`{"months":[13]}`, 400),
+      (`{"months":[0]}`, 400),
+      (`{"months":[],"first_day":"2026-02-30"}`, 400),
+      (`{"months":[],"first_day":"2026-07-11","last_day":"2026-07-10"}`, 400),
+      (`{"months":[1,12],"first_day":"2026-07-10","last_day":"2026-07-10"}`, 200),
+    ] {
+      body = "\{\"pond_id\":\"{club.mill}\",\"period\":{period}}"
+      expect ann.post("/_calls/ponds/one", body).status() == status
+    }
   })
 }

@@ -4,6 +4,7 @@ part proofs/privacy
 
 import server/backend { User }
 import ./access { has_unlocked, is_at }
+import ./periods { Period }
 import ./ponds
 import ./state { State }
 
@@ -40,13 +41,14 @@ pub fn one_hides_it(
   user: User,
   locked_id: Str,
   asked_id: Text,
+  period: Period,
 ) -> ProofOnly<Bool> fails nothing {
   proved require differ_only_at_locked_pond(db, other, user, locked_id)
   claim result
 
-  proof sees_the_same(db, other, user, locked_id, asked_id)
-  first = outcome(() => ponds.one(user, db, asked_id))
-  second = outcome(() => ponds.one(user, other, asked_id))
+  proof sees_the_same(db, other, user, locked_id, asked_id, period)
+  first = outcome(() => ponds.one(user, db, asked_id, period))
+  second = outcome(() => ponds.one(user, other, asked_id, period))
   proof_only(identical(first, second))
 }
 
@@ -56,31 +58,37 @@ pub fn log_hides_it(
   user: User,
   locked_id: Str,
   asked_id: Text,
+  period: Period,
 ) -> ProofOnly<Bool> fails nothing {
   proved require differ_only_at_locked_pond(db, other, user, locked_id)
   claim result
 
-  proof sees_the_same(db, other, user, locked_id, asked_id)
-  first = outcome(() => ponds.log(user, db, asked_id))
-  second = outcome(() => ponds.log(user, other, asked_id))
+  proof sees_the_same(db, other, user, locked_id, asked_id, period)
+  first = outcome(() => ponds.log(user, db, asked_id, period))
+  second = outcome(() => ponds.log(user, other, asked_id, period))
   proof_only(identical(first, second))
 }
 
-pub fn cards_hide_it(db: State, other: State, user: User, locked_id: Str) -> ProofOnly<Bool>
-    fails nothing {
+pub fn cards_hide_it(
+  db: State,
+  other: State,
+  user: User,
+  locked_id: Str,
+  period: Period,
+) -> ProofOnly<Bool> fails nothing {
   proved require differ_only_at_locked_pond(db, other, user, locked_id)
   claim result
 
   prove every row in access.listings(db, user, :pond) {
-    if ponds.card_of(db, user, row.0, row.1) returns card
-        and ponds.card_of(other, user, row.0, row.1) returns other_card {
+    if ponds.card_of(db, user, row.0, row.1, period) returns card
+        and ponds.card_of(other, user, row.0, row.1, period) returns other_card {
       identical(card, other_card)
     }
   } by {
-    same_card(db, other, user, locked_id, row.0, row.1)
+    same_card(db, other, user, locked_id, row.0, row.1, period)
   }
 
-  first = outcome(() => ponds.cards(user, db))
-  second = outcome(() => ponds.cards(user, other))
+  first = outcome(() => ponds.cards(user, db, period))
+  second = outcome(() => ponds.cards(user, other, period))
   proof_only(identical(first, second))
 }

@@ -1,82 +1,107 @@
 // The chart goes by each bait's name. In a valid State, that's the same as going by its id.
 part of club_promises
 
-proof fn names_go_by_id(db: State, pond_id: Str, bait_id: Text) {
+proof fn names_go_by_id(db: State, pond_id: Str, period: Period, bait_id: Text) {
   require db.is_valid() and db.is_listed(:bait, bait_id)
-  claim every pooled in counted_at(db, pond_id) {
+  claim every pooled in counted_at(db, pond_id, period) {
     used_id = pooled.session.report.bait_id
     (bait_name(db, used_id) == bait_name(db, bait_id)) == (used_id == bait_id)
   }
 
   // Only a bait that's listed is known to have its name to itself.
-  baits_are_listed(db, pond_id)
+  baits_are_listed(db, pond_id, period)
 }
 
-proof fn baits_are_listed(db: State, pond_id: Str) {
+proof fn baits_are_listed(db: State, pond_id: Str, period: Period) {
   require db.is_valid()
-  claim every pooled in counted_at(db, pond_id) {
+  claim every pooled in counted_at(db, pond_id, period) {
     db.is_listed(:bait, pooled.session.report.bait_id)
   }
 }
 
-proof fn sums_go_by_id(db: State, pond_id: Str, bait_id: Text, left_out: Text?) {
+proof fn sums_go_by_id(db: State, pond_id: Str, period: Period, bait_id: Text, left_out: Text?) {
   require db.is_valid() and db.is_listed(:bait, bait_id)
-  claim have_same_sums(db, pond_id, bait_id, left_out)
+  claim have_same_sums(db, pond_id, period, bait_id, left_out)
 
-  names_go_by_id(db, pond_id, bait_id)
+  names_go_by_id(db, pond_id, period, bait_id)
 }
 
-proof fn all_sums_go_by_id(db: State, pond_id: Str, left_out: Text?) {
+proof fn all_sums_go_by_id(db: State, pond_id: Str, period: Period, left_out: Text?) {
   require db.is_valid()
-  claim every pooled in counted_at(db, pond_id) {
-    have_same_sums(db, pond_id, pooled.session.report.bait_id, left_out)
+  claim every pooled in counted_at(db, pond_id, period) {
+    have_same_sums(db, pond_id, period, pooled.session.report.bait_id, left_out)
   } by {
-    sums_go_by_id(db, pond_id, pooled.session.report.bait_id, left_out)
+    sums_go_by_id(db, pond_id, period, pooled.session.report.bait_id, left_out)
   }
 
-  baits_are_listed(db, pond_id)
+  baits_are_listed(db, pond_id, period)
 }
 
-spec fn have_same_sums(db: State, pond_id: Str, bait_id: Text, left_out: Text?) -> Bool {
-  trips = ponds.trips_at(db, pond_id)
-  sessions = counted_at(db, pond_id)
+spec fn have_same_sums(
+  db: State,
+  pond_id: Str,
+  period: Period,
+  bait_id: Text,
+  left_out: Text?,
+) -> Bool {
+  trips = ponds.trips_at(db, pond_id, period)
+  sessions = counted_at(db, pond_id, period)
   tally.time_on(trips, bait_name(db, bait_id), left_out) == hours_with(sessions, bait_id, left_out)
     and tally.fish_on(trips, bait_name(db, bait_id), left_out)
       == fish_with(sessions, bait_id, left_out)
 }
 
-proof fn count_has_all_hours(count: Count, db: State, pond_id: Str, left_out: Text?) {
-  require db.is_valid() and verdict.is_count_of(count, ponds.trips_at(db, pond_id), left_out)
-  claim has_all_hours(count, db, pond_id, left_out)
+proof fn count_has_all_hours(
+  count: Count,
+  db: State,
+  pond_id: Str,
+  period: Period,
+  left_out: Text?,
+) {
+  require db.is_valid()
+    and verdict.is_count_of(count, ponds.trips_at(db, pond_id, period), left_out)
+  claim has_all_hours(count, db, pond_id, period, left_out)
 
-  all_sums_go_by_id(db, pond_id, left_out)
+  all_sums_go_by_id(db, pond_id, period, left_out)
 }
 
-proof fn lead_goes_by_id(db: State, pond_id: Str, bait_id: Text, left_out: Text?) {
+proof fn lead_goes_by_id(db: State, pond_id: Str, period: Period, bait_id: Text, left_out: Text?) {
   require db.is_valid() and db.is_listed(:bait, bait_id)
-  claim have_same_lead(db, pond_id, bait_id, left_out)
+  claim have_same_lead(db, pond_id, period, bait_id, left_out)
 
-  names_go_by_id(db, pond_id, bait_id)
-  sums_go_by_id(db, pond_id, bait_id, left_out)
-  all_sums_go_by_id(db, pond_id, left_out)
+  names_go_by_id(db, pond_id, period, bait_id)
+  sums_go_by_id(db, pond_id, period, bait_id, left_out)
+  all_sums_go_by_id(db, pond_id, period, left_out)
 }
 
-spec fn have_same_lead(db: State, pond_id: Str, bait_id: Text, left_out: Text?) -> Bool {
-  verdict.leads(ponds.trips_at(db, pond_id), bait_name(db, bait_id), left_out)
-    == is_on_top(counted_at(db, pond_id), bait_id, left_out)
+spec fn have_same_lead(
+  db: State,
+  pond_id: Str,
+  period: Period,
+  bait_id: Text,
+  left_out: Text?,
+) -> Bool {
+  verdict.leads(ponds.trips_at(db, pond_id, period), bait_name(db, bait_id), left_out)
+    == is_on_top(counted_at(db, pond_id, period), bait_id, left_out)
 }
 
-proof fn verdict_goes_by_id(found: verdict.Verdict, db: State, pond_id: Str, bait_id: Text) {
+proof fn verdict_goes_by_id(
+  found: verdict.Verdict,
+  db: State,
+  pond_id: Str,
+  period: Period,
+  bait_id: Text,
+) {
   require db.is_valid() and db.is_listed(:bait, bait_id)
-  require verdict.is_verdict_on(found, ponds.trips_at(db, pond_id))
+  require verdict.is_verdict_on(found, ponds.trips_at(db, pond_id, period))
   claim (found == :recommended(bait_name(db, bait_id)))
-    == stays_on_top(counted_at(db, pond_id), bait_id)
+    == stays_on_top(counted_at(db, pond_id, period), bait_id)
 
-  lead_goes_by_id(db, pond_id, bait_id, none)
-  prove every pooled in counted_at(db, pond_id) {
-    have_same_lead(db, pond_id, bait_id, pooled.angler_id)
+  lead_goes_by_id(db, pond_id, period, bait_id, none)
+  prove every pooled in counted_at(db, pond_id, period) {
+    have_same_lead(db, pond_id, period, bait_id, pooled.angler_id)
   } by {
     // The same goes for each recount.
-    lead_goes_by_id(db, pond_id, bait_id, pooled.angler_id)
+    lead_goes_by_id(db, pond_id, period, bait_id, pooled.angler_id)
   }
 }
