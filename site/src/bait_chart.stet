@@ -1,20 +1,22 @@
 // A bar of fish per hour for each bait. The order and the scale stay the same whoever is left out,
 // so that only the bars move.
+import ../../src/periods { Period }
 import ../../src/ponds { Chart, Summary }
 import ../../src/tally { Tally }
 import ../../src/verdict { Analysis, Count }
 import ./figures { hours_text, rate, rate_text }
 import ./retired_baits { RetiredMark }
-import ./verdict_views { left_out_name, tone }
+import ./verdict_views { left_out_name, tone, within }
 
 // `shown` is everyone's count, or one of the chart's recounts.
-pub view BaitChart(chart: Chart, shown: Count, retired: [Text]) {
+pub view BaitChart(chart: Chart, period: Period, shown: Count, retired: [Text]) {
   live scale = highest_rate(chart.analysis)
 
   <ol class="bait-chart {tone(chart.analysis.verdict)}">
     for bait in best_first(chart.analysis.everyone) {
       <BaitRow
         chart={chart}
+        period={period}
         shown={shown}
         bait={bait}
         scale={@scale}
@@ -24,7 +26,7 @@ pub view BaitChart(chart: Chart, shown: Count, retired: [Text]) {
   </ol>
 }
 
-view BaitRow(chart: Chart, shown: Count, bait: Text, scale: F64, is_retired: Bool) {
+view BaitRow(chart: Chart, period: Period, shown: Count, bait: Text, scale: F64, is_retired: Bool) {
   live overall = tally_in(chart.analysis.everyone, bait)
   live current = tally_in(shown, bait)
 
@@ -34,7 +36,7 @@ view BaitRow(chart: Chart, shown: Count, bait: Text, scale: F64, is_retired: Boo
       if is_retired { <RetiredMark/> }
       if shown.leader == bait { <span class="badge">"On top"</span> }
     </span>
-    <small class="muted">{evidence(@current)}</small>
+    <small class="muted">{evidence(@current, period)}</small>
     <span class="rate">
       if @current.hours > 0 { {rate_text(@current)} } else { "–" }
     </span>
@@ -75,8 +77,8 @@ pub view MiniChart(summary: Summary, retired: [Text]) {
   </ol>
 }
 
-fn evidence(tally: Tally) -> Text {
-  if tally.hours == 0 { return "Nobody else has tried it" }
+fn evidence(tally: Tally, period: Period) -> Text {
+  if tally.hours == 0 { return "Nobody else has tried it{within(period)}" }
   caught = "{tally.fish.with_commas()} fish in {hours_text(tally.hours)} h"
   if tally.empty_hours == 0 { caught } else { "{caught}, {hours_text(tally.empty_hours)} h empty" }
 }

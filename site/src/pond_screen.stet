@@ -1,19 +1,30 @@
 // One pond's verdict and chart, or else an invitation to report a session there.
 import icons { Icon }
 import ../../src/listings { Listing }
+import ../../src/periods { Period }
 import ../../src/ponds { Chart }
 import ./figures { Totals }
 import ./layout { ClubLayout }
+import ./period_address { problem_text, read_period }
+import ./period_names { period_name }
+import ./period_picker { PeriodPicker }
 import ./pond_log { PondLog }
 import ./recounts { Recounts }
 import ./retired_baits { retired_names }
 import ./verdict_views { VerdictBanner, reason }
 
-view PondScreen(id: Text) at "/ponds/{id}" in ClubLayout {
-  live pond = await Server.ponds.one(id)
-  live sessions = Server.ponds.log(id)  // This can be large, so the chart doesn't wait for it.
+view PondScreen(
+  id: Text,
+  months: Text = "",
+  from: Text = "",
+  to: Text = "",
+) at "/ponds/{id}" in ClubLayout {
+  live pond = await Server.ponds.one(id, period_to_fetch(months, from, to))
+
+  // This can be large, so the chart doesn't wait for it.
+  live sessions = Server.ponds.log(id, period_to_fetch(months, from, to))
   live baits = await Server.listings.list(:bait)
-  live retired = retired_names(@baits)
+  live asked = read_period(months, from, to)
   live details = @pond.listing.details
 
   <title>{@details.name}</title>
@@ -27,20 +38,51 @@ view PondScreen(id: Text) at "/ponds/{id}" in ClubLayout {
       }
     </header>
     if @pond.chart is some(chart) {
-      <VerdictBanner
-        found={chart.analysis.verdict}
-        everyone={chart.analysis.everyone}
-        detail={reason(chart)}
-        retired={@retired}
-      />
-      <Recounts chart={chart} untried_baits={untried(@baits, chart)} retired={@retired}/>
-      <h2>"The sessions behind the chart"</h2>
-      <Totals sessions={chart.session_count} tally={chart.total}/>
-      <PondLog sessions={@sessions}/>
+      <PeriodPicker pond_id={id} is_all_time={@asked == :valid(Period {})}>
+        match @asked {
+          :invalid(problem) => <p class="alert danger" role="alert">{problem_text(problem)}</p>
+          :valid(period) => {
+            <Findings chart={chart} period={period} baits={@baits}/>
+            <h2>"The sessions behind the chart"</h2>
+            <Totals sessions={chart.session_count} tally={chart.total}/>
+            <PondLog sessions={@sessions}/>
+          }
+        }
+      </PeriodPicker>
     } else {
       <Locked pond={@pond.listing}/>
     }
   </main>
+}
+
+// A bad address gets no chart, but the screen still needs the pond's name, and whether it's locked.
+fn period_to_fetch(months: Str, from: Str, to: Str) -> Period {
+  if read_period(months, from, to) is :valid(period) { period } else { Period {} }
+}
+
+view Findings(chart: Chart, period: Period, baits: [Listing]) {
+  live retired = retired_names(baits)
+
+  if chart.session_count == 0 {
+    <div class="empty no-sessions">
+      <strong>{period_name(period)}</strong>
+      <p>"There are no sessions that count in this period."</p>
+    </div>
+  } else {
+    <VerdictBanner
+      found={chart.analysis.verdict}
+      everyone={chart.analysis.everyone}
+      period={period}
+      detail={reason(chart, period)}
+      retired={@retired}
+    />
+    <Recounts
+      chart={chart}
+      period={period}
+      untried_baits={untried(baits, chart)}
+      retired={@retired}
+    />
+  }
 }
 
 pub view Locked(pond: Listing) {

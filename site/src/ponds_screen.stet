@@ -1,6 +1,7 @@
 // The first screen has a card for each pond, beginning with those whose charts the angler can see.
 import ../../src/account
 import ../../src/listings
+import ../../src/periods { Period }
 import ../../src/ponds { PondCard, Summary }
 import ./bait_chart { MiniChart }
 import ./layout { ClubLayout }
@@ -56,6 +57,7 @@ view Card(card: PondCard, retired: [Text]) {
       <VerdictBanner
         found={summary.verdict}
         everyone={summary.everyone}
+        period={Period {}}
         detail={basis(summary)}
         retired={retired}
       />

@@ -1,30 +1,34 @@
 // A pond's chart, beside a tab for each angler that redraws it without them.
 import locale
 import widgets/tabs
+import ../../src/periods { Period }
 import ../../src/ponds { Chart }
 import ../../src/verdict { Count }
 import ./bait_chart { BaitChart }
+import ./period_names { is_all_time }
 import ./verdict_views { left_out_name, outcome }
 
 // The choice that leaves nobody out. Every other is an angler's id.
 const everyone = ""
 
-pub view Recounts(chart: Chart, untried_baits: [Text], retired: [Text]) {
+pub view Recounts(chart: Chart, period: Period, untried_baits: [Text], retired: [Text]) {
   var picked: Text = everyone
 
-  // The angler who was picked may since have withdrawn their only session.
+  // The angler who was picked may since have withdrawn their only session, or have none in this
+  // period.
   live choice: Text = if chart.angler_names.has(@picked) { @picked } else { everyone }
 
   <div class="recounts">
     <tabs.Panel id="recounts" class="card stack">
       <h2>"Fish per hour, {phrase(chart, @choice)}"</h2>
-      <BaitChart chart={chart} shown={count_for(chart, @choice)} retired={retired}/>
+      <BaitChart chart={chart} period={period} shown={count_for(chart, @choice)} retired={retired}/>
       <small class="muted">
         "Each ring is the bait's rate with one of its anglers left out."
         if @choice != everyone { " A dashed outline is its rate with everyone." }
       </small>
       if not untried_baits.is_empty() {
-        <p class="untried">"Not tried here yet: {locale.list(untried_baits)}."</p>
+        when = if is_all_time(period) { "here yet" } else { "in this period" }
+        <p class="untried">"Not tried {when}: {locale.list(untried_baits)}."</p>
       }
     </tabs.Panel>
     <div class="card stack picker">

@@ -1,15 +1,26 @@
 // Puts the server's verdict on a pond into words.
 import icons { Icon }
 import locale
+import ../../src/periods { Period }
 import ../../src/ponds { Chart }
 import ../../src/verdict { Count, Recount, Verdict }
+import ./period_names { is_all_time, period_name }
 import ./retired_baits { RetiredMark }
 
-pub view VerdictBanner(found: Verdict, everyone: Count, detail: Str, retired: [Text]) {
+pub view VerdictBanner(
+  found: Verdict,
+  everyone: Count,
+  period: Period,
+  detail: Str,
+  retired: [Text],
+) {
   <div class="verdict {tone(found)}">
     <span class="seal"><Icon name={icon_for(found)}/></span>
     <div>
-      <p class="kind">{kind_of(found)}</p>
+      <div class="title">
+        <p class="kind">{kind_of(found)}</p>
+        <span class="period">{period_name(period)}</span>
+      </div>
       <p class="headline">
         {headline(found, everyone)}
         if everyone.leader is some(bait) and retired.has(bait) { <RetiredMark/> }
@@ -53,21 +64,31 @@ pub fn outcome(count: Count) -> Text {
   if count.tallies.all((_, tally) => tally.fish == 0) { "No fish" } else { "A tie" }
 }
 
-pub fn reason(chart: Chart) -> Text {
+pub fn reason(chart: Chart, period: Period) -> Text {
   match chart.analysis.verdict {
-    :recommended(_) => "It stays on top whichever of the {chart.analysis.recounts.size} anglers is left out.{caveat(chart)}"
+    :recommended(_) => "It stays on top whichever of the {chart.analysis.recounts.size} anglers is left out.{caveat(chart, period)}"
     :luck_or_skill(bait) =>
       "It tops the chart, but loses its outright lead without {depends_on(chart, bait)}."
-    :no_leader if chart.total.fish == 0 => "Every hour here has been empty so far."
+    :no_leader if chart.total.fish == 0 and is_all_time(period) =>
+      "Every hour here has been empty so far."
+    :no_leader if chart.total.fish == 0 => "Every hour in this period has been empty."
     :no_leader => "The best baits have caught at exactly the same rate."
   }
 }
 
 // Says so if the recommended bait had no rival to beat, in the chart or in a recount.
-fn caveat(chart: Chart) -> Text {
-  if chart.analysis.everyone.tallies.size == 1 { return " No other bait has been tried here." }
+fn caveat(chart: Chart, period: Period) -> Text {
+  if chart.analysis.everyone.tallies.size == 1 {
+    return " No other bait has been tried here{within(period)}."
+  }
+
   recount = chart.analysis.recounts.first_where(it => it.count.tallies.size == 1) else return ""
-  " Only {left_out_name(chart, recount)} has tried another bait."
+  " Only {left_out_name(chart, recount)} has tried another bait{within(period)}."
+}
+
+// This ends a sentence that may be untrue of the pond's other sessions.
+pub fn within(period: Period) -> Str {
+  if is_all_time(period) { "" } else { " in this period" }
 }
 
 fn depends_on(chart: Chart, bait: Text) -> Text {
