@@ -177,7 +177,7 @@ test "the first screen sums up the ponds that an angler has fished, and locks th
     tab = ann_gets_lucky(club).open_tab("/")
     expect tab.texts(css(".pond-card h2")) == ["Mill Pond", "Long Lake"]
     expect verdict_in(tab) == ["One person's luck or skill", "Corn", "From 6 sessions by 3 anglers"]
-    expect tab.texts(css(".name")) == ["Corn", "Worm", "Bread"]
+    expect tab.texts(css(".name")) == ["Corn Few hours", "Worm Few hours", "Bread Few hours"]
     expect tab.texts(css(".rate")) == ["2.00 fish/h", "1.50 fish/h", "0.50 fish/h"]
     expect style_of(tab, 2, ".bar") == "width: 75%;" and tab.count(css(".locked")) == 1
 
@@ -229,7 +229,7 @@ test "a narrow lead can depend on each of several anglers, and a card has only t
 
     tab = ed.open_tab("/")
     expect verdict_in(tab)[2] == "From 8 sessions by 5 anglers"
-    expect tab.texts(css(".name")) == ["Corn", "Worm", "Hemp"]
+    expect tab.texts(css(".name")) == ["Corn Few hours", "Worm", "Hemp Few hours"]
     tab.click("Mill Pond")
     expect verdict_in(tab)[2].ends_with("without any one of 4 anglers.")
   })

@@ -46,7 +46,7 @@ test "a verdict of luck is marked too, but only if it's the leader that's retire
     for id in [club.lake, club.worm] { club.secretary.send(Server.listings.set_retired(id, true)) }
     tab = ann.open_tab(if each(false, true) { "/" } else { "/ponds/{club.mill}" })
     expect verdict_in(tab)[1] == "Corn"
-      and tab.texts(css(".name:has(.retired)")) == ["Worm Retired"]
+      and tab.texts(css(".name:has(.retired)")) == ["Worm Retired Few hours"]
 
     club.secretary.send(Server.listings.set_retired(club.corn, true))
     tab.reload()

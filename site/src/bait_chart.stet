@@ -4,6 +4,7 @@ import ../../src/periods { Period }
 import ../../src/ponds { Chart, Summary }
 import ../../src/tally { Tally }
 import ../../src/verdict { Analysis, Count }
+import ./few_hours { FewHoursMark }
 import ./figures { hours_text, rate, rate_text }
 import ./retired_baits { RetiredMark }
 import ./verdict_views { left_out_name, tone, within }
@@ -35,6 +36,7 @@ view BaitRow(chart: Chart, period: Period, shown: Count, bait: Text, scale: F64,
       <strong>{bait}</strong>
       if is_retired { <RetiredMark/> }
       if shown.leader == bait { <span class="badge">"On top"</span> }
+      <FewHoursMark tally={@current}/>
     </span>
     <small class="muted">{evidence(@current, period)}</small>
     <span class="rate">
@@ -69,6 +71,7 @@ pub view MiniChart(summary: Summary, retired: [Text]) {
         <span class="name">
           {bait}
           if retired.has(bait) { <RetiredMark/> }
+          <FewHoursMark tally={tally}/>
         </span>
         <span class="rate">"{rate_text(tally)} fish/h"</span>
         <div class="track"><div class="bar" style.width="{percent(tally, scale)}%"></div></div>

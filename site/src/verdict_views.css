@@ -22,5 +22,5 @@
 p { margin: 0 }
 .kind { color: var(--tone-ink); font-weight: 600 }
 .headline { font: 600 1.75rem/1.3 var(--font-heading) }
-.title { display: flex; flex-wrap: wrap; column-gap: 0.75rem }
+.title { display: flex; flex-wrap: wrap; align-items: center; column-gap: 0.75rem }
 .period { color: var(--muted-foreground) }

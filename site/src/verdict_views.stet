@@ -4,6 +4,7 @@ import locale
 import ../../src/periods { Period }
 import ../../src/ponds { Chart }
 import ../../src/verdict { Count, Recount, Verdict }
+import ./few_hours { VerdictHoursMark }
 import ./period_names { is_all_time, period_name }
 import ./retired_baits { RetiredMark }
 
@@ -21,10 +22,13 @@ pub view VerdictBanner(
         <p class="kind">{kind_of(found)}</p>
         <span class="period">{period_name(period)}</span>
       </div>
-      <p class="headline">
-        {headline(found, everyone)}
-        if everyone.leader is some(bait) and retired.has(bait) { <RetiredMark/> }
-      </p>
+      <div class="title">
+        <p class="headline">
+          {headline(found, everyone)}
+          if everyone.leader is some(bait) and retired.has(bait) { <RetiredMark/> }
+        </p>
+        <VerdictHoursMark everyone={everyone}/>
+      </div>
       <p>{detail}</p>
     </div>
   </div>
