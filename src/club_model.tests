@@ -226,6 +226,7 @@ fn check_pond(client: TestClient, angler: Angler, pond_id: Str, there: [Kept], s
     (client.send(Server.ponds.one(pond_id, period)), client.send(Server.ponds.log(pond_id, period)))
   if latest_of(there, angler) is none {
     expect pond.chart is none and card.summary is none and log.is_empty()
+    expect pond.all_time is none
     return
   }
 
@@ -234,6 +235,8 @@ fn check_pond(client: TestClient, angler: Angler, pond_id: Str, there: [Kept], s
   expect chart.analysis.everyone == count_of(rows) and chart.total == tally_of(rows)
   expect Map.of(chart.analysis.recounts, it => (chart.angler_names[it.left_out], it.count))
     == Map.of(rows, row => (Text(row.angler.name), count_of(without(rows, row.angler))))
+  whole = there.filter(it => not it.is_withdrawn).map(it => it.row)
+  expect pond.all_time?.verdict == if season is :all_time { none } else { some(verdict_on(whole)) }
   expect chart.session_count == rows.size and log.size == kept.size
   for i, logged in log.reversed() { check_logged(logged, kept[i]) }
 }

@@ -7,6 +7,7 @@ import ./club { baits_have_seasons, fish_at_mill, new_club }
 import ./logbook { column }
 import ./main { play }
 import ./sessions { Report, correct_fish, correct_to, latest_entry, take_back }
+import ./listings
 
 with scenarios, test_tabs
 
@@ -27,7 +28,7 @@ fn choose_winter(tab: BrowserTab) {
 
 fn has_no_sessions(tab: BrowserTab) -> Bool {
   tab.is_visible("There are no sessions that count in this period.")
-    and tab.count(css(".verdict, .bait-chart, .locked")) == 0
+    and tab.count(css(".verdict, .all-time, .bait-chart, .locked")) == 0
 }
 
 test "winter has a chart of its own, which a reload or a shared address shows again" {
@@ -49,6 +50,7 @@ test "winter has a chart of its own, which a reload or a shared address shows ag
         == ["Jan", "Feb", "Mar", "Nov", "Dec"]
       expect verdict_in(shown)[..2] == ["Club recommendation", "Worm"]
       expect bars_in(shown) == ["4 fish in 4 h", "0 fish in 4 h, 4 h empty"]
+      expect shown.texts(css(".all-time")) == ["Corn is recommended over all time"]
       expect totals_in(shown) == ["4", "4", "8"]
       expect column(shown, 1) == ["Dec 20, 2026", "Dec 20, 2026", "Jan 15, 2026", "Jan 15, 2026"]
     }
@@ -198,6 +200,29 @@ test "what's said of a period isn't said of the whole pond" {
     expect verdict_in(tab)[2].ends_with("Only Bo has tried another bait in this period.")
     tab.click(css(".who", text: "Without Bo"))
     expect bars_in(tab) == ["3 fish in 1 h", "Nobody else has tried it in this period"]
+  })
+}
+
+test "the all-time verdict is given only where it differs, with its own marks" {
+  play(() => {
+    (club, ann, bo) = (new_club(), joined("Ann"), joined("Bo"))
+    fish_at_mill(ann, club, "2026-05-01", club.corn, hours: 1, fish: 3)
+    tab = ann.open_tab("/ponds/{club.mill}?months=5")
+    expect verdict_in(tab)[1] == "Corn" and tab.count(css(".all-time")) == 0
+
+    // The bait is the same, but only May's verdict is of luck.
+    fish_at_mill(bo, club, "2026-06-01", club.corn, hours: 1, fish: 3)
+    club.secretary.send(Server.listings.set_retired(club.corn, true))
+    tab.reload()
+    expect tab.texts(css(".all-time")) == ["Corn Retired is recommended over all time Few hours"]
+
+    fish_at_mill(bo, club, "2026-06-01", club.worm, hours: 10, fish: 30)
+    tab.reload()
+    expect tab.texts(css(".all-time")) == ["No bait is in the lead over all time"]
+
+    fish_at_mill(bo, club, "2026-06-01", club.worm, hours: 1, fish: 4)
+    tab.reload()
+    expect tab.texts(css(".all-time")) == ["Worm is one person's luck or skill over all time"]
   })
 }
 

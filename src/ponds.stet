@@ -15,7 +15,8 @@ import ./tally { Hours, Tally, Trip }
 import ./verdict { Analysis, Count, Verdict }
 
 // `chart` is none unless the user has a session that counts at the pond, in any period.
-pub data Pond { listing: Listing, chart: Chart? }
+// `all_time` comes with the chart of any other period.
+pub data Pond { listing: Listing, chart: Chart?, all_time: Summary? }
 
 // The analysis knows each bait by its name, and each angler by their id.
 pub data Chart {
@@ -84,10 +85,22 @@ export query one(user: User, db: State, pond_id: Text, period: Period = Period {
   }
 
   claim if succeeds and result.chart is some(chart) { is_chart_of(chart, db, pond_id, period) }
+  claim if succeeds {
+    (result.all_time is not none) == (result.chart is not none and period != Period {})
+  }
+
+  claim if succeeds and result.all_time is some(summary) {
+    is_summary_of(summary, db, pond_id, Period {})
+  }
 
   Pond {
     listing: Listing(pond_id, access.listing(db, user, :pond, pond_id)),
     chart: chart_of(db, user, pond_id, period),
+    all_time: if period == Period {} {
+      none
+    } else {
+      chart_of(db, user, pond_id, Period {}).map(summarize)
+    },
   }
 }
 

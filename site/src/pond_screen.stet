@@ -2,7 +2,7 @@
 import icons { Icon }
 import ../../src/listings { Listing }
 import ../../src/periods { Period }
-import ../../src/ponds { Chart }
+import ../../src/ponds { Chart, Summary }
 import ./figures { Totals }
 import ./layout { ClubLayout }
 import ./period_address { problem_text, read_period }
@@ -11,7 +11,7 @@ import ./period_picker { PeriodPicker }
 import ./pond_log { PondLog }
 import ./recounts { Recounts }
 import ./retired_baits { retired_names }
-import ./verdict_views { VerdictBanner, reason }
+import ./verdict_views { VerdictBanner, VerdictLine, reason }
 
 view PondScreen(
   id: Text,
@@ -42,7 +42,7 @@ view PondScreen(
         match @asked {
           :invalid(problem) => <p class="alert danger" role="alert">{problem_text(problem)}</p>
           :valid(period) => {
-            <Findings chart={chart} period={period} baits={@baits}/>
+            <Findings chart={chart} all_time={@pond.all_time} period={period} baits={@baits}/>
             <h2>"The sessions behind the chart"</h2>
             <Totals sessions={chart.session_count} tally={chart.total}/>
             <PondLog sessions={@sessions}/>
@@ -60,7 +60,7 @@ fn period_to_fetch(months: Str, from: Str, to: Str) -> Period {
   if read_period(months, from, to) is :valid(period) { period } else { Period {} }
 }
 
-view Findings(chart: Chart, period: Period, baits: [Listing]) {
+view Findings(chart: Chart, all_time: Summary?, period: Period, baits: [Listing]) {
   live retired = retired_names(baits)
 
   if chart.session_count == 0 {
@@ -76,6 +76,11 @@ view Findings(chart: Chart, period: Period, baits: [Listing]) {
       detail={reason(chart, period)}
       retired={@retired}
     />
+    if all_time is some(whole) and whole.verdict != chart.analysis.verdict {
+      <p class="all-time">
+        <VerdictLine summary={whole} scope=" over all time" retired={@retired}/>
+      </p>
+    }
     <Recounts
       chart={chart}
       period={period}

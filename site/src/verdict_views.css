@@ -24,3 +24,6 @@ p { margin: 0 }
 .headline { font: 600 1.75rem/1.3 var(--font-heading) }
 .title { display: flex; flex-wrap: wrap; align-items: center; column-gap: 0.75rem }
 .period { color: var(--muted-foreground) }
+
+.verdict-line { overflow-wrap: anywhere }
+.verdict-line strong { color: var(--tone-ink) }

@@ -2,7 +2,7 @@
 import icons { Icon }
 import locale
 import ../../src/periods { Period }
-import ../../src/ponds { Chart }
+import ../../src/ponds { Chart, Summary }
 import ../../src/verdict { Count, Recount, Verdict }
 import ./few_hours { VerdictHoursMark }
 import ./period_names { is_all_time, period_name }
@@ -32,6 +32,27 @@ pub view VerdictBanner(
       <p>{detail}</p>
     </div>
   </div>
+}
+
+// A verdict in one sentence. `scope` names its period, as in " over all time".
+pub view VerdictLine(summary: Summary, scope: Str = "", retired: [Text]) {
+  <span class="verdict-line {tone(summary.verdict)}">
+    match summary.verdict {
+      :recommended(bait) | :luck_or_skill(bait) => {
+        <strong>{bait}</strong>
+        if retired.has(bait) { <RetiredMark/> }
+      }
+      :no_leader => "No bait"
+    }
+    " is {standing(summary.verdict)}{scope}"
+    <VerdictHoursMark everyone={summary.everyone}/>
+  </span>
+}
+
+table standing(found: Verdict) -> Str {
+  :recommended(_)   => "recommended"
+  :luck_or_skill(_) => "one person's luck or skill"
+  :no_leader        => "in the lead"
 }
 
 // The class that colors a verdict and its leading bar.
