@@ -224,9 +224,10 @@ fn check_pond(client: TestClient, angler: Angler, pond_id: Str, there: [Kept], s
     else panic("each pond has a card")
   (pond, log) =
     (client.send(Server.ponds.one(pond_id, period)), client.send(Server.ponds.log(pond_id, period)))
+  year = client.send(Server.ponds.year(pond_id, period))
   if latest_of(there, angler) is none {
     expect pond.chart is none and card.summary is none and log.is_empty()
-    expect pond.all_time is none
+    expect pond.all_time is none and year.is_empty()
     return
   }
 
@@ -237,8 +238,24 @@ fn check_pond(client: TestClient, angler: Angler, pond_id: Str, there: [Kept], s
     == Map.of(rows, row => (Text(row.angler.name), count_of(without(rows, row.angler))))
   whole = there.filter(it => not it.is_withdrawn).map(it => it.row)
   expect pond.all_time?.verdict == if season is :all_time { none } else { some(verdict_on(whole)) }
+  check_year(year, whole, season)
   expect chart.session_count == rows.size and log.size == kept.size
   for i, logged in log.reversed() { check_logged(logged, kept[i]) }
+}
+
+fn check_year(year: [ponds.Summary], whole: [Row], season: Season) {
+  within_days = whole.filter(row => match season {
+    :january | :winter => true
+    :late_winter => row.day is not :last_january
+    else => has_day(season, row.day)
+  })
+
+  expect year.size == 12
+  for i, summary in year {
+    rows = within_days.filter(row => row.day.text[5..7] == (i + 1).zero_pad(2))
+    expect summary.verdict == verdict_on(rows) and summary.everyone == count_of(rows)
+    expect summary.session_count == rows.size and summary.total == tally_of(rows)
+  }
 }
 
 fn check_logged(logged: ponds.LoggedSession, kept: Kept) {

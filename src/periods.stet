@@ -16,10 +16,23 @@ pub fn Period.has(self, day: time.Date) -> Bool {
   @months.is_empty() or @months.has(day.month)
 }
 
+// That month alone, within the same days.
+pub fn Period.for_month(self, month: time.Month) -> Period {
+  // The other claims call this too, so only this one would notice a mistake in it.
+  claim every day: time.Date {
+    is_in(day, result) == (day.month == month and is_within_days(day, self))
+  }
+
+  Period { months: Set.of([month]), first_day: @first_day, last_day: @last_day }
+}
+
 // ## What the claims mean
 
 pub spec fn is_in(day: time.Date, period: Period) -> Bool {
-  (period.months.size == 0 or period.months.has(day.month))
-    and (if period.first_day is some(first) { first <= day })
+  (period.months.size == 0 or period.months.has(day.month)) and is_within_days(day, period)
+}
+
+pub spec fn is_within_days(day: time.Date, period: Period) -> Bool {
+  (if period.first_day is some(first) { first <= day })
     and if period.last_day is some(last) { day <= last }
 }

@@ -171,7 +171,7 @@ test "a period that can't be gets a message and no chart, and one click brings b
     ] {
       tab.visit("/ponds/{club.mill}?{asked}")
       expect tab.texts(css("main [role=alert]")) == [message]
-      expect tab.count(css(".verdict, .bait-chart, .stats, table, .locked")) == 0
+      expect tab.count(css(".verdict, .bait-chart, .year, .stats, table, .locked")) == 0
       tab.click("All time")
       expect period_in(tab) == "All time" and totals_in(tab)[0] == "8"
     }

@@ -20,9 +20,15 @@ spec fn is_summary_of(summary: Summary, db: State, pond_id: Str, period: Period)
   verdict.is_verdict_on(summary.verdict, trips)
     and verdict.is_count_of(summary.everyone, trips, none)
     and summary.session_count == trips.size
+    and tally.is_total_of(summary.total, trips)
     and any names: Map<Text, Text> {
       are_names_of(names, db, trips) and summary.angler_count == names.size
     }
+}
+
+pub spec fn is_year_of(year: [Summary], db: State, pond_id: Str, period: Period) -> Bool {
+  year.size == 12
+    and every i in 0..12 { is_summary_of(year[i], db, pond_id, period.for_month(i + 1)) }
 }
 
 spec fn is_on_first_screen(db: State, angler_id: Str, pond_id: Str) -> Bool {

@@ -26,9 +26,16 @@ pub data Chart {
   total: Tally,
 }
 
-// The same for the first screen, which has no use for the recounts.
+// The same for a card or a month, which has no use for the recounts.
 pub data PondCard { listing: Listing, summary: Summary? }
-pub data Summary { verdict: Verdict, everyone: Count, angler_count: Int, session_count: Int }
+
+pub data Summary {
+  verdict: Verdict,
+  everyone: Count,
+  angler_count: Int,
+  session_count: Int,
+  total: Tally,
+}
 
 // A session as the others who fish that pond see it. `number` counts them in the order reported.
 pub data LoggedSession {
@@ -102,6 +109,27 @@ export query one(user: User, db: State, pond_id: Text, period: Period = Period {
       chart_of(db, user, pond_id, Period {}).map(summarize)
     },
   }
+}
+
+// Sums up each month from January to December, within the period's days and whatever its months.
+// It's empty while the chart is locked.
+export query year(
+  user: User,
+  db: State,
+  pond_id: Text,
+  period: Period = Period {},
+) -> List<Summary> {
+  claim if db.is_valid() { succeeds }
+  claim if not access.has_unlocked(db, user.id, pond_id) { succeeds and result.is_empty() }
+  claim if succeeds and access.has_unlocked(db, user.id, pond_id) {
+    is_year_of(result, db, pond_id, period)
+  }
+
+  sessions = access.pond_sessions(db, user, pond_id) else return []
+  List.filled_by(
+    12,
+    i => summarize(chart_from(trips_in(db, user, sessions, period.for_month(i + 1)), db.names)),
+  )
 }
 
 // A pond's sessions in that period, withdrawn or not, with the latest report first. It's empty
@@ -189,12 +217,21 @@ fn chart_of(db: State, user: User, pond_id: Str, period: Period) -> Chart? {
     }
   }
 
-  var counted = try access.pond_sessions(db, user, pond_id)
-  counted.retain(pooled => period.has(pooled.session.report.day))
-  counted.retain(pooled => not pooled.session.is_withdrawn)
-  trips = counted.map(it => trip_of(db, user, it))
+  trips = trips_in(db, user, try access.pond_sessions(db, user, pond_id), period)
   prove identical(trips, trips_at(db, pond_id, period))
   chart_from(trips, db.names)
+}
+
+// One for each of the sessions that counts in the period.
+fn trips_in(db: State, user: User, sessions: [PooledSession], period: Period) -> List<Trip> {
+  var trips = List<Trip>()
+  for pooled in sessions {
+    if period.has(pooled.session.report.day) and not pooled.session.is_withdrawn {
+      trips.push(trip_of(db, user, pooled))
+    }
+  }
+
+  trips
 }
 
 // This isn't given the State, so it can't see another pond's sessions.
@@ -222,5 +259,6 @@ fn summarize(chart: Chart) -> Summary {
     everyone: chart.analysis.everyone,
     angler_count: chart.angler_names.size,
     session_count: chart.session_count,
+    total: chart.total,
   }
 }

@@ -16,12 +16,13 @@ test "a recommended bait is marked for as long as it's retired, and its figures 
     (pond, cards, locked) =
       (ann.open_tab("/ponds/{club.mill}"), ann.open_tab("/"), outsider.screen())
     club.secretary.send(Server.listings.set_retired(club.corn, true))
-    for tab in [pond, cards] {
+    for (tab, marks) in [(pond, 3), (cards, 2)] {
       expect becomes_true(
         15s,
         () => verdict_in(tab)[..2] == ["Club recommendation", "Corn Retired"],
       )
-      expect tab.texts(css(".leader .retired")) == ["Retired"] and tab.count(css(".retired")) == 2
+      expect tab.texts(css(".leader .retired")) == ["Retired"]
+        and tab.count(css(".retired")) == marks
     }
 
     expect pond.texts(css(".rate")) == ["2.00", "1.00"]

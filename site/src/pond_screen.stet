@@ -12,6 +12,7 @@ import ./pond_log { PondLog }
 import ./recounts { Recounts }
 import ./retired_baits { retired_names }
 import ./verdict_views { VerdictBanner, VerdictLine, reason }
+import ./year_glance { YearAtAGlance }
 
 view PondScreen(
   id: Text,
@@ -20,6 +21,7 @@ view PondScreen(
   to: Text = "",
 ) at "/ponds/{id}" in ClubLayout {
   live pond = await Server.ponds.one(id, period_to_fetch(months, from, to))
+  live year = await Server.ponds.year(id, period_to_fetch(months, from, to))
 
   // This can be large, so the chart doesn't wait for it.
   live sessions = Server.ponds.log(id, period_to_fetch(months, from, to))
@@ -43,6 +45,12 @@ view PondScreen(
           :invalid(problem) => <p class="alert danger" role="alert">{problem_text(problem)}</p>
           :valid(period) => {
             <Findings chart={chart} all_time={@pond.all_time} period={period} baits={@baits}/>
+            <YearAtAGlance
+              pond_id={id}
+              period={period}
+              year={@year}
+              retired={retired_names(@baits)}
+            />
             <h2>"The sessions behind the chart"</h2>
             <Totals sessions={chart.session_count} tally={chart.total}/>
             <PondLog sessions={@sessions}/>
