@@ -16,13 +16,15 @@ test "a recommended bait is marked for as long as it's retired, and its figures 
     (pond, cards, locked) =
       (ann.open_tab("/ponds/{club.mill}"), ann.open_tab("/"), outsider.screen())
     club.secretary.send(Server.listings.set_retired(club.corn, true))
-    for (tab, marks) in [(pond, 3), (cards, 2)] {
+    for tab in [pond, cards] {
       expect becomes_true(
         15s,
         () => verdict_in(tab)[..2] == ["Club recommendation", "Corn Retired"],
       )
+
+      // The third mark is on February, or on the card's months around now.
       expect tab.texts(css(".leader .retired")) == ["Retired"]
-        and tab.count(css(".retired")) == marks
+      expect becomes_true(15s, () => tab.count(css(".retired")) == 3)
     }
 
     expect pond.texts(css(".rate")) == ["2.00", "1.00"]

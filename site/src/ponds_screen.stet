@@ -3,9 +3,11 @@ import ../../src/account
 import ../../src/listings
 import ../../src/periods { Period }
 import ../../src/ponds { PondCard, Summary }
+import ./around_now { AroundNow, months_around }
 import ./bait_chart { MiniChart }
 import ./layout { ClubLayout }
 import ./pond_screen { Locked }
+import ./report_fields { today }
 import ./retired_baits { retired_names }
 import ./verdict_views { VerdictBanner }
 
@@ -14,6 +16,18 @@ view PondsScreen() at "/" in ClubLayout {
   live is_secretary = await Server.account.is_secretary()
   live baits = await Server.listings.list(:bait)
   live retired = retired_names(@baits)
+
+  // Only the angler's device knows their date, so the cards don't wait for these.
+  var month = today().month
+  live season = months_around(@month)
+  live season_cards = Server.ponds.cards(@season)
+
+  task follow_calendar {
+    loop {
+      await sleep(1m)
+      @month = today().month
+    }
+  }
 
   <title>"Ponds"</title>
   <main class="flow">
@@ -36,13 +50,14 @@ view PondsScreen() at "/" in ClubLayout {
     }
     <div class="pond-cards">
       for card in @cards.sorted_by(it => it.summary is none) key card.listing.id {
-        <Card card={card} retired={@retired}/>
+        in_season = @season_cards?.first_where(it => it.listing.id == card.listing.id)?.summary
+        <Card card={card} season={@season} in_season={in_season} retired={@retired}/>
       }
     </div>
   </main>
 }
 
-view Card(card: PondCard, retired: [Text]) {
+view Card(card: PondCard, season: Period, in_season: Summary?, retired: [Text]) {
   live pond = card.listing
 
   <article class="card pond-card">
@@ -62,6 +77,9 @@ view Card(card: PondCard, retired: [Text]) {
         retired={retired}
       />
       <MiniChart summary={summary} retired={retired}/>
+      if in_season is some(lately) {
+        <AroundNow pond_id={@pond.id} period={season} summary={lately} retired={retired}/>
+      }
     } else {
       <Locked pond={@pond}/>
     }
