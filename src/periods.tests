@@ -76,6 +76,7 @@ test "a period includes its first and last day" {
     expect bars_in(tab) == ["24 fish in 8 h", "8 fish in 8 h"]
     tab.type("Last day", "2026-07-09")
     expect has_no_sessions(tab) and period_in(tab) == "From Jan 16, 2026 to Jul 9, 2026"
+    expect totals_in(tab) == ["0", "0", "0"] and tab.is_visible("No sessions in this period")
 
     tab.type("Last day", "")
     tab.type("First day", "2026-07-01")

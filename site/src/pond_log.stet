@@ -17,7 +17,7 @@ pub view PondLog(sessions: List<LoggedSession>?) {
     data_table.table(sessions, session => "{session.number}", @columns, default_sort: "-day")
 
   <data_table.Toolbar table={@table}/>
-  <data_table.Table table={@table} label="Sessions at this pond">
+  <data_table.Table table={@table} label="Sessions at this pond" empty="No sessions in this period">
     view row(index, row) {
       <data_table.TableRow
         table={@table}
