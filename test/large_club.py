@@ -1,11 +1,12 @@
 #!/usr/bin/env python3
-"""Gives the built server years of a large club's sessions, and checks each pond's chart against
-a plain calculation in exact fractions. Then one angler tries to flood a pond."""
+"""Gives the built server years of a large club's sessions, and checks each pond's charts and
+months against a plain calculation in exact fractions. Then one angler tries to flood a pond."""
 import json
 import random
 import tempfile
 import time
 from concurrent.futures import ThreadPoolExecutor
+from datetime import date, timedelta
 from fractions import Fraction
 from typing import NamedTuple
 
@@ -18,6 +19,7 @@ class Session(NamedTuple):
     angler: str
     pond: str
     bait: str
+    day: date
     hours: Fraction
     fish: int
     is_withdrawn: bool
@@ -43,14 +45,32 @@ def checked_leader(count, sessions):
 def checked_verdict(chart, sessions):
     analysis = chart["analysis"]
     leader, kind = checked_leader(analysis["everyone"], sessions), "recommended"
-    assert len(analysis["recounts"]) == ANGLERS
+    assert len(analysis["recounts"]) == len({it.angler for it in sessions})
     for recount in analysis["recounts"]:
         left_out = chart["angler_names"][recount["left_out"]]
         rest = [it for it in sessions if it.angler != left_out]
         if checked_leader(recount["count"], rest) != leader:
             kind = "luck_or_skill"
-    assert analysis["verdict"] == {kind: leader}
+    assert analysis["verdict"] == ({kind: leader} if leader else "no_leader")
     return analysis["verdict"]
+
+
+def check_periods(cookie, pond, there):
+    period = {"months": [11, 12, 1, 2], "first_day": "2019-12-31", "last_day": "2022-02-28"}
+    within_days = [it for it in there if date(2019, 12, 31) <= it.day <= date(2022, 2, 28)]
+    winter = [it for it in within_days if it.day.month in period["months"]]
+    chart = call(cookie, "ponds/one", pond_id=pond, period=period)["chart"]
+    checked_verdict(chart, [it for it in winter if not it.is_withdrawn])
+    assert len(call(cookie, "ponds/log", pond_id=pond, period=period)) == len(winter)
+
+    year = call(cookie, "ponds/year", pond_id=pond, period=period)
+    assert len(year) == 12
+    for month, summary in enumerate(year, 1):
+        counted = [it for it in within_days if it.day.month == month and not it.is_withdrawn]
+        chart = call(cookie, "ponds/one", pond_id=pond, period=period | {"months": [month]})["chart"]
+        assert summary["verdict"] == checked_verdict(chart, counted)
+        assert summary["session_count"] == len(counted)
+        assert summary["total"]["hours"] == sum(it.hours for it in counted)
 
 
 def check_flood(cookie, pond, bait):
@@ -76,7 +96,7 @@ def play(log):
     cookies = {f"angler{n}": invite(admin, f"angler{n}", log) for n in range(ANGLERS)}
 
     def report(session):
-        details = {"bait_id": baits[session.bait], "day": "2020-06-16", "hours": session.hours,
+        details = {"bait_id": baits[session.bait], "day": str(session.day), "hours": session.hours,
                    "fish": session.fish, "note": "Oops" if session.is_withdrawn else "n" * 300}
         call(cookies[session.angler], "sessions/add", pond_id=session.pond, report=details)
 
@@ -88,6 +108,7 @@ def play(log):
     draw = random.Random(1)
     sessions = [
         Session(draw.choice(list(cookies)), draw.choice(ponds), draw.choice(list(baits)),
+                date(2019, 1, 1) + timedelta(draw.randrange(4 * 365)),
                 Fraction(draw.randint(1, 168 * 4), 4), draw.choice([0, 0, 1, 7, 9999]),
                 is_withdrawn=n >= SESSIONS)
         for n in range(SESSIONS + WITHDRAWN)
@@ -104,6 +125,7 @@ def play(log):
         logged = call(reader, "ponds/log", pond_id=pond)
         assert len(logged) == len(there)
         assert sum(not it["is_withdrawn"] for it in logged) == len(counted)
+        check_periods(reader, pond, there)
 
     start = time.monotonic()
     cards = call(reader, "ponds/cards")
