@@ -140,7 +140,11 @@ pub spec fn logged_at(db: State, pond_id: Str, period: Period) -> [PooledSession
 }
 
 pub spec fn counted_at(db: State, pond_id: Str, period: Period) -> [PooledSession] {
-  logged_at(db, pond_id, period).filter(pooled => not pooled.session.is_withdrawn)
+  sessions_at(db, pond_id).filter(pooled => counts_in(pooled, period))
+}
+
+pub spec fn counts_in(pooled: PooledSession, period: Period) -> Bool {
+  periods.is_in(pooled.session.report.day, period) and not pooled.session.is_withdrawn
 }
 
 spec fn saved_at(db: State, pond_id: Str) -> [SessionRow] {

@@ -2,10 +2,11 @@
 // their ids, so they'd fail if two baits or two anglers were taken for one. None of this runs.
 part proofs/club_promises
 
+import time
 import server/backend { User }
 import ./access { PooledSession, counted_at }
 import ./periods { Period }
-import ./ponds { Chart, bait_name }
+import ./ponds { Chart, Summary, bait_name }
 import ./state { State }
 import ./tally
 import ./verdict { Count }
@@ -57,6 +58,51 @@ pub proof fn a_card_has_its_charts_verdict(user: User, db: State, pond_id: Text,
       if card.listing.id == pond_id { card.summary?.verdict == pond.chart?.analysis.verdict }
     }
   }
+}
+
+// Each month at a glance has the verdict of that month's chart.
+pub proof fn a_month_has_its_charts_verdict(
+  user: User,
+  db: State,
+  pond_id: Text,
+  period: Period,
+  month: time.Month,
+  chart: Chart,
+  year: List<Summary>,
+) {
+  require ponds.one(user, db, pond_id, period.for_month(month)) returns pond
+    and identical(pond.chart, some(chart))
+  require ponds.year(user, db, pond_id, period) returns months and identical(months, year)
+  claim year.size == 12 and year[month - 1].verdict == chart.analysis.verdict
+
+  trips = ponds.trips_at(db, pond_id, period.for_month(month))
+  have_one_verdict(trips, year[month - 1].verdict, chart.analysis.verdict)
+}
+
+// No session is in two months, or in none. That's so within any first and last day.
+pub proof fn months_add_up_to_the_whole(
+  user: User,
+  db: State,
+  pond_id: Text,
+  period: Period,
+  chart: Chart,
+  year: List<Summary>,
+) {
+  require period.months.is_empty()
+  require ponds.one(user, db, pond_id, period) returns pond and identical(pond.chart, some(chart))
+  require ponds.year(user, db, pond_id, period) returns months and identical(months, year)
+  claim year.sum(month => month.total.fish) == chart.total.fish
+  claim year.sum(month => month.total.hours.units) == chart.total.hours.units
+
+  sessions = access.sessions_at(db, pond_id)
+  total_goes_by_sessions(chart.total, db, pond_id, period)
+  prove every i in 0..12 {
+    is_total_in(year[i].total, sessions, period.for_month(i + 1))
+  } by {
+    total_goes_by_sessions(year[i].total, db, pond_id, period.for_month(i + 1))
+  }
+
+  first_months_add_up(year, sessions, period, 12)
 }
 
 // ## What the claims mean

@@ -15,12 +15,19 @@ spec fn sums_up_its_pond(card: PondCard, db: State, angler_id: Str, period: Peri
 }
 
 spec fn is_summary_of(summary: Summary, db: State, pond_id: Str, period: Period) -> Bool {
-  opaque
-  trips = trips_at(db, pond_id, period)
+  sums_up(summary, db, trips_at(db, pond_id, period))
+}
+
+spec fn sums_up(summary: Summary, db: State, trips: [Trip]) -> Bool {
   verdict.is_verdict_on(summary.verdict, trips)
-    and verdict.is_count_of(summary.everyone, trips, none)
-    and summary.session_count == trips.size
     and tally.is_total_of(summary.total, trips)
+    and has_counts_of(summary, db, trips)
+}
+
+spec fn has_counts_of(summary: Summary, db: State, trips: [Trip]) -> Bool {
+  opaque
+  verdict.is_count_of(summary.everyone, trips, none)
+    and summary.session_count == trips.size
     and any names: Map<Text, Text> {
       are_names_of(names, db, trips) and summary.angler_count == names.size
     }
@@ -86,7 +93,18 @@ spec fn are_names_of(names: Map<Text, Text>, db: State, trips: [Trip]) -> Bool {
 }
 
 pub spec fn trips_at(db: State, pond_id: Str, period: Period) -> [Trip] {
-  access.counted_at(db, pond_id, period).map(pooled => saved_trip(db, pooled))
+  trips_among(db, access.sessions_at(db, pond_id), period)
+}
+
+spec fn trips_among(db: State, sessions: [PooledSession], period: Period) -> [Trip] {
+  sessions.filter(pooled => access.counts_in(pooled, period)).map(pooled => saved_trip(db, pooled))
+}
+
+spec fn have_listed_baits(sessions: [PooledSession], db: State) -> Bool {
+  every pooled in sessions {
+    db.is_listed(:bait, pooled.session.report.bait_id)
+      and db.is_listed(:bait, pooled.session.first_figures().bait_id)
+  }
 }
 
 spec fn saved_trip(db: State, pooled: PooledSession) -> Trip {

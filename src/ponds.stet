@@ -126,10 +126,7 @@ export query year(
   }
 
   sessions = access.pond_sessions(db, user, pond_id) else return []
-  List.filled_by(
-    12,
-    i => summarize(chart_from(trips_in(db, user, sessions, period.for_month(i + 1)), db.names)),
-  )
+  List.filled_by(12, i => summary_in(db, user, sessions, period.for_month(i + 1)))
 }
 
 // A pond's sessions in that period, withdrawn or not, with the latest report first. It's empty
@@ -148,6 +145,7 @@ export query log(
 
   var sessions = access.pond_sessions(db, user, pond_id) else return []
   sessions.retain(pooled => period.has(pooled.session.report.day))
+  prove if db.is_valid() { have_listed_baits(sessions, db) }
 
   var logged = List<LoggedSession>()
   for pooled in sessions {
@@ -222,8 +220,18 @@ fn chart_of(db: State, user: User, pond_id: Str, period: Period) -> Chart? {
   chart_from(trips, db.names)
 }
 
+fn summary_in(db: State, user: User, sessions: [PooledSession], period: Period) -> Summary {
+  claim if have_listed_baits(sessions, db) { succeeds }
+  claim if succeeds { sums_up(result, db, trips_among(db, sessions, period)) }
+
+  summarize(chart_from(trips_in(db, user, sessions, period), db.names))
+}
+
 // One for each of the sessions that counts in the period.
 fn trips_in(db: State, user: User, sessions: [PooledSession], period: Period) -> List<Trip> {
+  claim if have_listed_baits(sessions, db) { succeeds }
+  claim if succeeds { identical(result, trips_among(db, sessions, period)) }
+
   var trips = List<Trip>()
   for pooled in sessions {
     if period.has(pooled.session.report.day) and not pooled.session.is_withdrawn {

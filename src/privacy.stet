@@ -69,6 +69,23 @@ pub fn log_hides_it(
   proof_only(identical(first, second))
 }
 
+pub fn year_hides_it(
+  db: State,
+  other: State,
+  user: User,
+  locked_id: Str,
+  asked_id: Text,
+  period: Period,
+) -> ProofOnly<Bool> fails nothing {
+  proved require differ_only_at_locked_pond(db, other, user, locked_id)
+  claim result
+
+  proof sees_the_same(db, other, user, locked_id, asked_id, period)
+  first = outcome(() => ponds.year(user, db, asked_id, period))
+  second = outcome(() => ponds.year(user, other, asked_id, period))
+  proof_only(identical(first, second))
+}
+
 pub fn cards_hide_it(
   db: State,
   other: State,

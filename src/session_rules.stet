@@ -69,6 +69,26 @@ fn old_hours_stay(before: State, after: State, now: Moment) -> Bool {
   })
 }
 
+// Whichever period a session counts in after 48 hours, it still does, on its bait and no shorter.
+spec fn old_hours_stay_in_their_periods(before: State, after: State, now: Moment) -> Bool {
+  every id: Text {
+    if before.sessions.row(id) is some(old_row) and now >= opened(old_row).reported_at + 48h {
+      after.sessions.row(id) is some(new_row) and counts_wherever(opened(new_row), opened(old_row))
+    }
+  }
+}
+
+spec fn counts_wherever(session: Session, was: Session) -> Bool {
+  every period: Period {
+    if periods.is_in(was.report.day, period) and not was.is_withdrawn {
+      periods.is_in(session.report.day, period)
+        and not session.is_withdrawn
+        and session.report.bait_id == was.report.bait_id
+        and session.report.hours >= was.report.hours
+    }
+  }
+}
+
 pub fn can_be_withdrawn(session: Session, now: Moment) -> Bool {
   now < session.reported_at + 1h * hours_to_withdraw
 }

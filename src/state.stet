@@ -11,6 +11,7 @@ import server/private_rows { Private }
 import server/saved_state
 import server/store
 import ../share/withdrawing { hours_to_withdraw }
+import ./periods { Period }
 import ./roles { Role }
 import ./tally { FishCount, SessionHours }
 
@@ -181,6 +182,7 @@ pub State is saved_state.Stored {
     hours_stay = old_hours_stay(before, after, tx.now)
     kept_hours = tx.keeps_rule("hours too old to withdraw stay on their bait and day", hours_stay)
     proved require kept_hours
+    proved require old_hours_stay_in_their_periods(before, after, tx.now)
 
     within_limit = are_within_daily_limit(before, after)
     kept_limit = tx.keeps_rule("no angler reports too many sessions in one day", within_limit)

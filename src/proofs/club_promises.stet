@@ -1,5 +1,7 @@
-// The chart goes by each bait's name. In a valid State, that's the same as going by its id.
 part of club_promises
+
+// ## Names and ids
+// The chart goes by each bait's name. In a valid State, that's the same as going by its id.
 
 proof fn names_go_by_id(db: State, pond_id: Str, period: Period, bait_id: Text) {
   require db.is_valid() and db.is_listed(:bait, bait_id)
@@ -104,4 +106,61 @@ proof fn verdict_goes_by_id(
     // The same goes for each recount.
     lead_goes_by_id(db, pond_id, period, bait_id, pooled.angler_id)
   }
+}
+
+// ## The twelve months
+
+proof fn have_one_verdict(trips: [tally.Trip], one: verdict.Verdict, other: verdict.Verdict) {
+  require verdict.is_verdict_on(one, trips) and verdict.is_verdict_on(other, trips)
+  claim one == other
+
+  if one is :recommended(bait) | :luck_or_skill(bait) { prove verdict.leads(trips, bait, none) }
+  if other is :recommended(bait) | :luck_or_skill(bait) { prove verdict.leads(trips, bait, none) }
+}
+
+spec fn is_total_in(total: tally.Tally, sessions: [PooledSession], period: Period) -> Bool {
+  total.fish
+      == sessions.sum(it => if access.counts_in(it, period) { it.session.report.fish } else { 0 })
+    and total.hours.units == sessions.sum(it => if access.counts_in(it, period) {
+      it.session.report.hours.units
+    } else {
+      0
+    })
+}
+
+proof fn total_goes_by_sessions(total: tally.Tally, db: State, pond_id: Str, period: Period) {
+  require tally.is_total_of(total, ponds.trips_at(db, pond_id, period))
+  claim is_total_in(total, access.sessions_at(db, pond_id), period)
+}
+
+spec fn counts_by_month(pooled: PooledSession, period: Period, last_month: Int) -> Bool {
+  access.counts_in(pooled, period) and pooled.session.report.day.month <= last_month
+}
+
+proof fn first_months_add_up(
+  year: [Summary],
+  sessions: [PooledSession],
+  period: Period,
+  count: Int,
+) {
+  require period.months.is_empty() and year.size == 12 and 0 <= count <= 12
+  require every i in 0..12 {
+    is_total_in(year[i].total, sessions, period.for_month(i + 1))
+  }
+
+  claim year[..count].sum(month => month.total.fish)
+    == sessions.sum(it => if counts_by_month(it, period, count) {
+      it.session.report.fish
+    } else {
+      0
+    })
+
+  claim year[..count].sum(month => month.total.hours.units)
+    == sessions.sum(it => if counts_by_month(it, period, count) {
+      it.session.report.hours.units
+    } else {
+      0
+    })
+
+  if count > 0 { first_months_add_up(year, sessions, period, count - 1) }
 }
