@@ -91,6 +91,23 @@ test "a period includes its first and last day" {
   })
 }
 
+test "a pond starts on all time again when it's next opened, and Back finds the period" {
+  play(() => {
+    club = new_club()
+    tab = baits_have_seasons(club).0.open_tab("/ponds/{club.mill}")
+    tab.type("First day", "2026-07-01")
+    tab.click("Ponds")
+    tab.click("Mill Pond")
+    expect period_in(tab) == "All time" and tab.value("First day") == ""
+
+    tab.back()
+    tab.back()
+    expect period_in(tab) == "From Jul 1, 2026 on" and tab.value("First day") == "2026-07-01"
+    tab.back()
+    expect period_in(tab) == "All time" and tab.value("First day") == ""
+  })
+}
+
 test "a session unlocks every period, until it's withdrawn" {
   play(() => {
     (club, cy) = (new_club(), joined("Cy"))
