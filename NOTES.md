@@ -34,7 +34,7 @@ None.
 - A period is any months, a first day and a last day, each optional. A session is in it if its present day is in a chosen month, of any year, and within those days, both included. With no month chosen, every month counts. A session counts whole on its day, however long.
 - A period counts each of its sessions that isn't withdrawn once, empty or not, and no others. So the twelve months' fish and hours add up to the whole.
 - A period's log has just its sessions, withdrawn ones too.
-- A first day after the last, or a month or day that doesn't exist, gets a message and no chart.
+- A first day after the last, or a month or day that doesn't exist, gets a message and no chart. So does a day that's only half typed.
 
 ### The chart
 These hold for all time, and for each period on its sessions alone.

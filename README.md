@@ -1,6 +1,6 @@
 # Catches and Empty Hours
 
-A web app for one fishing club. Anglers pool their sessions, including the empty ones, and each pond gets a chart of fish per hour for every bait. The chart is then worked out again with each angler left out. A bait that stays on top every time is the club's recommendation, and any other leader is one person's luck or skill. You see a pond's chart once you've reported a session there. Its log also shows what was withdrawn, and what a corrected session was first reported as, so that members can check each other. NOTES.md has the rules in full.
+A web app for one fishing club. Anglers pool their sessions, including the empty ones, and each pond gets a chart of fish per hour for every bait. The chart is then worked out again with each angler left out. A bait that stays on top every time is the club's recommendation, and any other leader is one person's luck or skill. You see a pond's chart once you've reported a session there. It can be of all time, or of any months between any two days, and each month has its own verdict at a glance. A pond's log also shows what was withdrawn, and what a corrected session was first reported as, so that members can check each other. NOTES.md has the rules in full.
 
 ## Starting it
 It's written in Stet. Its tests and `stet run --watch` need Node 22.15 or later.
@@ -14,22 +14,25 @@ Sign in at http://127.0.0.1:8081. Add ponds and baits under Club lists, and invi
     stet accept                       # records the saved types, after they change
 
 ## What's proved
-**The brief's rules,** from the saved sessions to what the server's queries return (src/club_promises.stet and src/ponds.stet):
-- Empty sessions always add their hours. Each bait's bar has the fish and the hours of every session that's saved for it at that pond and isn't withdrawn, both with everyone and with each angler left out.
+**The brief's rules,** from the saved sessions to what the server's queries return (src/club_promises.stet and src/ponds.stet). Each holds for all time, and for every period:
+- Empty sessions always add their hours. Each bait's bar has the fish and the hours of every session that's saved for it at that pond, is in the period and isn't withdrawn, both with everyone and with each angler left out.
 - A bait is recommended exactly when it has the outright lead in all of those counts. One that leads with everyone, but not in every recount, is called luck or skill.
 - At least two different anglers have caught a fish on a recommended bait (src/verdict.stet). Anglers are told apart by their accounts, whatever their names.
-- An angler gets a pond's chart, the summary on its card and its log exactly when they have a session there that isn't withdrawn.
+- An angler gets a pond's chart, the summary on its card, its twelve months and its log exactly when they have a session there that isn't withdrawn, in whatever period.
+- The twelve months' total fish and hours add up to those of the whole chart, within any first and last day. Each month's verdict is that of its own chart.
 
-**The rest of those replies** (src/pond_claims.stet and src/access.stet):
-- Each of the pond's sessions that isn't withdrawn counts once, with its own angler, bait, hours and fish. Nothing else counts.
-- The empty hours, the totals, the anglers' names, and the counts of sessions and anglers are those of the sessions that count. Each angler has one recount.
+**The rest of those replies** (src/pond_claims.stet, src/periods.stet and src/access.stet):
+- A session is in a period exactly when its present day is in one of the months, if any are chosen, and is within the first and last day, both included.
+- Each of the period's sessions that isn't withdrawn counts once, with its own angler, bait, hours and fish. Nothing else counts.
+- The empty hours, the totals, the anglers' names, and the counts of sessions and anglers are those of the sessions that count. Each angler of those has one recount, and nobody else has any.
+- The months keep to the period's days, and ignore its months. The all-time verdict that comes with a period's chart is that of all the pond's sessions that count.
 - Each pond has one card, unless it's retired and the angler has no session there that counts. A card's verdict is its chart's.
-- The log has each of the pond's sessions once, as it's saved, with each first figure exactly where that differs from the present one.
+- The log has each of the period's sessions once, and no others, as it's saved, with each first figure exactly where that differs from the present one.
 - A logbook has each of its angler's sessions once, and nobody else's. Its totals are those of the ones that count (src/sessions.stet).
 - Both say which sessions are withdrawn, and neither has a note for those.
 
 **A locked pond gives nothing away** (src/privacy.stet):
-- Whatever others have reported or withdrawn at a pond where you have no session that counts, the three queries on ponds give you the same replies and refusals. That says nothing of how long they take, or of the other routes.
+- Whatever others have reported or withdrawn at a pond where you have no session that counts, the four queries on ponds give you the same replies and refusals, for every period. That says nothing of how long they take, or of the other routes.
 - The compiler checks that saved sessions are only opened by the rules, the invariants and two functions in src/access.stet, whose claims say whom they read for. The store's indexes also hold each session's pond, its angler and the day that it was reported.
 
 **Every change to the data** (src/state.stet, src/session_rules.stet, src/member_names.stet and src/valid_state.stet):
@@ -39,7 +42,7 @@ Sign in at http://127.0.0.1:8081. Add ponds and baits under Club lists, and invi
 - A session is only given a pond or a bait that's listed and not retired.
 - No session is removed or moves to another pond, and what it was first reported as never changes. A withdrawn one never changes at all.
 - No change skips the test for a future day, or the limit of 500 reports a day.
-- Once a session is too old to withdraw, no change withdraws it, shortens it or moves it to another bait.
+- Once a session is too old to withdraw, no change withdraws it, shortens it or moves it to another bait or day. So its hours never leave a period.
 - Nobody gets a name that can't be seen or that reads as another member's, unless theirs already read that way. The exception is an admin who arrives by a change of their own, as one from the server's settings does. Which names read the same, or can't be seen, is only tested. Look-alike letters can pass, so a Cyrillic A makes a second "Ann".
 
 **Reporting** (src/sessions.stet):
@@ -51,14 +54,15 @@ Sign in at http://127.0.0.1:8081. Add ponds and baits under Club lists, and invi
 ## What's checked as it runs
 - The proofs about charts rest on the saved rows having distinct names for baits, and listed ponds and baits. Rows that another release saved are checked for that at the start, and the server doesn't start if they fail.
 - Ponds' or baits' names that differ only in capitals, extra spaces or invisible characters are refused at each change, by a unique index. The server doesn't start on two such names either. Its log has their ids, so rename one in the release that saved them.
-- The limits on hours, fish, days and notes are checked as each request is read.
+- The limits on hours, fish, days and notes are checked as each request is read. So is that a period's months and days exist, and that its first day isn't after its last.
 
 ## What's only tested
-- The whole way from a request to a reply. src/club_model.tests compares the server with a plain list, on generated reports, corrections, withdrawals and crashes. test/large_club.py checks the built server's charts and verdicts, with 60 anglers, 9,000 sessions that count and 600 that are withdrawn, and then tries to flood a pond.
-- That the server starts on an earlier release's data, with its namesakes and its corrected sessions (test/upgrade.py).
+- The whole way from a request to a reply. src/club_model.tests compares the server with a plain list, on generated reports, corrections, changes of day, withdrawals and crashes, in seven periods. test/large_club.py checks the built server's charts, months and verdicts, with 60 anglers, 9,000 sessions that count and 600 that are withdrawn, and then tries to flood a pond.
+- That the server starts on an earlier release's data, with its namesakes and its corrected sessions (test/upgrade.py), and with a day that was changed late (test/moved_day.py).
 - That no other route gives away what was caught at a locked pond, or whether anyone has been there.
 - The order of the cards, the logs and the logbooks.
-- Everything on the page, including each figure, the marks on withdrawn sessions and retired baits, the length of the bars, and that long names and notes fit.
+- Everything on the page, including each figure, the marks on withdrawn sessions, retired baits and few hours, the length of the bars, and that long names and notes fit.
+- Which period the page asks for, and what it calls it. That includes reading the address, and finding the months around now.
 - That a refused invitation adds nobody and sends no mail, and that the settings' admin is added even if their name is taken.
 - Accounts, the wording of refusals, simultaneous changes, lost replies and crashes.
 
@@ -70,12 +74,12 @@ A log is sent whole, and no session ever leaves it. Each angler can add 500 a da
 | a short note | 210 bytes | 2 MB | 250,000 | 300,000 |
 | the bulkiest note that's allowed | 2 KB | 20 MB | 95,000 | 100,000 |
 
-So 100 anglers who each fish one pond weekly add about 1 MB a year. One account that floods a pond adds 1 MB a day, and would need some six months to have its log refused. The chart doesn't wait for the log. But by 300,000 sessions it's refused too, and so is the first screen of anyone who can see it.
+So 100 anglers who each fish one pond weekly add about 1 MB a year. One account that floods a pond adds 1 MB a day, and would need some six months to have its log refused. The chart doesn't wait for the log. But by 300,000 sessions it's refused too, and so is the first screen of anyone who can see it. A shorter period doesn't help, since each query reads all of the pond's sessions. With 50 anglers, a chart or the twelve months took about 0.04 s at 10,000 sessions and 0.8 s at 250,000. A period's chart took up to twice that, since the all-time verdict comes with it.
 
 ## The code
-src/ is the server, and site/ is the page. Start with src/state.stet for the data, src/access.stet for who sees what, and src/verdict.stet for the recommendation. src/club_promises.stet states the brief's rules, and src/proofs/ has the lemmas.
+src/ is the server, and site/ is the page. Start with src/state.stet for the data, src/access.stet for who sees what, src/periods.stet for what's in a period, and src/verdict.stet for the recommendation. src/club_promises.stet states the brief's rules, and src/proofs/ has the lemmas.
 
-The page uses Stet's look, data table, tabs, menus, dialogs, toasts, tooltips and icons. Stet has no part for charts, so the bars are drawn here. It leaves out the combobox, since a club's lists are short and a phone's own picker is easier on the bank. Ponds, baits and people are plain lists and not data tables, since each row is only a name and its buttons.
+The page uses Stet's look, data table, tabs, menus, dialogs, toasts, tooltips and icons. Stet has no part for charts, so the bars are drawn here. It leaves out the combobox, since a club's lists are short and a phone's own picker is easier on the bank. Months are twelve buttons and not its MultiSelect, since each then takes one tap and no typing. The year at a glance is twelve links and not a data table, since there's nothing to sort or filter. Ponds, baits and people are plain lists and not data tables, since each row is only a name and its buttons.
 
 ## Putting it online
 Stet's pages are experimental, and `stet doc KNOWN.pages` lists their known bugs.

@@ -15,7 +15,7 @@ import ./tally { Hours, Tally, Trip }
 import ./verdict { Analysis, Count, Verdict }
 
 // `chart` is none unless the user has a session that counts at the pond, in any period.
-// `all_time` comes with the chart of any other period.
+// `all_time` is there to compare with, so it's none if the chart is itself of all time.
 pub data Pond { listing: Listing, chart: Chart?, all_time: Summary? }
 
 // The analysis knows each bait by its name, and each angler by their id.
@@ -58,7 +58,8 @@ pub data FirstReported { day: time.Date?, bait: Text?, hours: Hours?, fish: Int?
 
 pub FirstReported is fields.Fields
 
-// A retired pond can't be unlocked any more, so it's only listed for those who can see its chart.
+// Sums up that period at each pond. A retired pond can't be unlocked any more, so it's only listed
+// for those who can see its chart.
 export query cards(user: User, db: State, period: Period = Period {}) -> List<PondCard> {
   claim if db.is_valid() { succeeds }
   claim if succeeds {
