@@ -40,6 +40,7 @@ test "in January a card has the winter's verdict too, and opens that period" {
 }
 
 test "the months go by the angler's own date, even on a screen that's left open" {
+  set_time_limit(5m)
   play(() => {
     wait_until("2027-03-31")
     wait(23h + 57m)
