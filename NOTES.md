@@ -1,7 +1,7 @@
 # Notes
 
 ## Open questions
-None.
+- Should a bait's "Elsewhere" line count ponds that its reader hasn't unlocked? The ticket says "other ponds", but the brief shows a pond's figures only to those who have reported there, and a line from one pond is that pond's bar. So for now it leaves them out, and two anglers can see different lines. Counting them would mean giving up that rule.
 
 ## Rules that always hold
 
@@ -11,7 +11,7 @@ None.
 - An angler sees the club's ponds and baits, reports sessions, and reads their own logbook.
 - A secretary is an angler who also lists ponds and baits, and invites and disables anglers. An admin is a secretary who also gives out roles.
 - I see a pond's chart, its verdict, its totals and anything of others' sessions there, withdrawn or not, only while I have a session there that counts. An empty one counts, and a withdrawn one doesn't. That goes for a secretary too.
-- Such a session unlocks every period of its pond, even one that I never fished. Without one, no period, month or card tells me anything about that pond.
+- Such a session unlocks every period of its pond, even one that I never fished. Without one, no period, month, card or "Elsewhere" line tells me anything about that pond.
 - Nobody can report a session under my account, or correct, withdraw or strike out one of mine, not even a secretary.
 
 ### Members' names
@@ -47,6 +47,11 @@ These hold for all time, and for each period on its sessions alone.
 - A bait is recommended exactly when it has the outright lead with everyone counted, and again with each angler left out in turn. Only anglers with a session that counts in the period get a recount.
 - A leader that fails any of those recounts is shown as one person's luck or skill, with the anglers that it depends on.
 
+### A bait elsewhere
+- A bait's "Elsewhere" line adds up every angler's sessions with it that count in the period, at the other ponds that its reader has unlocked, retired or not. Its rate is those fish divided by those hours, and its number of ponds is how many those sessions came from.
+- It counts no session twice, and none from the pond on the screen.
+- What's caught at other ponds never changes a pond's bars, recounts, verdict or totals.
+
 ## Other rules
 - A session is at most 168 hours, to two decimal places, and 9,999 fish. Its day is in 1950 or later.
 - An angler can correct a session's fish and note, or raise its hours, at any time. The pond's log marks a session "Corrected" after any correction. A change of day that comes too late is refused with a message at the day.
@@ -64,5 +69,7 @@ These hold for all time, and for each period on its sessions alone.
 - The year at a glance has all twelve months, each with its verdict, sessions and hours, or "No sessions". They keep to the first and last day, and ignore the chosen months. Clicking one charts that month alone, keeping those days.
 - An unlocked card has a line with the verdict for last month, this month and next together, over all years, by the date on the angler's device. It names those months, says so if they have no sessions, and opens that period.
 - A bar is marked "Few hours" when it shows under 10 hours, on a card too, and even if a recount leaves it none. A verdict is marked, wherever it appears, if its bait has under 10 hours in that period with everyone counted. Neither changes a figure or a verdict.
+- On a pond's screen, each bait that has a bar, or is listed as not tried, has an "Elsewhere" line if there's anything to add up. A period where no session counts at this pond has no lines. A line has no verdict, stays the same when an angler is left out, and is marked "Few hours" when its own hours are under 10.
+- A chart with any such line says that other ponds only count if the reader can see their charts. The chart doesn't wait for its lines, and says so if they can't be loaded.
 - An angler can change the name that the charts show. Their old one is then free, and so is the name on an invitation that's withdrawn.
 - A disabled angler's sessions still count, under their name.
