@@ -48,6 +48,17 @@ pub fn go_fishing(
   angler.send(Server.sessions.add(pond_id, report_of(bait_id, hours, fish)))
 }
 
+pub fn fish_at(
+  angler: TestClient,
+  pond_id: Str,
+  day: Str,
+  bait_id: Str,
+  hours: SessionHours,
+  fish: FishCount,
+) {
+  angler.send(Server.sessions.add(pond_id, Report { bait_id, day: date(day), hours, fish }))
+}
+
 pub fn fish_at_mill(
   angler: TestClient,
   club: Club,
@@ -56,7 +67,7 @@ pub fn fish_at_mill(
   hours: SessionHours,
   fish: FishCount,
 ) {
-  angler.send(Server.sessions.add(club.mill, Report { bait_id, day: date(day), hours, fish }))
+  fish_at(angler, club.mill, day, bait_id, hours, fish)
 }
 
 // At Mill Pond, corn is better in July, and worm in winter. Returns Ann and Bo.
@@ -81,4 +92,21 @@ pub fn corn_is_recommended(club: Club) -> TestClient {
   }
 
   ann
+}
+
+// Lists a third pond, Weir, and Hemp, which nobody fishes with. Ann unlocks all three ponds, and Bo
+// all but Weir. Returns Ann, Bo and Weir's id.
+pub fn three_ponds_are_fished(club: Club) -> (TestClient, TestClient, Text) {
+  (ann, bo, weir) = (joined("Ann"), joined("Bo"), add_listing(club.secretary, :pond, "Weir"))
+  _ = add_listing(club.secretary, :bait, "Hemp")
+  fish_at(ann, club.mill, "2026-07-10", club.corn, hours: 2, fish: 4)
+  fish_at(bo, club.mill, "2026-07-10", club.corn, hours: 2, fish: 4)
+  fish_at(ann, club.mill, "2026-07-10", club.worm, hours: 2, fish: 2)
+  fish_at(bo, club.mill, "2026-01-15", club.worm, hours: 2, fish: 2)
+  fish_at(ann, club.lake, "2026-07-12", club.corn, hours: 3, fish: 10)
+  fish_at(bo, club.lake, "2026-01-20", club.corn, hours: 5, fish: 0)
+  fish_at(bo, club.lake, "2026-07-12", club.worm, hours: 4, fish: 20)
+  fish_at(ann, weir, "2026-07-14", club.corn, hours: 4, fish: 2)
+  fish_at(ann, weir, "2026-01-18", club.bread, hours: 6, fish: 3)
+  (ann, bo, weir)
 }

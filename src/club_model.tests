@@ -3,7 +3,7 @@
 import time
 import server/scenarios { TestClient, kill, start, wait }
 import ./account { joined }
-import ./club { date, new_club, report_of }
+import ./club { add_listing, date, new_club, report_of }
 import ./main { play }
 import ./periods { Period }
 import ./tally { FishCount, Hours, SessionHours, Tally }
@@ -12,7 +12,7 @@ import ./ponds
 import ./sessions { Entry, Report, correct_to, take_back }
 
 type Angler = ann | bo | cy
-type Pond = mill | lake
+type Pond = mill | lake | weir
 
 table Bait | title: Str {
   corn     | "Corn"
@@ -125,12 +125,27 @@ test "the server agrees with the list in each period, as sessions move and settl
   follow(steps, Season.all[each(0..7)])
 }
 
+test "the server agrees with the list as other ponds are unlocked, and locked again"
+    with scenarios {
+  follow([
+    :report(Row { angler: :bo, pond: :lake, bait: :corn, outing: :good }),
+    :report(Row { angler: :bo, pond: :weir, bait: :corn, outing: :empty, day: :new_year }),
+    :report(Row { angler: :ann, pond: :mill, bait: :corn, outing: :fair }),
+    :report(Row { angler: :ann, pond: :lake, bait: :corn, outing: :fair }),
+    :report(Row { angler: :ann, pond: :weir, bait: :worm, outing: :empty }),
+    :correct(:ann, :corn, :good),
+    :withdraw(:ann),
+    :withdraw(:bo),
+  ])
+}
+
 // After each step, this compares all time, and that season.
 fn follow(steps: [Step], season: Season = :winter) {
   play(() => {
     club = new_club()
     clients = Angler.all.map(angler => joined(angler.name))
-    (pond_ids, bait_ids) = ([club.mill, club.lake], [club.corn, club.worm])
+    pond_ids = [club.mill, club.lake, add_listing(club.secretary, :pond, "Weir")]
+    bait_ids = [club.corn, club.worm]
 
     // The rows before `settled_count` are too old to withdraw.
     var kept = List<Kept>(), settled_count = 0
@@ -201,6 +216,8 @@ fn follow(steps: [Step], season: Season = :winter) {
           there = kept.filter(it => it.row.pond == pond)
           for asked in [Season.all_time, season] {
             check_pond(clients[Int(angler)], angler, pond_ids[Int(pond)], there, asked)
+            sent = Server.ponds.elsewhere(pond_ids[Int(pond)], period_of(asked))
+            expect clients[Int(angler)].send(sent) == elsewhere(kept, angler, pond, asked)
           }
         }
       }
@@ -241,6 +258,26 @@ fn check_pond(client: TestClient, angler: Angler, pond_id: Str, there: [Kept], s
   check_year(year, whole, season)
   expect chart.session_count == rows.size and log.size == kept.size
   for i, logged in log.reversed() { check_logged(logged, kept[i]) }
+}
+
+fn elsewhere(
+  kept: [Kept],
+  reader: Angler,
+  pond: Pond,
+  season: Season,
+) -> Map<Text, ponds.Elsewhere> {
+  counted = kept.filter(it => not it.is_withdrawn).map(it => it.row)
+  rows = counted.filter(row => {
+    row.pond != pond
+      and has_day(season, row.day)
+      and counted.any(own => own.angler == reader and own.pond == row.pond)
+  })
+
+  Map.of(rows, row => {
+    with_bait = rows.filter(it => it.bait == row.bait)
+    pond_count = Set.of(with_bait.map(it => it.pond)).size
+    (Text(row.bait.title), ponds.Elsewhere { tally: tally_of(with_bait), pond_count })
+  })
 }
 
 fn check_year(year: [ponds.Summary], whole: [Row], season: Season) {

@@ -58,6 +58,9 @@ pub data FirstReported { day: time.Date?, bait: Text?, hours: Hours?, fish: Int?
 
 pub FirstReported is fields.Fields
 
+// One bait's sessions at other ponds, and how many ponds they came from.
+pub data Elsewhere { tally: Tally = Tally {}, pond_count: Int = 0 }
+
 // Sums up that period at each pond. A retired pond can't be unlocked any more, so it's only listed
 // for those who can see its chart.
 export query cards(user: User, db: State, period: Period = Period {}) -> List<PondCard> {
@@ -166,6 +169,39 @@ export query log(
   }
 
   logged.reversed()
+}
+
+// How each bait did in that period at every pond but this one, by the bait's name. It leaves out
+// the ponds that the user hasn't unlocked, since a sum from one pond is that pond's bar.
+export query elsewhere(
+  user: User,
+  db: State,
+  pond_id: Text,
+  period: Period = Period {},
+) -> Map<Text, Elsewhere> {
+  others = access.listings(db, user, :pond).filter(row => row.0 != pond_id)
+  add_up(others.map(row => bars_at(db, user, row.0, period)))
+}
+
+// A locked pond has none.
+pub fn bars_at(db: State, user: User, pond_id: Str, period: Period) -> Map<Text, Tally> {
+  sessions = access.pond_sessions(db, user, pond_id) else return Map()
+  tally.by_bait(trips_in(db, user, sessions, period), none)
+}
+
+fn add_up(charts: [Map<Text, Tally>]) -> Map<Text, Elsewhere> {
+  var sums = Map<Text, Elsewhere>()
+  for bars in charts {
+    for bait, bar in bars {
+      edit sum = sums.get_or_insert(bait, Elsewhere {})
+      sum.tally.fish += bar.fish
+      sum.tally.hours += bar.hours
+      sum.tally.empty_hours += bar.empty_hours
+      sum.pond_count += 1
+    }
+  }
+
+  sums
 }
 
 fn first_reported(db: State, user: User, session: Session) -> FirstReported {

@@ -1,7 +1,9 @@
 import tasks
 import server/scenarios { TestClient, anonymous, wait }
 import ./account { joined }
-import ./club { baits_have_seasons, date, fish_at_mill, go_fishing, new_club, report_of }
+import ./club {
+  baits_have_seasons, date, fish_at_mill, go_fishing, new_club, report_of, three_ponds_are_fished,
+}
 import ./main { play }
 import ./people { invited }
 import ./sessions { correct_fish, correct_to, latest_entry, take_back }
@@ -130,6 +132,28 @@ test "the server refuses a period that the page wouldn't send" {
     ] {
       body = "\{\"pond_id\":\"{club.mill}\",\"period\":{period}}"
       expect ann.post("/_calls/ponds/one", body).status() == status
+    }
+  })
+}
+
+test "a bait's sessions elsewhere are those at the other ponds that the angler has unlocked" {
+  play(() => {
+    club = new_club()
+    (ann, bo, weir) = three_ponds_are_fished(club)
+    for_ann = ann.send(Server.ponds.elsewhere(club.mill))
+    expect for_ann.keys().sorted() == ["Bread", "Corn", "Worm"]
+    expect for_ann["Corn"]
+      == Elsewhere { tally: Tally { fish: 12, hours: 12, empty_hours: 5 }, pond_count: 2 }
+
+    for_bo = bo.send(Server.ponds.elsewhere(club.mill))
+    expect for_bo.keys().sorted() == ["Corn", "Worm"]
+    expect for_bo["Corn"]
+      == Elsewhere { tally: Tally { fish: 10, hours: 8, empty_hours: 5 }, pond_count: 1 }
+
+    // Naming another pond, or none, is no way round.
+    for pond_id in [club.mill, weir, ""] {
+      expect not bo.send(Server.ponds.elsewhere(pond_id)).has("Bread")
+      expect club.secretary.send(Server.ponds.elsewhere(pond_id)).is_empty()
     }
   })
 }
