@@ -1,16 +1,23 @@
 // A bar of fish per hour for each bait. The order and the scale stay the same whoever is left out,
 // so that only the bars move.
 import ../../src/periods { Period }
-import ../../src/ponds { Chart, Summary }
+import ../../src/ponds { Chart, Elsewhere, Summary }
 import ../../src/tally { Tally }
 import ../../src/verdict { Analysis, Count }
+import ./elsewhere { ElsewhereLine }
 import ./few_hours { FewHoursMark }
 import ./figures { hours_text, rate, rate_text }
 import ./retired_baits { RetiredMark }
 import ./verdict_views { left_out_name, tone, within }
 
 // `shown` is everyone's count, or one of the chart's recounts.
-pub view BaitChart(chart: Chart, period: Period, shown: Count, retired: [Text]) {
+pub view BaitChart(
+  chart: Chart,
+  period: Period,
+  shown: Count,
+  retired: [Text],
+  elsewhere: Map<Text, Elsewhere>,
+) {
   live scale = highest_rate(chart.analysis)
 
   <ol class="bait-chart {tone(chart.analysis.verdict)}">
@@ -22,12 +29,21 @@ pub view BaitChart(chart: Chart, period: Period, shown: Count, retired: [Text]) 
         bait={bait}
         scale={@scale}
         is_retired={retired.has(bait)}
+        elsewhere={elsewhere.get(bait)}
       />
     }
   </ol>
 }
 
-view BaitRow(chart: Chart, period: Period, shown: Count, bait: Text, scale: F64, is_retired: Bool) {
+view BaitRow(
+  chart: Chart,
+  period: Period,
+  shown: Count,
+  bait: Text,
+  scale: F64,
+  is_retired: Bool,
+  elsewhere: Elsewhere?,
+) {
   live overall = tally_in(chart.analysis.everyone, bait)
   live current = tally_in(shown, bait)
 
@@ -55,6 +71,7 @@ view BaitRow(chart: Chart, period: Period, shown: Count, bait: Text, scale: F64,
         ></span>
       }
     </div>
+    if elsewhere is some(found) { <ElsewhereLine found={found}/> }
   </li>
 }
 

@@ -44,7 +44,13 @@ view PondScreen(
         match @asked {
           :invalid(problem) => <p class="alert danger" role="alert">{problem_text(problem)}</p>
           :valid(period) => {
-            <Findings chart={chart} all_time={@pond.all_time} period={period} baits={@baits}/>
+            <Findings
+              pond_id={id}
+              chart={chart}
+              all_time={@pond.all_time}
+              period={period}
+              baits={@baits}
+            />
             <YearAtAGlance
               pond_id={id}
               period={period}
@@ -68,7 +74,7 @@ fn period_to_fetch(months: Str, from: Str, to: Str) -> Period {
   if read_period(months, from, to) is :valid(period) { period } else { Period {} }
 }
 
-view Findings(chart: Chart, all_time: Summary?, period: Period, baits: [Listing]) {
+view Findings(pond_id: Text, chart: Chart, all_time: Summary?, period: Period, baits: [Listing]) {
   live retired = retired_names(baits)
 
   if chart.session_count == 0 {
@@ -90,6 +96,7 @@ view Findings(chart: Chart, all_time: Summary?, period: Period, baits: [Listing]
       </p>
     }
     <Recounts
+      pond_id={pond_id}
       chart={chart}
       period={period}
       untried_baits={untried(baits, chart)}

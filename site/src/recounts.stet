@@ -2,26 +2,44 @@
 import locale
 import widgets/tabs
 import ../../src/periods { Period }
-import ../../src/ponds { Chart }
+import ../../src/ponds { Chart, Elsewhere }
 import ../../src/verdict { Count }
 import ./bait_chart { BaitChart }
+import ./elsewhere { UntriedElsewhere }
 import ./period_names { is_all_time }
 import ./verdict_views { left_out_name, outcome }
 
 // The choice that leaves nobody out. Every other is an angler's id.
 const everyone = ""
 
-pub view Recounts(chart: Chart, period: Period, untried_baits: [Text], retired: [Text]) {
+pub view Recounts(
+  pond_id: Text,
+  chart: Chart,
+  period: Period,
+  untried_baits: [Text],
+  retired: [Text],
+) {
   var picked: Text = everyone
 
   // The angler who was picked may since have withdrawn their only session, or have none in this
   // period.
   live choice: Text = if chart.angler_names.has(@picked) { @picked } else { everyone }
 
+  // This reads every other pond, so the chart doesn't wait for it.
+  live other_ponds = Server.ponds.elsewhere(pond_id, period)
+  live elsewhere: Map<Text, Elsewhere> = @other_ponds else Map()
+  live named = chart.analysis.everyone.tallies.keys() + untried_baits
+
   <div class="recounts">
     <tabs.Panel id="recounts" class="card stack">
       <h2>"Fish per hour, {phrase(chart, @choice)}"</h2>
-      <BaitChart chart={chart} period={period} shown={count_for(chart, @choice)} retired={retired}/>
+      <BaitChart
+        chart={chart}
+        period={period}
+        shown={count_for(chart, @choice)}
+        retired={retired}
+        elsewhere={@elsewhere}
+      />
       <small class="muted">
         "Each ring is the bait's rate with one of its anglers left out."
         if @choice != everyone { " A dashed outline is its rate with everyone." }
@@ -29,6 +47,12 @@ pub view Recounts(chart: Chart, period: Period, untried_baits: [Text], retired: 
       if not untried_baits.is_empty() {
         when = if is_all_time(period) { "here yet" } else { "in this period" }
         <p class="untried">"Not tried {when}: {locale.list(untried_baits)}."</p>
+        <UntriedElsewhere baits={untried_baits} elsewhere={@elsewhere}/>
+      }
+      if @other_ponds.failure is not none {
+        <small class="danger">"The figures for other ponds couldn't be loaded."</small>
+      } else if @named.any(bait => @elsewhere.has(bait)) {
+        <small class="muted">"Other ponds only count if you can see their charts."</small>
       }
     </tabs.Panel>
     <div class="card stack picker">
