@@ -1,6 +1,7 @@
 #!/usr/bin/env python3
-"""Gives the built server years of a large club's sessions, and checks each pond's charts and
-months against a plain calculation in exact fractions. Then one angler tries to flood a pond."""
+"""Gives the built server years of a large club's sessions, and checks each pond's charts, months
+and baits elsewhere against a plain calculation in exact fractions. Then one angler tries to flood
+a pond."""
 import json
 import random
 import tempfile
@@ -73,6 +74,16 @@ def check_periods(cookie, pond, there):
         assert summary["total"]["hours"] == sum(it.hours for it in counted)
 
 
+def check_elsewhere(cookie, pond, sessions):
+    others = [it for it in sessions if it.pond != pond and not it.is_withdrawn]
+    for months in [], [12, 1]:
+        counted = [it for it in others if not months or it.day.month in months]
+        assert call(cookie, "ponds/elsewhere", pond_id=pond, period={"months": months}) == {
+            bait: {"tally": tally, "pond_count": len({it.pond for it in counted if it.bait == bait})}
+            for bait, tally in totals_and_leader(counted)[0].items()
+        }
+
+
 def check_flood(cookie, pond, bait):
     # JSON takes six bytes for each of these characters.
     report = {"bait_id": bait, "day": "2020-06-16", "note": "\x01" * 300, "hours": 1, "fish": 0}
@@ -126,6 +137,7 @@ def play(log):
         assert len(logged) == len(there)
         assert sum(not it["is_withdrawn"] for it in logged) == len(counted)
         check_periods(reader, pond, there)
+        check_elsewhere(reader, pond, sessions)
 
     start = time.monotonic()
     cards = call(reader, "ponds/cards")
@@ -134,6 +146,7 @@ def play(log):
     assert {card["listing"]["id"]: card["summary"]["verdict"] for card in cards} == verdicts
 
     check_flood(invite(admin, "flooder", log), add("pond", "Flooded"), baits["Bait 0"])
+    check_elsewhere(reader, ponds[0], sessions)  # The reader hasn't unlocked the flooded pond.
 
 
 with tempfile.TemporaryDirectory() as folder, running(folder) as server_log:
