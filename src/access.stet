@@ -135,6 +135,11 @@ pub spec fn sessions_at(db: State, pond_id: Str) -> [PooledSession] {
   saved_at(db, pond_id).map(row => pool(row.1))
 }
 
+// The same for every pond together.
+pub spec fn all_sessions(db: State) -> [PooledSession] {
+  db.sessions.entries().map(row => pool(row.1))
+}
+
 pub spec fn logged_at(db: State, pond_id: Str, period: Period) -> [PooledSession] {
   sessions_at(db, pond_id).filter(pooled => periods.is_in(pooled.session.report.day, period))
 }

@@ -6,7 +6,7 @@ import time
 import server/backend { User }
 import ./access { PooledSession, counted_at }
 import ./periods { Period }
-import ./ponds { Chart, Summary, bait_name }
+import ./ponds { Chart, Elsewhere, Summary, bait_name }
 import ./state { State }
 import ./tally
 import ./verdict { Count }
@@ -105,7 +105,63 @@ pub proof fn months_add_up_to_the_whole(
   first_months_add_up(year, sessions, period, 12)
 }
 
+// A bait's line counts no session twice, none from the pond on the screen, and none from a locked
+// pond. It misses no other.
+pub proof fn a_line_counts_each_session_elsewhere_once(
+  user: User,
+  db: State,
+  pond_id: Text,
+  period: Period,
+  bait_id: Text,
+  line: Elsewhere,
+) {
+  require db.is_valid() and db.is_listed(:bait, bait_id)
+  require ponds.elsewhere(user, db, pond_id, period) returns lines
+    and line == (lines.get(bait_name(db, bait_id)) else Elsewhere {})
+  claim line.tally.fish == fish_with(counted_elsewhere(db, user.id, pond_id, period), bait_id, none)
+  claim line.tally.hours.units
+    == hours_with(counted_elsewhere(db, user.id, pond_id, period), bait_id, none)
+
+  others = ponds.other_ponds(db, pond_id)
+  first_ponds_add_up(db, user.id, others, period, bait_id, others.size)
+  other_ponds_miss_nothing(db, user.id, pond_id, period)
+}
+
+// A chart has the bars, the recounts, the verdict and the totals. The two States may have any
+// sessions at all at other ponds.
+pub proof fn other_ponds_never_change_a_chart(
+  user: User,
+  db: State,
+  other: State,
+  pond_id: Text,
+  period: Period,
+) {
+  require identical(db.names, other.names) and identical(db.listings, other.listings)
+  require access.keeps_rows_at(db, other, pond_id) and access.keeps_rows_at(other, db, pond_id)
+  claim if ponds.one(user, db, pond_id, period) returns pond
+      and ponds.one(user, other, pond_id, period) returns other_pond {
+    identical(pond.chart, other_pond.chart)
+  }
+
+  access.same_rows_give_same_sessions(db, other, pond_id)
+  prove identical(ponds.trips_at(db, pond_id, period), ponds.trips_at(other, pond_id, period))
+}
+
 // ## What the claims mean
+
+// This goes through the saved sessions once, and not pond by pond.
+spec fn counted_elsewhere(
+  db: State,
+  angler_id: Str,
+  pond_id: Str,
+  period: Period,
+) -> [PooledSession] {
+  access.all_sessions(db).filter(it => {
+    it.session.pond_id != pond_id
+      and access.has_unlocked(db, angler_id, it.session.pond_id)
+      and access.counts_in(it, period)
+  })
+}
 
 spec fn has_all_hours(
   count: Count,

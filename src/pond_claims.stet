@@ -85,6 +85,43 @@ spec fn shows_first(shown: FirstReported, db: State, session: Session) -> Bool {
     and (shown.fish is none or shown.fish == first.fish)
 }
 
+// Every listed pond but that one, retired or not.
+pub spec fn other_ponds(db: State, pond_id: Str) -> [(Text, state.Listing)] {
+  claim result.all_distinct(row => row.0)
+
+  db.listings.entries().filter(row => row.1.kind == :pond).filter(row => row.0 != pond_id)
+}
+
+pub spec fn trips_seen(db: State, angler_id: Str, pond_id: Str, period: Period) -> [Trip] {
+  if access.has_unlocked(db, angler_id, pond_id) { trips_at(db, pond_id, period) } else { [] }
+}
+
+pub spec fn is_line_of(
+  line: Elsewhere?,
+  db: State,
+  angler_id: Str,
+  ponds: [(Text, state.Listing)],
+  period: Period,
+  bait: Text,
+) -> Bool {
+  sum = line else Elsewhere {}
+  (line is none) == (sum.pond_count == 0)
+    and sum.pond_count
+      == ponds.count(row => trips_seen(db, angler_id, row.0, period).any(trip => trip.bait == bait))
+    and sum.tally.fish
+      == ponds.sum(row => tally.fish_on(trips_seen(db, angler_id, row.0, period), bait, none))
+    and sum.tally.hours.units
+      == ponds.sum(row => tally.time_on(trips_seen(db, angler_id, row.0, period), bait, none))
+}
+
+spec fn is_sum_of(line: Elsewhere?, charts: [Map<Text, Tally>], bait: Text) -> Bool {
+  sum = line else Elsewhere {}
+  (line is none) == (sum.pond_count == 0)
+    and sum.pond_count == charts.count(bars => bars.has(bait))
+    and sum.tally.fish == charts.sum(bars => bars.get(bait)?.fish else 0)
+    and sum.tally.hours.units == charts.sum(bars => bars.get(bait)?.hours.units else 0)
+}
+
 spec fn are_names_of(names: Map<Text, Text>, db: State, trips: [Trip]) -> Bool {
   (every trip in trips { names.get(trip.angler) == angler_name(db, trip.angler) })
     and every id, _ in names {

@@ -1,5 +1,6 @@
 // What the club has found at each pond, for the anglers who have reported a session there.
 part pond_claims
+part proofs/ponds
 
 import fields
 import time
@@ -179,20 +180,49 @@ export query elsewhere(
   pond_id: Text,
   period: Period = Period {},
 ) -> Map<Text, Elsewhere> {
+  claim if db.is_valid() { succeeds }
+  claim if succeeds {
+    every bait: Text {
+      is_line_of(result.get(bait), db, user.id, other_ponds(db, pond_id), period, bait)
+    }
+  }
+
   others = access.listings(db, user, :pond).filter(row => row.0 != pond_id)
-  add_up(others.map(row => bars_at(db, user, row.0, period)))
+  prove identical(others, other_ponds(db, pond_id))
+  charts = others.map(row => bars_at(db, user, row.0, period))
+  lines = add_up(charts)
+  prove every bait: Text {
+    is_line_of(lines.get(bait), db, user.id, others, period, bait)
+  } by {
+    bars_add_up(lines.get(bait), charts, db, user.id, others, period, bait)
+  }
+
+  lines
 }
 
 // A locked pond has none.
 pub fn bars_at(db: State, user: User, pond_id: Str, period: Period) -> Map<Text, Tally> {
+  claim if db.is_valid() { succeeds }
+  claim if succeeds {
+    tally.are_tallies_of(result, trips_seen(db, user.id, pond_id, period), none)
+  }
+
   sessions = access.pond_sessions(db, user, pond_id) else return Map()
   tally.by_bait(trips_in(db, user, sessions, period), none)
 }
 
 fn add_up(charts: [Map<Text, Tally>]) -> Map<Text, Elsewhere> {
+  claim every bait: Text { is_sum_of(result.get(bait), charts, bait) }
+
   var sums = Map<Text, Elsewhere>()
-  for bars in charts {
+  for at, bars in charts {
+    invariant every name: Text { is_sum_of(sums.get(name), charts[..at], name) }
+
     for bait, bar in bars {
+      invariant every name: Text {
+        is_sum_of(sums.get(name), charts[..if _rest.has(name) { at } else { at + 1 }], name)
+      }
+
       edit sum = sums.get_or_insert(bait, Elsewhere {})
       sum.tally.fish += bar.fish
       sum.tally.hours += bar.hours

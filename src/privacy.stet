@@ -86,6 +86,31 @@ pub fn year_hides_it(
   proof_only(identical(first, second))
 }
 
+pub fn elsewhere_hides_it(
+  db: State,
+  other: State,
+  user: User,
+  locked_id: Str,
+  asked_id: Text,
+  period: Period,
+) -> ProofOnly<Bool> fails nothing {
+  proved require differ_only_at_locked_pond(db, other, user, locked_id)
+  claim result
+
+  prove every row in access.listings(db, user, :pond).filter(it => it.0 != asked_id) {
+    if ponds.bars_at(db, user, row.0, period) returns bars
+        and ponds.bars_at(other, user, row.0, period) returns other_bars {
+      identical(bars, other_bars)
+    }
+  } by {
+    same_bars(db, other, user, locked_id, row.0, period)
+  }
+
+  first = outcome(() => ponds.elsewhere(user, db, asked_id, period))
+  second = outcome(() => ponds.elsewhere(user, other, asked_id, period))
+  proof_only(identical(first, second))
+}
+
 pub fn cards_hide_it(
   db: State,
   other: State,

@@ -17,7 +17,7 @@ pub proof fn same_rows_give_same_sessions(db: State, other: State, pond_id: Str)
   are_saved_rows(other, pond_id, saved_at(db, pond_id))
 }
 
-spec fn keeps_rows_at(db: State, other: State, pond_id: Str) -> Bool {
+pub spec fn keeps_rows_at(db: State, other: State, pond_id: Str) -> Bool {
   every id: Text {
     if db.sessions.row(id) is some(stored) and is_at(stored, pond_id) {
       identical(other.sessions.row(id), some(stored))

@@ -39,3 +39,13 @@ proof fn same_card(
 
   sees_the_same(db, other, user, locked_id, id, period)
 }
+
+proof fn same_bars(db: State, other: State, user: User, locked_id: Str, id: Str, period: Period) {
+  require differ_only_at_locked_pond(db, other, user, locked_id)
+  claim if ponds.bars_at(db, user, id, period) returns bars
+      and ponds.bars_at(other, user, id, period) returns other_bars {
+    identical(bars, other_bars)
+  }
+
+  sees_the_same(db, other, user, locked_id, id, period)
+}
