@@ -1,6 +1,6 @@
 # Catches and Empty Hours
 
-A web app for one fishing club. Anglers pool their sessions, including the empty ones, and each pond gets a chart of fish per hour for every bait. The chart is then worked out again with each angler left out. A bait that stays on top every time is the club's recommendation, and any other leader is one person's luck or skill. You see a pond's chart once you've reported a session there. It can be of all time, or of any months between any two days, and each month has its own verdict at a glance. A pond's log also shows what was withdrawn, and what a corrected session was first reported as, so that members can check each other. NOTES.md has the rules in full.
+A web app for one fishing club. Anglers pool their sessions, including the empty ones, and each pond gets a chart of fish per hour for every bait. The chart is then worked out again with each angler left out. A bait that stays on top every time is the club's recommendation, and any other leader is one person's luck or skill. You see a pond's chart once you've reported a session there. It can be of all time, or of any months between any two days, and each month has its own verdict at a glance. Each bait also has a line for how it does at the other ponds whose charts you can see. A pond's log also shows what was withdrawn, and what a corrected session was first reported as, so that members can check each other. NOTES.md has the rules in full.
 
 ## Starting it
 It's written in Stet. Its tests and `stet run --watch` need Node 22.15 or later.
@@ -21,6 +21,11 @@ Sign in at http://127.0.0.1:8081. Add ponds and baits under Club lists, and invi
 - An angler gets a pond's chart, the summary on its card, its twelve months and its log exactly when they have a session there that isn't withdrawn, in whatever period.
 - The twelve months' total fish and hours add up to those of the whole chart, within any first and last day. Each month's verdict is that of its own chart.
 
+**A bait elsewhere** (the same two files), for all time and for every period:
+- A bait's line has the fish and the hours of each of its sessions that count at the other ponds that you've unlocked, retired or not. It counts none twice, and none from the pond on the screen.
+- Its number of ponds is how many those sessions came from, and a bait with no such session has no line.
+- What's caught at other ponds never changes a pond's bars, recounts, verdict or totals.
+
 **The rest of those replies** (src/pond_claims.stet, src/periods.stet and src/access.stet):
 - A session is in a period exactly when its present day is in one of the months, if any are chosen, and is within the first and last day, both included.
 - Each of the period's sessions that isn't withdrawn counts once, with its own angler, bait, hours and fish. Nothing else counts.
@@ -32,7 +37,7 @@ Sign in at http://127.0.0.1:8081. Add ponds and baits under Club lists, and invi
 - Both say which sessions are withdrawn, and neither has a note for those.
 
 **A locked pond gives nothing away** (src/privacy.stet):
-- Whatever others have reported or withdrawn at a pond where you have no session that counts, the four queries on ponds give you the same replies and refusals, for every period. That says nothing of how long they take, or of the other routes.
+- Whatever others have reported or withdrawn at a pond where you have no session that counts, the five queries on ponds give you the same replies and refusals, for every period. That includes the baits' lines on other ponds' screens. That says nothing of how long they take, or of the other routes.
 - The compiler checks that saved sessions are only opened by the rules, the invariants and two functions in src/access.stet, whose claims say whom they read for. The store's indexes also hold each session's pond, its angler and the day that it was reported.
 
 **Every change to the data** (src/state.stet, src/session_rules.stet, src/member_names.stet and src/valid_state.stet):
@@ -57,11 +62,12 @@ Sign in at http://127.0.0.1:8081. Add ponds and baits under Club lists, and invi
 - The limits on hours, fish, days and notes are checked as each request is read. So is that a period's months and days exist, and that its first day isn't after its last.
 
 ## What's only tested
-- The whole way from a request to a reply. src/club_model.tests compares the server with a plain list, on generated reports, corrections, changes of day, withdrawals and crashes, in seven periods. test/large_club.py checks the built server's charts, months and verdicts, with 60 anglers, 9,000 sessions that count and 600 that are withdrawn, and then tries to flood a pond.
+- The whole way from a request to a reply. src/club_model.tests compares the server with a plain list, on generated reports, corrections, changes of day, withdrawals and crashes, in seven periods. test/large_club.py checks the built server's charts, months, verdicts and baits' lines, with 60 anglers, 9,000 sessions that count and 600 that are withdrawn, and then tries to flood a pond.
 - That the server starts on an earlier release's data, with its namesakes and its corrected sessions (test/upgrade.py), and with a day that was changed late (test/moved_day.py).
 - That no other route gives away what was caught at a locked pond, or whether anyone has been there.
 - The order of the cards, the logs and the logbooks.
 - Everything on the page, including each figure, the marks on withdrawn sessions, retired baits and few hours, the length of the bars, and that long names and notes fit.
+- Which baits the page draws an "Elsewhere" line for, its rate and its mark, and that it stays when an angler is left out.
 - Which period the page asks for, and what it calls it. That includes reading the address, and finding the months around now.
 - That a refused invitation adds nobody and sends no mail, and that the settings' admin is added even if their name is taken.
 - Accounts, the wording of refusals, simultaneous changes, lost replies and crashes.
@@ -75,6 +81,8 @@ A log is sent whole, and no session ever leaves it. Each angler can add 500 a da
 | the bulkiest note that's allowed | 2 KB | 20 MB | 95,000 | 100,000 |
 
 So 100 anglers who each fish one pond weekly add about 1 MB a year. One account that floods a pond adds 1 MB a day, and would need some six months to have its log refused. The chart doesn't wait for the log. But by 300,000 sessions it's refused too, and so is the first screen of anyone who can see it. A shorter period doesn't help, since each query reads all of the pond's sessions. With 50 anglers, a chart or the twelve months took about 0.04 s at 10,000 sessions and 0.8 s at 250,000. A period's chart took up to twice that, since the all-time verdict comes with it.
+
+The baits' lines read every other pond, one at a time, so the chart doesn't wait for them. They took 0.02 s with 10,000 sessions elsewhere, and 0.7 s with 250,000 at each of two ponds. They're refused for anyone who can see another pond that's too large to chart, and the chart is then shown without them.
 
 ## The code
 src/ is the server, and site/ is the page. Start with src/state.stet for the data, src/access.stet for who sees what, src/periods.stet for what's in a period, and src/verdict.stet for the recommendation. src/club_promises.stet states the brief's rules, and src/proofs/ has the lemmas.
