@@ -14,11 +14,13 @@ Sign in at http://127.0.0.1:8081. Add ponds and baits under Club lists, and invi
     stet accept                       # records the saved types, after they change
 
 ## What's proved
-**The brief's rules,** from the saved sessions to what the server's queries return (src/club_promises.stet and src/ponds.stet). Each holds for all time, and for every period:
-- Empty sessions always add their hours. Each bait's bar has the fish and the hours of every session that's saved for it at that pond, is in the period and isn't withdrawn, both with everyone and with each angler left out.
-- A bait is recommended exactly when it has the outright lead in all of those counts. One that leads with everyone, but not in every recount, is called luck or skill.
+These are proved of the server. The page that draws its answers is only tested. A session *counts* if it isn't withdrawn and is in the chosen period. A pond is *unlocked* for you while you have any session there that isn't withdrawn.
+
+**The brief's rules** (src/club_promises.stet and src/ponds.stet), for all time and for every period:
+- Empty sessions always add their hours. A bait's bar has the fish and the hours of all its sessions that count at that pond. So does each recount, apart from those of the angler who's left out.
+- A bait is recommended exactly when it leads with everyone, and again in every recount. To lead, it needs a fish, and more fish per hour than any other bait that was fished. One that leads with everyone, but not in every recount, is called luck or skill.
 - At least two different anglers have caught a fish on a recommended bait (src/verdict.stet). Anglers are told apart by their accounts, whatever their names.
-- An angler gets a pond's chart, the summary on its card, its twelve months and its log exactly when they have a session there that isn't withdrawn, in whatever period.
+- You get a pond's chart, the summary on its card, its twelve months and its log exactly when you've unlocked it.
 - The twelve months' total fish and hours add up to those of the whole chart, within any first and last day. Each month's verdict is that of its own chart.
 
 **A bait elsewhere** (the same two files), for all time and for every period:
@@ -26,19 +28,19 @@ Sign in at http://127.0.0.1:8081. Add ponds and baits under Club lists, and invi
 - Its number of ponds is how many those sessions came from, and a bait with no such session has no line.
 - What's caught at other ponds never changes a pond's bars, recounts, verdict or totals.
 
-**The rest of those replies** (src/pond_claims.stet, src/periods.stet and src/access.stet):
+**Periods, cards, logs and logbooks** (src/pond_claims.stet, src/periods.stet and src/access.stet):
 - A session is in a period exactly when its present day is in one of the months, if any are chosen, and is within the first and last day, both included.
-- Each of the period's sessions that isn't withdrawn counts once, with its own angler, bait, hours and fish. Nothing else counts.
-- The empty hours, the totals, the anglers' names, and the counts of sessions and anglers are those of the sessions that count. Each angler of those has one recount, and nobody else has any.
-- The months keep to the period's days, and ignore its months. The all-time verdict that comes with a period's chart is that of all the pond's sessions that count.
-- Each pond has one card, unless it's retired and the angler has no session there that counts. A card's verdict is its chart's.
-- The log has each of the period's sessions once, and no others, as it's saved, with each first figure exactly where that differs from the present one.
-- A logbook has each of its angler's sessions once, and nobody else's. Its totals are those of the ones that count (src/sessions.stet).
-- Both say which sessions are withdrawn, and neither has a note for those.
+- Each session that counts is added once, with its own angler, bait, hours and fish. Nothing else is added.
+- The empty hours, the totals, the anglers' names, and the counts of sessions and anglers are those of the sessions that count. There's one recount for each angler who has such a session, and no other.
+- The year at a glance keeps to the first and last day, and ignores the chosen months. The all-time verdict under a period's is from all the pond's sessions that aren't withdrawn.
+- Each pond has one card, unless it's retired and you haven't unlocked it. A card's verdict is its chart's.
+- A pond's log has each of the period's sessions once, and no others. For a corrected one, it also gives whichever of the day, bait, hours and fish differ from the first report.
+- A logbook has each of its angler's sessions once, and nobody else's. Its totals leave out the withdrawn ones (src/sessions.stet).
+- Logs and logbooks say which sessions are withdrawn, and have no note for those.
 
-**A locked pond gives nothing away** (src/privacy.stet):
-- Whatever others have reported or withdrawn at a pond where you have no session that counts, the five queries on ponds give you the same replies and refusals, for every period. That includes the baits' lines on other ponds' screens. That says nothing of how long they take, or of the other routes.
-- The compiler checks that saved sessions are only opened by the rules, the invariants and two functions in src/access.stet, whose claims say whom they read for. The store's indexes also hold each session's pond, its angler and the day that it was reported.
+**A locked pond's sessions stay hidden** (src/privacy.stet):
+- Nothing that others report or withdraw at a pond that's locked to you changes your cards, charts, months, logs or "Elsewhere" lines, in any period. The proof doesn't cover how long they take, or the rest of the app.
+- The compiler checks that a query can only read a session for its own angler, or for someone who has unlocked its pond (src/main.stet and src/access.stet). That doesn't cover a session's pond, its angler or the day that it was reported, which the store's indexes also hold.
 
 **Every change to the data** (src/state.stet, src/session_rules.stet, src/member_names.stet and src/valid_state.stet):
 - Only a secretary or an admin changes the lists, and no pond or bait is deleted.
@@ -47,18 +49,18 @@ Sign in at http://127.0.0.1:8081. Add ponds and baits under Club lists, and invi
 - A session is only given a pond or a bait that's listed and not retired.
 - No session is removed or moves to another pond, and what it was first reported as never changes. A withdrawn one never changes at all.
 - No change skips the test for a future day, or the limit of 500 reports a day.
-- Once a session is too old to withdraw, no change withdraws it, shortens it or moves it to another bait or day. So its hours never leave a period.
-- Nobody gets a name that can't be seen or that reads as another member's, unless theirs already read that way. The exception is an admin who arrives by a change of their own, as one from the server's settings does. Which names read the same, or can't be seen, is only tested. Look-alike letters can pass, so a Cyrillic A makes a second "Ann".
+- From 48 hours after a session was reported, no change withdraws it, shortens it or moves it to another bait or day. So its hours never leave a period.
+- Nobody may take a name that can't be seen, or that reads as another member's, unless they already had it or are an admin added by the server's settings. It's proved that every other new name is checked. The check itself is only tested, and misses look-alike letters and some invisible characters. So a member can still have a blank name, or be a second "Ann" (bug 1 in REVIEWS.md).
 
 **Reporting** (src/sessions.stet):
-- A report is accepted exactly when its pond and bait are in use, its day has begun and its angler is under that limit, whether or not it has any fish. It adds one session, as it was reported, and changes no other. When a day begins, and which sessions count toward the limit, are only tested.
-- A correction that keeps those rules is accepted, and so is a withdrawal within 48 hours, unless the session is withdrawn or has changed since it was shown. Each changes just that session.
+- A report is accepted exactly when its pond and bait are in use, its day has begun and its angler is under the daily limit, whether or not it has any fish. It adds one session, as it was reported, and changes no other. When a day begins, and which reports use up the limit, are only tested.
+- A correction is accepted if it keeps the rules for every change, above. A withdrawal is accepted for 48 hours. Both are refused if the session is already withdrawn, or has changed since it was shown. Neither changes any other session.
 
-**Where the proofs stop.** They're about calls that return, and end at what a query returns or a mutation leaves in the tables. They take Stet's libraries on trust, including the store and its indexes, sign-in and the JSON that's sent. The store can still refuse a change, as when its disk is full.
+**Where the proofs stop.** They end at what the server answers and what it saves. They take Stet's libraries on trust, including the store and its indexes, sign-in and the JSON that's sent. They also leave out running short of disk or memory. A full disk can refuse a change. A very large pond can have its chart and the first screen refused, even for those who haven't unlocked it, which tells them that it's large (bug 2 in REVIEWS.md).
 
 ## What's checked as it runs
 - The proofs about charts rest on the saved rows having distinct names for baits, and listed ponds and baits. Rows that another release saved are checked for that at the start, and the server doesn't start if they fail.
-- Ponds' or baits' names that differ only in capitals, extra spaces or invisible characters are refused at each change, by a unique index. The server doesn't start on two such names either. Its log has their ids, so rename one in the release that saved them.
+- Ponds' or baits' names that differ only in capitals, extra spaces or most invisible characters are refused at each change, by a unique index. A few invisible characters get past it, as they do in members' names. The server doesn't start on two such names either. Its log has their ids, so rename one in the release that saved them.
 - The limits on hours, fish, days and notes are checked as each request is read. So is that a period's months and days exist, and that its first day isn't after its last.
 
 ## What's only tested
@@ -78,11 +80,11 @@ A log is sent whole, and no session ever leaves it. Each angler can add 500 a da
 | Sessions with | Each takes | 10,000 take | Still sent | Refused |
 |-|-|-|-|-|
 | a short note | 210 bytes | 2 MB | 250,000 | 300,000 |
-| the bulkiest note that's allowed | 2 KB | 20 MB | 95,000 | 100,000 |
+| the note that's bulkiest to send | 2 KB | 20 MB | 95,000 | 100,000 |
 
-So 100 anglers who each fish one pond weekly add about 1 MB a year. One account that floods a pond adds 1 MB a day, and would need some six months to have its log refused. The chart doesn't wait for the log. But by 300,000 sessions it's refused too, and so is the first screen of anyone who can see it. A shorter period doesn't help, since each query reads all of the pond's sessions. With 50 anglers, a chart or the twelve months took about 0.04 s at 10,000 sessions and 0.8 s at 250,000. A period's chart took up to twice that, since the all-time verdict comes with it.
+So 100 anglers who each fish one pond weekly add about 1 MB a year. One account that floods a pond adds 1 MB a day, and would need some six months to have its log refused. The chart doesn't wait for the log. But by 300,000 sessions it's refused too, and so is the first screen of anyone who can see it. Long notes bring that sooner: with 300 emoji in each, the log, the chart and the first screen were refused by 90,000 sessions, and by 150,000 the first screen was refused even for those who hadn't unlocked the pond. A shorter period doesn't help, since each query reads all of the pond's sessions. With 50 anglers, a chart or the twelve months took about 0.04 s at 10,000 sessions and 0.8 s at 250,000. A period's chart took up to twice that, since the all-time verdict comes with it.
 
-The baits' lines read every other pond, one at a time, so the chart doesn't wait for them. They took 0.02 s with 10,000 sessions elsewhere, and 0.7 s with 250,000 at each of two ponds. They're refused for anyone who can see another pond that's too large to chart, and the chart is then shown without them.
+The baits' lines read every other pond, one at a time, so the chart doesn't wait for them. They took 0.02 s with 10,000 sessions elsewhere, and 0.7 s with 250,000 at each of two ponds. They're refused too if another pond reaches those sizes, and the chart is then shown without them.
 
 ## The code
 src/ is the server, and site/ is the page. Start with src/state.stet for the data, src/access.stet for who sees what, src/periods.stet for what's in a period, and src/verdict.stet for the recommendation. src/club_promises.stet states the brief's rules, and src/proofs/ has the lemmas.
