@@ -1,7 +1,7 @@
 # Notes
 
 ## Open questions
-- Should a bait's "Elsewhere" line count ponds that its reader hasn't unlocked? The ticket says "other ponds", but the brief shows a pond's figures only to those who have reported there, and a line from one pond is that pond's bar. So for now it leaves them out, and two anglers can see different lines. Counting them would mean giving up that rule.
+None.
 
 ## Rules that always hold
 
