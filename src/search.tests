@@ -1,10 +1,11 @@
 // Searching a pond's log and a logbook.
 import test_tabs { BrowserTab, css }
+import unicode
 import server/scenarios { TestClient }
 import ./account { joined }
-import ./club { Club, corn_is_recommended, new_club, report_of }
+import ./club { Club, corn_is_recommended, date, go_fishing, new_club, report_of }
 import ./main { play }
-import ./sessions { Report, correct_fish, latest_entry, take_back }
+import ./sessions { Report, correct_fish, correct_to, latest_entry, take_back }
 
 with scenarios, test_tabs
 
@@ -48,6 +49,49 @@ test "a logbook is searched by its marks" {
     for search in ["Withdrawn", "Empty"] {
       expect found_by(cys, search) == ["Mill Pond Corn 8 Empty Withdrawn"]
       expect found_by(anns, search).is_empty()
+    }
+  })
+}
+
+type Correction = not_corrected | of_note | of_day | of_bait | of_hours | of_fish
+data History { is_empty: Bool, correction: Correction, is_withdrawn: Bool }
+type Histories = List<History> where it.size <= 5
+
+fn live_through(angler: TestClient, club: Club, history: History) {
+  first = report_of(club.corn, 2, if history.is_empty { 0 } else { 1_200 })
+  angler.send(Server.sessions.add(club.mill, first))
+  correct_to(angler, latest_entry(angler), match history.correction {
+    :not_corrected => first
+    :of_note => Report { ..first, note: "Calm" }
+    :of_day => Report { ..first, day: date("2026-07-10") }
+    :of_bait => Report { ..first, bait_id: club.worm }
+    :of_hours => Report { ..first, hours: 3 }
+    :of_fish => Report { ..first, fish: if history.is_empty { 1 } else { 0 } }
+  })
+
+  if history.is_withdrawn { take_back(angler, latest_entry(angler)) }
+}
+
+// This reads the marks off the screen, so it also covers one that's added later.
+test "whatever a row is marked with finds it, and a mark finds no other" (histories: Histories) {
+  set_time_limit(5m)
+  play(() => {
+    (club, ann) = (new_club(), joined("Ann"))
+    go_fishing(ann, club.mill, club.bread, hours: 1, fish: 1)
+    for history in histories { live_through(ann, club, history) }
+    for address in [Text("/ponds/{club.mill}"), "/logbook"] {
+      tab = ann.open_tab(address)
+      rows = found_by(tab, "")
+      (marks, remarks) = (tab.texts(css("tbody .badge")), tab.texts(css("tbody small")))
+      for mark in Set.of(marks) {
+        expect found_by(tab, unicode.upper(mark)) == rows.filter(row => row.contains(mark))
+      }
+
+      // Each word is looked for by itself, so other rows may have them all too.
+      for remark in Set.of(remarks) {
+        expect found_by(tab, unicode.lower(remark)).filter(row => row.contains(remark))
+          == rows.filter(row => row.contains(remark))
+      }
     }
   })
 }
