@@ -57,6 +57,7 @@ These hold for all time, and for each period on its sessions alone.
 - An angler can correct a session's fish and note, or raise its hours, at any time. The pond's log marks a session "Corrected" after any correction. A change of day that comes too late is refused with a message at the day.
 - Beside that mark, the log gives the day, bait, hours and fish as first reported, each only where it differs from the present one, even once the session is withdrawn. Versions in between, and earlier notes, aren't kept.
 - A withdrawn session is marked "Withdrawn" and set apart, in the log and the logbook, with its last day, bait, hours and fish. Withdrawing it deletes its note. The question before withdrawing says that others will still see it.
+- The search in a log or a logbook also finds a row by any mark or "First reported as" text that it shows, whatever the capitals.
 - The report form starts on today's date. If a half-filled one is reloaded on a later day, it has that day's date, unless the angler had chosen one.
 - A session's note is read by everyone who can see that pond's chart.
 - Renaming a bait renames it in every session that has used it, and in their first figures. Its recommendation goes with it.

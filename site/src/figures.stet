@@ -37,8 +37,12 @@ pub view Totals(sessions: Int, tally: Tally) {
   </dl>
 }
 
-pub view WithdrawnMark() { <span class="badge warning">"Withdrawn"</span> }
+// A table only searches its rows' fields, so each row also has its marks as text.
+pub const withdrawn_mark = "Withdrawn"
+pub const empty_mark = "Empty"
+
+pub view WithdrawnMark() { <span class="badge warning">{withdrawn_mark}</span> }
 
 pub view FishCaught(fish: Int) {
-  if fish == 0 { <span class="badge">"Empty"</span> } else { {locale.number(fish)} }
+  if fish == 0 { <span class="badge">{empty_mark}</span> } else { {locale.number(fish)} }
 }

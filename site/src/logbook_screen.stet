@@ -1,10 +1,11 @@
 // An angler's own sessions, at every pond.
+import fields
 import locale
 import extra/data_table
 import ../../share/withdrawing { hours_to_withdraw }
 import ../../src/sessions { Entry }
 import ./entry_actions { CorrectionDialog, EntryActions }
-import ./figures { FishCaught, Totals, WithdrawnMark, hours_text }
+import ./figures { FishCaught, Totals, WithdrawnMark, empty_mark, hours_text, withdrawn_mark }
 import ./layout { ClubLayout }
 
 view LogbookScreen() at "/logbook" in ClubLayout {
@@ -30,17 +31,38 @@ view LogbookScreen() at "/logbook" in ClubLayout {
   </main>
 }
 
+// The marks are here for the search to find.
+data EntryRow { entry: Entry, fish_mark: Text, note_mark: Text }
+
+EntryRow is fields.Fields
+
+fn EntryRow.new(entry: Entry) -> EntryRow {
+  EntryRow {
+    entry,
+    fish_mark: if entry.report.fish == 0 { empty_mark } else { "" },
+    note_mark: if entry.is_withdrawn { withdrawn_mark } else { "" },
+  }
+}
+
 view EntryTable(entries: List<Entry>) {
   live columns = [
-    data_table.column("report.day", "Day"),
-    data_table.column("pond", "Pond", filter: true),
-    data_table.column("bait", "Bait", filter: true),
-    data_table.column("report.hours", "Hours"),
-    data_table.column("report.fish", "Fish"),
-    data_table.column("report.note", "Note", sortable: false, cell_class: "wrap"),
+    data_table.column("entry.report.day", "Day"),
+    data_table.column("entry.pond", "Pond", filter: true),
+    data_table.column("entry.bait", "Bait", filter: true),
+    data_table.column("entry.report.hours", "Hours"),
+    data_table.column("entry.report.fish", "Fish", also_shows: ["fish_mark"]),
+    data_table.column(
+      "entry.report.note",
+      "Note",
+      sortable: false,
+      cell_class: "wrap",
+      also_shows: ["note_mark"],
+    ),
     data_table.actions_column("Actions"),
   ]
-  live table = data_table.table(entries, entry => entry.id, @columns, default_sort: "-report.day")
+  live rows = entries.map(entry => EntryRow(entry))
+  live table =
+    data_table.table(@rows, row => row.entry.id, @columns, default_sort: "-entry.report.day")
   var correcting_id: Text? = none
 
   <data_table.Toolbar table={@table}/>
@@ -50,18 +72,19 @@ view EntryTable(entries: List<Entry>) {
         table={@table}
         index={index}
         row={row}
-        class.withdrawn={row.record.is_withdrawn}
+        class.withdrawn={row.record.entry.is_withdrawn}
       >
-        view cell(entry, field) {
+        view cell(record, field) {
+          entry = record.entry
           match field {
-            "report.day" => "{locale.date(entry.report.day)}"
-            "pond" => <a href="/ponds/{entry.pond_id}">{entry.pond}</a>
-            "report.hours" => "{hours_text(entry.report.hours)}"
-            "report.fish" => <FishCaught fish={entry.report.fish}/>
-            "report.note" if entry.is_withdrawn => <WithdrawnMark/>
+            "entry.report.day" => "{locale.date(entry.report.day)}"
+            "entry.pond" => <a href="/ponds/{entry.pond_id}">{entry.pond}</a>
+            "entry.report.hours" => "{hours_text(entry.report.hours)}"
+            "entry.report.fish" => <FishCaught fish={entry.report.fish}/>
+            "entry.report.note" if entry.is_withdrawn => <WithdrawnMark/>
             "actions" if entry.is_withdrawn => {}
             "actions" => <EntryActions entry={entry} on.correct={@correcting_id = entry.id}/>
-            else => "{@table.cell_text(entry, field)}"
+            else => "{@table.cell_text(record, field)}"
           }
         }
       </data_table.TableRow>

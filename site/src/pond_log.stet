@@ -1,20 +1,43 @@
 // Everyone's sessions at one pond, so that an angler can check the chart for themselves.
+import fields
 import locale
 import extra/data_table
 import ../../src/ponds { FirstReported, LoggedSession }
-import ./figures { FishCaught, WithdrawnMark, hours_text }
+import ./figures { FishCaught, WithdrawnMark, empty_mark, hours_text, withdrawn_mark }
+
+const corrected_mark = "Corrected"
+
+// The marks are here for the search to find.
+data LogRow { session: LoggedSession, fish_mark: Text, note_marks: Text }
+
+LogRow is fields.Fields
+
+fn LogRow.new(session: LoggedSession) -> LogRow {
+  var marks = List<Text>()
+  if session.is_withdrawn { marks.push(withdrawn_mark) }
+  if session.is_corrected { marks.push(corrected_mark) }
+  if first_text(session.first) is some(text) { marks.push(text) }
+  LogRow {
+    session,
+    fish_mark: if session.fish == 0 { empty_mark } else { "" },
+    note_marks: marks.join(" "),
+  }
+}
 
 pub view PondLog(sessions: List<LoggedSession>?) {
   live columns = [
-    data_table.column("day", "Day"),
-    data_table.column("angler", "Angler", filter: true),
-    data_table.column("bait", "Bait", filter: true),
-    data_table.column("hours", "Hours"),
-    data_table.column("fish", "Fish"),
-    data_table.column("note", "Note", sortable: false, cell_class: "wrap"),
+    data_table.column("session.day", "Day"),
+    data_table.column("session.angler", "Angler", filter: true),
+    data_table.column("session.bait", "Bait", filter: true),
+    data_table.column("session.hours", "Hours"),
+    data_table.column("session.fish", "Fish", also_shows: ["fish_mark"]),
+    data_table.column("session.note", "Note", sortable: false, cell_class: "wrap", also_shows: [
+      "note_marks",
+    ]),
   ]
+  live rows = sessions.map(all => all.map(session => LogRow(session)))
   live table =
-    data_table.table(sessions, session => "{session.number}", @columns, default_sort: "-day")
+    data_table.table(@rows, row => "{row.session.number}", @columns, default_sort: "-session.day")
 
   <data_table.Toolbar table={@table}/>
   <data_table.Table table={@table} label="Sessions at this pond" empty="No sessions in this period">
@@ -23,17 +46,18 @@ pub view PondLog(sessions: List<LoggedSession>?) {
         table={@table}
         index={index}
         row={row}
-        class.withdrawn={row.record.is_withdrawn}
+        class.withdrawn={row.record.session.is_withdrawn}
       >
-        view cell(session, field) {
+        view cell(record, field) {
+          session = record.session
           match field {
-            "day" => "{locale.date(session.day)}"
-            "hours" => "{hours_text(session.hours)}"
-            "fish" => <FishCaught fish={session.fish}/>
-            "note" if session.is_corrected or session.is_withdrawn => <MarkedNote
+            "session.day" => "{locale.date(session.day)}"
+            "session.hours" => "{hours_text(session.hours)}"
+            "session.fish" => <FishCaught fish={session.fish}/>
+            "session.note" if session.is_corrected or session.is_withdrawn => <MarkedNote
               session={session}
             />
-            else => "{@table.cell_text(session, field)}"
+            else => "{@table.cell_text(record, field)}"
           }
         }
       </data_table.TableRow>
@@ -45,7 +69,7 @@ pub view PondLog(sessions: List<LoggedSession>?) {
 view MarkedNote(session: LoggedSession) {
   <span>
     if session.is_withdrawn { <WithdrawnMark/> " " }
-    if session.is_corrected { <span class="badge">"Corrected"</span> " " }
+    if session.is_corrected { <span class="badge">{corrected_mark}</span> " " }
     if first_text(session.first) is some(text) { <small class="muted">{text}</small> " " }
     {session.note}
   </span>
