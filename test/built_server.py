@@ -49,7 +49,13 @@ def is_listening():
 
 def invite(admin, name, log):
     call(admin, "people/invite", name=name, email=f"{name}@example.com", role="angler")
-    code = wait_for(lambda: re.search(r"/reset#([\w.-]+)", log.read()))[1]
+    printed = []
+
+    def link():
+        printed.append(log.read())  # This can end in the middle of a line.
+        return re.search(r"/reset#([\w.-]+)[^\w.-]", "".join(printed))
+
+    code = wait_for(link)[1]
     call("", "reset/set_password", code=code, password=PASSWORD)
     return sign_in(name)
 
