@@ -14,10 +14,14 @@ None.
 - Such a session unlocks every period of its pond, even one that I never fished. Without one, no period, month, card or "Elsewhere" line tells me anything about that pond.
 - Nobody can report a session under my account, or correct, withdraw or strike out one of mine, not even a secretary.
 
-### Members' names
-- An invitation or a change of name is refused, with a message at the name, if that name can't be seen at all, or reads the same as another member's. Names are compared as baits' are, and no more strictly, so look-alike letters can pass. Invited and disabled members count.
-- A member can always change the capitals or spacing of their own name, and an address that's invited can always be invited again under the same name. Joining or splitting words isn't spacing.
-- An admin who's added by the server's settings is never refused over their name. Namesakes who are already saved keep their names, and don't stop the server from starting. Namesakes are always counted apart.
+### Names
+- A new name for a member, a pond or a bait is refused, with a message at the name, if it can't be seen at all. So is one that has a control character that isn't a space, a character that sets the direction of writing (U+202A to U+202E, U+2066 to U+2069), or a blank or placeholder such as U+2800 or U+FFFC.
+- It's also refused there if it reads the same as another member's, another pond's or another bait's, whichever it's for. Invited and disabled members count, and so do retired ponds and baits.
+- Two names read the same whatever their capitals, their invisible characters, or the kind and number of spaces round each word. i, I, ı and İ are one letter, and a blank in a saved name is a space. Other accents count, and look-alike letters can pass.
+- A member can always change the capitals or spacing of their own name, even one that would be refused as new, and an address that's invited can always be invited again under the same name. Joining or splitting words isn't spacing.
+- An admin who's added by the server's settings is never refused over their name.
+- Names that are already saved stay, and namesakes are always counted apart. They stop neither the server from starting nor any change that leaves the name alone, and each can be renamed.
+- No two ponds have exactly the same name, and no two baits. A chart tells baits apart by name.
 
 ### Sessions
 - A session has a pond, a bait, a day, more than zero hours, and a number of fish that may be zero.
@@ -28,7 +32,6 @@ None.
 - A session can be withdrawn for 48 hours. Once those have passed since it was reported, its hours stay on its bait and its day, and so never leave a period: it can't be withdrawn, shortened, or given another bait or day. That goes for sessions that an earlier release saved too, which count on their present day.
 - An angler adds at most 500 sessions in one day, by UTC, including any that they withdraw.
 - A pond or a bait is never deleted, so no session loses its own.
-- No two ponds have the same name, and no two baits, whatever their capitals, their invisible characters, or the kind and number of spaces round each word. A chart tells baits apart by name.
 
 ### Periods
 - A period is any months, a first day and a last day, each optional. A session is in it if its present day is in a chosen month, of any year, and within those days, both included. With no month chosen, every month counts. A session counts whole on its day, however long.
@@ -72,5 +75,6 @@ These hold for all time, and for each period on its sessions alone.
 - A bar is marked "Few hours" when it shows under 10 hours, on a card too, and even if a recount leaves it none. A verdict is marked, wherever it appears, if its bait has under 10 hours in that period with everyone counted. Neither changes a figure or a verdict.
 - On a pond's screen, each bait that has a bar, or is listed as not tried, has an "Elsewhere" line if there's anything to add up. A period where no session counts at this pond has no lines. A line has no verdict, stays the same when an angler is left out, and is marked "Few hours" when its own hours are under 10.
 - A chart with any such line says that other ponds only count if the reader can see their charts. The chart doesn't wait for its lines, and says so if they can't be loaded.
+- The blanks and placeholders that a new name can't have include the Korean fillers, U+FFFD, and any code that Unicode 17 hasn't assigned. Joiners are allowed.
 - An angler can change the name that the charts show. Their old one is then free, and so is the name on an invitation that's withdrawn.
 - A disabled angler's sessions still count, under their name.

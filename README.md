@@ -42,7 +42,7 @@ These are proved of the server. The page that draws its answers is only tested. 
 - Nothing that others report or withdraw at a pond that's locked to you changes your cards, charts, months, logs or "Elsewhere" lines, in any period. The proof doesn't cover how long they take, or the rest of the app.
 - The compiler checks that a query can only read a session for its own angler, or for someone who has unlocked its pond (src/main.stet and src/access.stet). That doesn't cover a session's pond, its angler or the day that it was reported, which the store's indexes also hold.
 
-**Every change to the data** (src/state.stet, src/session_rules.stet, src/member_names.stet and src/valid_state.stet):
+**Every change to the data** (src/state.stet, src/session_rules.stet, src/name_rules.stet and src/valid_state.stet):
 - Only a secretary or an admin changes the lists, and no pond or bait is deleted.
 - No two baits have exactly the same name, and no two ponds. Each session's pond, bait and first bait stay listed.
 - Only its angler reports, corrects or withdraws a session.
@@ -50,7 +50,7 @@ These are proved of the server. The page that draws its answers is only tested. 
 - No session is removed or moves to another pond, and what it was first reported as never changes. A withdrawn one never changes at all.
 - No change skips the test for a future day, or the limit of 500 reports a day.
 - From 48 hours after a session was reported, no change withdraws it, shortens it or moves it to another bait or day. So its hours never leave a period.
-- Nobody may take a name that can't be seen, or that reads as another member's, unless they already had it or are an admin added by the server's settings. It's proved that every other new name is checked. The check itself is only tested, and misses look-alike letters and some invisible characters. So a member can still have a blank name, or be a second "Ann" (bug 1 in REVIEWS.md).
+- Every new name for a member, a pond or a bait passes the checks that it can be read, and reads as no other. The exceptions are a member's own name with other capitals or spacing, and an admin who's added by the server's settings. The checks themselves (src/name_text.stet) are only tested, and have the limits below.
 
 **Reporting** (src/sessions.stet):
 - A report is accepted exactly when its pond and bait are in use, its day has begun and its angler is under the daily limit, whether or not it has any fish. It adds one session, as it was reported, and changes no other. When a day begins, and which reports use up the limit, are only tested.
@@ -60,19 +60,24 @@ These are proved of the server. The page that draws its answers is only tested. 
 
 ## What's checked as it runs
 - The proofs about charts rest on the saved rows having distinct names for baits, and listed ponds and baits. Rows that another release saved are checked for that at the start, and the server doesn't start if they fail.
-- Ponds' or baits' names that differ only in capitals, extra spaces or most invisible characters are refused at each change, by a unique index. A few invisible characters get past it, as they do in members' names. The server doesn't start on two such names either. Its log has their ids, so rename one in the release that saved them.
 - The limits on hours, fish, days and notes are checked as each request is read. So is that a period's months and days exist, and that its first day isn't after its last.
 
 ## What's only tested
 - The whole way from a request to a reply. src/club_model.tests compares the server with a plain list, on generated reports, corrections, changes of day, withdrawals and crashes, in seven periods. test/large_club.py checks the built server's charts, months, verdicts and baits' lines, with 60 anglers, 9,000 sessions that count and 600 that are withdrawn, and then tries to flood a pond.
-- That the server starts on an earlier release's data, with its namesakes and its corrected sessions (test/upgrade.py), and with a day that was changed late (test/moved_day.py).
+- That the server starts on an earlier release's data, with its namesakes and its corrected sessions (test/upgrade.py), with names that would now be refused (test/odd_names.py), and with a day that was changed late (test/moved_day.py).
 - That no other route gives away what was caught at a locked pond, or whether anyone has been there.
+- Which names can be read, and which read the same. That's tried on the capital of every letter, and on drawn mixtures of spaces, accents and invisible characters.
 - The order of the cards, the logs and the logbooks.
-- Everything on the page, including each figure, the marks on withdrawn sessions, retired baits and few hours, the length of the bars, and that long names and notes fit.
+- Everything on the page, including each figure, the marks on withdrawn sessions, retired baits and few hours, the length of the bars, that a search finds a row by its marks, and that long names and notes fit.
 - Which baits the page draws an "Elsewhere" line for, its rate and its mark, and that it stays when an angler is left out.
 - Which period the page asks for, and what it calls it. That includes reading the address, and finding the months around now.
 - That a refused invitation adds nobody and sends no mail, and that the settings' admin is added even if their name is taken.
 - Accounts, the wording of refusals, simultaneous changes, lost replies and crashes.
+
+## Names that clash, and names that pass
+When names are compared, i, I, ı and İ are one letter, so that "MISIR" is "Mısır". The price is that "Kır" and "Kir" clash, though they're different words. Other accents count, so "Köder" and "Koder" can both be listed. Look-alike letters from other alphabets still pass, so a member can be "Аnn" with a Cyrillic А.
+
+A name that an earlier release saved stays until someone changes it, even if it's blank or reads as another's. Such namesakes are counted apart.
 
 ## How large a pond's log can grow
 A log is sent whole, and no session ever leaves it. Each angler can add 500 a day, withdrawn or not. These sizes were measured on the built server, before compression.

@@ -4,8 +4,9 @@ import error
 import server/backend { Password, Session, User }
 import ../share/joining { anyone_may_join }
 import ./account_mail
+import ./name_text { is_readable, is_respelling }
 import ./roles { Role }
-import ./state { State, as_read, as_seen, database }
+import ./state { State, database }
 
 pub type UserName = state.UserName
 
@@ -22,14 +23,16 @@ pub fn set_name(edit db: State, member_id: Str, name: UserName) {
     db.names.row(member_id) == name and db.names.differs_only_at((old db).names, member_id)
   }
 
-  if as_seen(name).is_empty() { fail calls.invalid("Enter a name.", field: "name") }
-  wanted = as_read(name)
-  is_own = db.names.get(member_id) is some(own) and as_read(own) == wanted
-  if not is_own and db.names.all().values().any(other => as_read(other) == wanted) {
+  is_own = db.names.get(member_id) is some(own) and is_respelling(own, name)
+  if not is_own { check_new_name(db, member_id, name) }
+  db.names.put(member_id, name)
+}
+
+fn check_new_name(db: State, member_id: Str, name: Str) {
+  name_text.check_readable(name)
+  if db.is_name_taken(member_id, name) {
     fail calls.invalid("Another member already has that name.", field: "name")
   }
-
-  db.names.put(member_id, name)
 }
 
 export query my_name(user: User, db: State) -> UserName { own_name(db, user) }
@@ -60,9 +63,11 @@ export mutation join(
   if not anyone_may_join { fail calls.forbidden("You need an invitation to join.") }
   account_mail.check_can_send()
   backend.sign_up_with_code(edit session, email, password, code, database, (draft, user) => {
-    set_name(edit draft.state, user.id, name) catch _ {
+    check_new_name(draft.state, user.id, name) catch _ {
       fail error.conflict("Choose another name.")
     }
+
+    draft.state.names.insert(user.id, name)
   })
 }
 
@@ -84,10 +89,6 @@ export mutation change_password(
 // ## What the claims mean
 
 spec fn may_be_called(db: State, member_id: Str, name: Str) -> Bool {
-  not as_seen(name).is_empty()
-    and (is_called(db, member_id, name) or every id: Text { not is_called(db, id, name) })
-}
-
-spec fn is_called(db: State, member_id: Str, name: Str) -> Bool {
-  db.names.row(member_id) is some(saved) and as_read(saved) == as_read(name)
+  (db.names.row(member_id) is some(own) and is_respelling(own, name))
+    or (is_readable(name) and every id: Text { id == member_id or not db.is_called(id, name) })
 }

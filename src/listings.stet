@@ -4,6 +4,7 @@ import unicode
 import extra/text_order
 import server/backend { Staff, Tx, User }
 import ./access
+import ./name_text
 import ./state { ListingName, Note, State }
 
 pub type Kind = state.Kind
@@ -48,13 +49,14 @@ export mutation set_retired(staff: Staff, edit db: State, id: Text, is_retired: 
   db.listings.put(id, state.Listing { ..saved, is_retired })
 }
 
-// Returns the name without the spaces around it, and refuses it if any listing but `id` has it.
+// Returns the name without the spaces around it. Unless `id` already has that, it's refused if it
+// can't be read, or reads as another listing's.
 fn free_name(db: State, kind: Kind, typed: ListingName, id: Str) -> ListingName {
-  if state.as_seen(typed).is_empty() { fail calls.invalid("Enter a name.", field: "name") }
-  name = ListingName.of(unicode.trim(typed)) else panic("trimming leaves what can be seen")
-  if db.listings.find(it => it.name, state.name_key(kind, name)) is some((other_id, other))
-      and other_id != id {
-    fail calls.invalid("{other.name} is already on the list.", field: "name")
+  name = ListingName.of(unicode.trim(typed)) else panic("trimming leaves what isn't blank")
+  if db.listings.get(id)?.name == name { return name }
+  name_text.check_readable(name)
+  if db.listed_namesake(kind, id, name) is some(other) {
+    fail calls.invalid("{other} is already on the list.", field: "name")
   }
 
   name

@@ -1,16 +1,16 @@
 // What the server saves, and the rules that it follows. Rows are held in memory, and each change is
 // synced to a log on disk before the reply is sent.
-part member_names
+part name_rules
 part session_rules
 part valid_state
 
 import time
-import unicode
 import server/members
 import server/private_rows { Private }
 import server/saved_state
 import server/store
 import ../share/withdrawing { hours_to_withdraw }
+import ./name_text { as_read, is_readable, is_respelling }
 import ./periods { Period }
 import ./roles { Role }
 import ./tally { FishCount, SessionHours }
@@ -28,26 +28,6 @@ pub type Kind = pond | bait
 
 // A pond or a bait on the club's lists. One that's retired takes no new sessions.
 pub data Listing { kind: Kind, name: ListingName, note: Note, is_retired: Bool = false }
-
-pub data ListingIndexes { name: store.Index<Text> }
-
-pub ListingIndexes is store.Indexes<Text, Listing> {
-  fn add_keys(edit self, _id: Text, listing: Listing) {
-    @name.add_unique(name_key(listing.kind, listing.name))
-  }
-}
-
-// If "Bread" and "bread" were both listed, one bait's hours would be split between two bars.
-pub fn name_key(kind: Kind, name: Str) -> Text { "{kind.name} {as_read(name)}" }
-
-// This is equal for two names that read the same.
-pub fn as_read(name: Str) -> Text { unicode.name_key(as_seen(name)) }
-
-// A page shows any run of spaces as one, and some characters as nothing.
-pub fn as_seen(name: Str) -> Text {
-  visible = unicode.split_where(name, unicode.is_default_ignorable).join("")
-  unicode.words(visible).join(" ")
-}
 
 pub type Day = time.Date where it.year >= 1950, "Enter a day in 1950 or later."
 
@@ -105,7 +85,7 @@ pub type State {
   // By user id. Show these to others, and not email addresses.
   pub names: store.Table<Text, UserName> = store.Table(),
   // by id
-  pub listings: store.Table<Text, Listing, store.InMemory, ListingIndexes> = store.Table(),
+  pub listings: store.Table<Text, Listing> = store.Table(),
   // by id
   pub sessions: store.Table<Text, Private<Session>, store.InMemory, SessionIndexes> = store.Table(),
 }
@@ -148,6 +128,10 @@ pub State is saved_state.Stored {
       listings.all_changes(before.listings, (_, _, _) => is_secretary),
     )
     proved require kept_secretary
+
+    are_apart = new_listings_are_free(before, after)
+    kept_apart = tx.keeps_rule("a pond's or a bait's new name can be read, as no other", are_apart)
+    proved require kept_apart
 
     stays_listed = listings.all_changes(before.listings, (_, old_listing, new_listing) => {
       old_listing is none or new_listing?.kind == old_listing?.kind

@@ -1,5 +1,6 @@
 // These tests break each rule in `State.rules` on purpose. The mutations never do, so nothing else
 // would notice if a rule were weakened or removed.
+import unicode
 
 // Ann has reported one empty session, on corn at Mill Pond.
 fn sample_state() -> State {
