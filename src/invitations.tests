@@ -2,7 +2,7 @@
 import server/scenarios { TestClient, anonymous, checkpoint, kill, start, wait }
 import ./account { mailed_code, signed_in }
 import ./main { play }
-import ./people { invited }
+import ./people { id_of, invited }
 import ./reset
 import ./roles { Role }
 
@@ -61,4 +61,116 @@ test "a disabled or demoted admin can't come back by an invitation that they sen
     accept(new_code)
     expect not signed_in("flo").send(Server.account.is_secretary())
   })
+}
+
+// Eve and Sam begin as an admin and a secretary. Nobody changes the first admin.
+type Who = eve | sam | flo | gus
+
+type Step =
+  | invites(sender: Who?, Who, Role)  // The sender is none for the first admin.
+  | accepts(Who)
+  | gets_role(Who, Role)
+  | is_disabled(Who)
+  | is_enabled(Who)
+  | is_deleted(Who)
+  | restart
+
+type Steps = List<Step> where it.size <= 10
+
+// `link` is none once they've accepted.
+data Account { id: Text, role: Role, is_disabled: Bool = false, link: Link? = none }
+data Link { code: Text, sender: Who? }
+
+test "an invitation lasts exactly until it's accepted or deleted, or its sender loses standing" (
+  steps: Steps,
+) {
+  set_time_limit(5m)
+  sent: List<Step> = [:invites(:eve, :flo, :admin), :invites(:sam, :gus, :angler)]
+  follow(sent + steps + [:is_disabled(:eve), :gets_role(:sam, :angler)])
+}
+
+test "a promotion ends no invitation, and a demotion ends even one that's disabled or promoted" {
+  follow([
+    :invites(:sam, :flo, :angler),
+    :invites(:sam, :gus, :angler),
+    :gets_role(:sam, :secretary),
+    :gets_role(:sam, :admin),
+    :gets_role(:flo, :admin),
+    :is_disabled(:gus),
+    :gets_role(:sam, :secretary),
+  ])
+}
+
+test "whoever sent an invitation last answers for it, and a sender's sender doesn't" {
+  follow([
+    :invites(:eve, :flo, :secretary),
+    :accepts(:flo),
+    :invites(:eve, :gus, :angler),
+    :invites(:flo, :gus, :angler),
+    :is_disabled(:eve),
+    :gets_role(:flo, :angler),
+  ])
+}
+
+// Other tests say who may invite whom, so this skips a step that's refused for a rank.
+fn follow(steps: [Step]) {
+  play(() => {
+    admin = signed_in("admin")
+    var club = Map<Who, Account>(), ended_codes = List<Text>()
+    for (who, role) in [(Who.eve, Role.admin), (Who.sam, Role.secretary)] {
+      club[who] = Account { id: invited(who.name, role).1, role }
+    }
+
+    for step in steps {
+      var fallen: Who? = none
+      match step {
+        :invites(sender, who, role) => {
+          if sender is some(it) and not can_sign_in(club.get(it)) { continue }
+          code = invite(signed_in(sender?.name else "admin"), who.name, role) catch _ { continue }
+          club[who] = Account { id: id_of(admin, who.name), role, link: Link { code, sender } }
+        }
+        :accepts(who) => {
+          edit account = club.get(who) else continue
+          if account.is_disabled { continue }
+          accept((account.link.take() else continue).code)
+        }
+        :gets_role(who, role) => {
+          edit account = club.get(who) else continue
+          admin.send(Server.people.set_role(account.id, role))
+          if role.rank() < account.role.rank() { fallen = who }
+          account.role = role
+        }
+        :is_disabled(who) | :is_enabled(who) => {
+          edit account = club.get(who) else continue
+          account.is_disabled = step is :is_disabled(_)
+          admin.send(Server.people.set_disabled(account.id, account.is_disabled))
+          if account.is_disabled { fallen = who }
+        }
+        :is_deleted(who) => {
+          id = (club.get(who) else continue).id
+          _ = admin.send(Server.people.withdraw(id)) catch _ { continue }
+          _ = club.swap_remove(who)
+        }
+        :restart => {
+          kill()
+          start([])
+        }
+      }
+
+      for who in club.keys() {
+        if fallen is not none and club[who].link is some(link) and link.sender == fallen {
+          ended_codes.push(link.code)
+          _ = club.swap_remove(who)
+        }
+      }
+
+      expect everyone(admin) == [Text("Admin")] + club.keys().map(who => Text(who.name)).sorted()
+    }
+
+    for code in ended_codes { expect accept(code) fails _ }
+  })
+}
+
+fn can_sign_in(account: Account?) -> Bool {
+  account is some(found) and found.link is none and not found.is_disabled
 }
