@@ -8,6 +8,7 @@ None.
 ### Who may see and do what
 - A visitor sees only the sign-in page.
 - Members join only by invitation. A secretary is trusted with invitations and with baits, and nobody has to approve either.
+- Nobody joins by an invitation whose recorded sender has since been disabled or given a lower role. Every unaccepted invitation that they were the last to send goes at once, as if deleted, and restoring them doesn't bring it back. Accepted ones stay, and so does one from before senders were recorded, unless it's been sent again. People says so.
 - An angler sees the club's ponds and baits, reports sessions, and reads their own logbook.
 - A secretary is an angler who also lists ponds and baits, and invites and disables anglers. An admin is a secretary who also gives out roles.
 - I see a pond's chart, its verdict, its totals and anything of others' sessions there, withdrawn or not, only while I have a session there that counts. An empty one counts, and a withdrawn one doesn't. That goes for a secretary too.

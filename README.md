@@ -7,7 +7,7 @@ It's written in Stet. Its tests and `stet run --watch` need Node 22.15 or later.
 
     ADMIN_EMAIL=you@example.com ADMIN_PASSWORD=a-long-password stet run --watch
 
-Sign in at http://127.0.0.1:8081. Add ponds and baits under Club lists, and invite anglers under People, since nobody can join by themselves. `stet run` prints each invitation's link in place of mailing it. Admins give out roles, and can demote or disable each other.
+Sign in at http://127.0.0.1:8081. Add ponds and baits under Club lists, and invite anglers under People, since nobody can join by themselves. `stet run` prints each invitation's link in place of mailing it. Admins give out roles, and can demote or disable each other. Demoting or disabling someone deletes the unaccepted invitations that they were the last to send.
 
     stet prove --thorough             # proves the claims
     stet test --thorough --scripts    # runs the tests, which use Chromium and Python 3
@@ -60,17 +60,19 @@ These are proved of the server. The page that draws its answers is only tested. 
 
 ## What's checked as it runs
 - The proofs about charts rest on the saved rows having distinct names for baits, and listed ponds and baits. Rows that another release saved are checked for that at the start, and the server doesn't start if they fail.
+- After each change by a secretary or an admin, no unaccepted invitation may have a sender who's disabled, or ranks lower than when they sent it. A change that left one would be refused.
 - The limits on hours, fish, days and notes are checked as each request is read. So is that a period's months and days exist, and that its first day isn't after its last.
 
 ## What's only tested
 - The whole way from a request to a reply. src/club_model.tests compares the server with a plain list, on generated reports, corrections, changes of day, withdrawals and crashes, in seven periods. test/large_club.py checks the built server's charts, months, verdicts and baits' lines, with 60 anglers, 9,000 sessions that count and 600 that are withdrawn, and then tries to flood a pond.
-- That the server starts on an earlier release's data, with its namesakes and its corrected sessions (test/upgrade.py), with names that would now be refused (test/odd_names.py), and with a day that was changed late (test/moved_day.py).
+- That the server starts on an earlier release's data, with its namesakes and its corrected sessions (test/upgrade.py), with names that would now be refused and invitations that have no sender (test/odd_names.py), and with a day that was changed late (test/moved_day.py).
 - That no other route gives away what was caught at a locked pond, or whether anyone has been there.
 - Which names can be read, and which read the same. That's tried on the capital of every letter, and on drawn mixtures of spaces, accents and invisible characters.
 - The order of the cards, the logs and the logbooks.
 - Everything on the page, including each figure, the marks on withdrawn sessions, retired baits and few hours, the length of the bars, that a search finds a row by its marks, and that long names and notes fit.
 - Which baits the page draws an "Elsewhere" line for, its rate and its mark, and that it stays when an angler is left out.
 - Which period the page asks for, and what it calls it. That includes reading the address, and finding the months around now.
+- That an invitation's sender is recorded, and that it goes exactly when they're disabled or demoted. src/invitations.tests compares People with a plain list, on generated steps.
 - That a refused invitation adds nobody and sends no mail, and that the settings' admin is added even if their name is taken.
 - Accounts, the wording of refusals, simultaneous changes, lost replies and crashes.
 
@@ -106,4 +108,6 @@ For a hosting service, run `stet release --verify --target x86_64-linux-gnu` and
 - ADMIN_EMAIL and ADMIN_PASSWORD add an admin. Use an address that's yours, since its mail can reset the password. If no admin can sign in, a new address adds another.
 - SMTP is the mail relay's HOST:PORT, and SMTP_LOGIN is user:password@HOST if it needs a login. MAIL_FROM is the sender's address, and SITE_URL is where a mail's links lead.
 
-A release from before withdrawals were kept won't start on the data once a session has been withdrawn or corrected in this one, since it would lose that. Take a backup before upgrading. Don't force the old release to start, since it would count the withdrawn sessions.
+An earlier release won't start on the data once this one has saved something that it would lose, such as a withdrawn session or who sent an invitation. Take a backup before upgrading. Don't force an old release to start, since one from before withdrawals were kept would count the withdrawn sessions.
+
+An invitation from before senders were recorded outlasts whoever sent it. So after upgrading, look under People for any that you don't expect.

@@ -1,4 +1,6 @@
 // An invitation goes when its sender is disabled or demoted.
+import tasks
+import test_tabs
 import server/scenarios { TestClient, anonymous, checkpoint, kill, start, wait }
 import ./account { mailed_code, signed_in }
 import ./main { play }
@@ -63,6 +65,36 @@ test "a disabled or demoted admin can't come back by an invitation that they sen
   })
 }
 
+test "People says that a member's invitations go with them, and shows it" with test_tabs {
+  play(() => {
+    _ = invite(invited("eve", :admin).0, "flo", :admin)
+    tab = signed_in("admin").open_tab("/people")
+    expect tab.screen()
+      .contains("deletes every unaccepted invitation that they were the last to send")
+    expect tab.is_visible("flo")
+    tab.click("Disable eve@example.com")
+    expect not tab.is_visible("flo")
+  })
+}
+
+test "an invitation that's sent or accepted as its sender is disabled is never left waiting" {
+  play(() => {
+    (admin, (eve, eve_id)) = (signed_in("admin"), invited("eve", :admin))
+    code = invite(eve, "flo", :admin)
+    simulate(only: [], () => {
+      replies = tasks.map_index(3, i => match i {
+        0 => admin.post_call(Server.people.set_disabled(eve_id, true))
+        1 => eve.post_call(Server.people.invite("gus", "gus@example.com", :admin))
+        else => anonymous().post_call(Server.reset.set_password(code, "a-password"))
+      })
+
+      people = admin.send(Server.people.list())
+      expect replies[0].status() == 200 and not people.any(it => it.is_invited)
+      expect people.any(it => it.name == "flo") == (replies[2].status() == 200)
+    })
+  })
+}
+
 // Eve and Sam begin as an admin and a secretary. Nobody changes the first admin.
 type Who = eve | sam | flo | gus
 
@@ -79,7 +111,9 @@ type Steps = List<Step> where it.size <= 10
 
 // `link` is none once they've accepted.
 data Account { id: Text, role: Role, is_disabled: Bool = false, link: Link? = none }
-data Link { code: Text, sender: Who? }
+
+// Disabling someone who's invited ends their link, but they're still listed.
+data Link { code: Text, sender: Who?, is_ended: Bool = false }
 
 test "an invitation lasts exactly until it's accepted or deleted, or its sender loses standing" (
   steps: Steps,
@@ -131,8 +165,13 @@ fn follow(steps: [Step]) {
         }
         :accepts(who) => {
           edit account = club.get(who) else continue
-          if account.is_disabled { continue }
-          accept((account.link.take() else continue).code)
+          link = copy (account.link else continue)
+          if link.is_ended {
+            expect accept(link.code) fails _
+          } else {
+            accept(link.code)
+            account.link = none
+          }
         }
         :gets_role(who, role) => {
           edit account = club.get(who) else continue
@@ -144,7 +183,10 @@ fn follow(steps: [Step]) {
           edit account = club.get(who) else continue
           account.is_disabled = step is :is_disabled(_)
           admin.send(Server.people.set_disabled(account.id, account.is_disabled))
-          if account.is_disabled { fallen = who }
+          if account.is_disabled {
+            fallen = who
+            if edit account.link is some(link) { link.is_ended = true }
+          }
         }
         :is_deleted(who) => {
           id = (club.get(who) else continue).id

@@ -12,7 +12,7 @@ import ./account { UserName }
 import ./account_mail
 import ./roles
 import ./roles { Role }
-import ./state { database, State }
+import ./state { database, Sender, State }
 
 // If the role went to whoever joined first, a stranger could take over a new server. If no admin
 // can sign in, a new ADMIN_EMAIL adds another, who can then disable the old ones. So this one
@@ -72,6 +72,8 @@ Invitation is backend.Change {
     member = password_reset.invite(edit tx, @email, members.as_staff(staff), database)
     members.set_role(edit tx, member.id, @role.rank(), members.as_staff(staff), database)
 
+    db.senders.put(member.id, Sender { id: staff.id, rank: staff.role })
+
     // A refusal here undoes the whole change, including its mail.
     account.set_name(edit db, member.id, @name)
   }
@@ -79,25 +81,43 @@ Invitation is backend.Change {
 
 // Removes someone who hasn't accepted, which ends their link and frees their address.
 export mutation withdraw(staff: Staff, edit db: State, edit tx: Tx, id: Text) {
-  members.withdraw_invitation(edit tx, id, members.as_staff(staff), database)
-  db.names.remove(id)
+  remove_invited(edit db, edit tx, id, members.as_staff(staff))
 }
 
-export mutation set_role(staff: Staff, edit _db: State, edit tx: Tx, id: Text, role: Role) {
+fn remove_invited(edit db: State, edit tx: Tx, id: Str, permission: members.Permission) {
+  members.withdraw_invitation(edit tx, id, permission, database)
+  db.names.remove(id)
+  db.senders.remove(id)
+}
+
+// Otherwise they could come back by an invitation to a second address of their own. Those whom they
+// invited may outrank the caller, or be their equals.
+fn end_invitations_from(edit db: State, edit tx: Tx, sender_id: Str) {
+  for (id, sender) in db.senders.all().to_list() {
+    if sender.id == sender_id and tx.members.get(id)?.invited == true {
+      remove_invited(edit db, edit tx, id, members.allowed_by_app())
+    }
+  }
+}
+
+export mutation set_role(staff: Staff, edit db: State, edit tx: Tx, id: Text, role: Role) {
   roles.check_at_least(staff.role, :admin)
+  is_lower = tx.members.get(id) is some(member) and role.rank() < member.role
   members.set_role(edit tx, id, role.rank(), members.as_staff(staff), database)
+  if is_lower { end_invitations_from(edit db, edit tx, id) }
 }
 
 // For someone who has left. They're signed out and can't sign in, and their rows stay.
 export mutation set_disabled(
   staff: Staff,
-  edit _db: State,
+  edit db: State,
   edit tx: Tx,
   id: Text,
   is_disabled: Bool,
 ) {
   if is_disabled {
     members.disable(edit tx, id, members.as_staff(staff), database)
+    end_invitations_from(edit db, edit tx, id)
   } else {
     members.enable(edit tx, id, members.as_staff(staff), database)
   }

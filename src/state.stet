@@ -81,9 +81,14 @@ pub SessionIndexes is store.Indexes<Text, Private<Session>> {
   }
 }
 
+// Who last sent an invitation, and their rank at the time.
+pub data Sender { id: Text, rank: Int }
+
 pub type State {
   // By user id. Show these to others, and not email addresses.
   pub names: store.Table<Text, UserName> = store.Table(),
+  // By the id of whoever was invited. An earlier release's invitations have none.
+  pub senders: store.Table<Text, Sender> = store.Table(),
   // by id
   pub listings: store.Table<Text, Listing> = store.Table(),
   // by id
@@ -113,7 +118,7 @@ pub State is saved_state.Stored {
   // This runs after every change, whichever mutation, job or sign-up made it. If a rule is broken,
   // nothing is saved. `stet prove` shows that no mutation breaks those that say `proved require`.
   fn rules(before: State, after: State, edit tx: saved_state.Tx) {
-    State { names, listings, sessions: _ } = after
+    State { names, senders, listings, sessions: _ } = after
     is_secretary = tx.role >= Role.secretary.rank()
 
     only_own_name = names.all_changes(before.names, (member_id, _, _) => member_id == tx.user_id)
@@ -122,6 +127,14 @@ pub State is saved_state.Stored {
     are_free = new_names_are_free(before, after, tx.user_id, tx.role)
     kept_free = tx.keeps_rule("nobody takes another member's name, or an invisible one", are_free)
     proved require kept_free
+
+    // Only a secretary's change can disable or demote anyone.
+    are_backed = not is_secretary or senders.all().to_list().all(((invited_id, sender)) => {
+      tx.members.get(invited_id)?.invited != true
+        or (tx.members.get(sender.id) is some(it) and not it.disabled and it.role >= sender.rank)
+    })
+
+    tx.guard_rule("no invitation outlasts its sender's standing", are_backed)
 
     kept_secretary = tx.keeps_rule(
       "only a secretary can change the lists of ponds and baits",

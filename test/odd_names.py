@@ -1,5 +1,6 @@
 #!/usr/bin/env python3
-"""Starts the built server on a club whose names would now be refused.
+"""Starts the built server on a club whose names would now be refused, and whose invitations have no
+recorded sender.
 
 odd_names_club.zip has the data that commit b32d86b's server wrote, and its reply about Mill. The
 baits are Mısır, MISIR and Worm, and the other ponds are İznik, iznik, and Moat followed by U+2800.
@@ -46,6 +47,16 @@ def check_lists(admin, anns, earlier_mill):
         "Mısır": 5, "Maize": 13, "Worm": 4}
 
 
+def check_invitations(admin):
+    def ids():
+        return {it["email"].split("@")[0]: it["id"] for it in call(admin, "people/list")}
+
+    # Only Gus's is sent again, so only his has a sender.
+    call(sign_in("eve"), "people/invite", name="Gus", email="gus@example.com", role="angler")
+    call(admin, "people/set_disabled", id=ids()["eve"], is_disabled=True)
+    assert set(ids()) == {"admin", "ann1", "ann2", "eve", "flo"}
+
+
 def check_members(admin, anns):
     call(admin, "people/invite", name="\u202eolF", email="flo@example.com", role="angler")
     call(anns[0], "account/rename", change={"was": "Ann", "now": "ANN"})
@@ -63,4 +74,5 @@ with tempfile.TemporaryDirectory() as folder:
     with running(folder):
         secretary, namesakes = sign_in("admin"), [sign_in("ann1"), sign_in("ann2")]
         check_lists(secretary, namesakes, json.loads(Path(folder, "mill.json").read_text()))
+        check_invitations(secretary)
         check_members(secretary, namesakes)

@@ -21,6 +21,9 @@ view PeopleScreen() at "/people" in ClubLayout {
     <div class="columns">
       <section class="wide">
         <h2>"The club"</h2>
+        <p class="muted">
+          "Disabling someone or lowering their role deletes every unaccepted invitation that they were the last to send. Restoring them doesn't bring those back."
+        </p>
         <ul class="list">
           for person in @everyone { <PersonRow person={person} is_admin={@is_admin}/> }
         </ul>
