@@ -1,0 +1,68 @@
+#!/usr/bin/env python3
+"""Gives one pond 150,000 sessions with long notes, and checks what an angler who has unlocked it is
+sent, and one who hasn't. README.md says how to run this."""
+import sys
+import tempfile
+import time
+from concurrent.futures import ProcessPoolExecutor
+from functools import partial
+from pathlib import Path
+
+sys.path.insert(0, str(Path(__file__).parent.parent / "test"))
+from built_server import call, invite, post, running, sign_in
+
+OTHERS, SESSIONS_EACH = 300, 500
+
+
+def report(pond, bait, cookie, note="", count=1):
+    details = {"bait_id": bait, "day": "2026-07-10", "hours": 2, "fish": 1, "note": note}
+    for _ in range(count):
+        call(cookie, "sessions/add", pond_id=pond, report=details)
+
+
+def screens_of(cookie, ponds):
+    return [call(cookie, "ponds/cards")] + [
+        call(cookie, f"ponds/{query}", pond_id=pond)
+        for pond in ponds for query in ("one", "year", "log", "elsewhere")]
+
+
+def timed(cookie, route, **arguments):
+    start = time.monotonic()
+    result = call(cookie, route, **arguments)
+    print(f"{route} took {time.monotonic() - start:.2f} s.")
+    return result
+
+
+def play(log):
+    admin = sign_in("admin")
+    mill, lake, corn = (
+        call(admin, "listings/add", kind=kind, details={"name": name, "note": ""})
+        for kind, name in (("pond", "Mill"), ("pond", "Lake"), ("bait", "Corn")))
+    ann, bo = invite(admin, "ann", log), invite(admin, "bo", log)
+    for pond, cookie in (mill, ann), (lake, ann), (mill, bo):
+        report(pond, corn, cookie)
+    bos_screens = screens_of(bo, [mill, lake])
+
+    others = [invite(admin, f"angler{n}", log) for n in range(OTHERS)]
+    with ProcessPoolExecutor(16) as pool:
+        list(pool.map(partial(report, lake, corn, note="🐟" * 300, count=SESSIONS_EACH), others))
+
+    assert screens_of(bo, [mill, lake]) == bos_screens
+
+    bar = {"fish": 150_001, "hours": 300_002, "empty_hours": 0}
+    cards = timed(ann, "ponds/cards")
+    assert [card["summary"]["session_count"] for card in cards] == [150_001, 2]
+    chart = timed(ann, "ponds/one", pond_id=lake)["chart"]
+    assert chart["analysis"]["everyone"]["tallies"] == {"Corn": bar}
+    year = timed(ann, "ponds/year", pond_id=lake)
+    assert [month["total"]["fish"] for month in year] == [0] * 6 + [150_001] + [0] * 5
+    assert timed(ann, "ponds/elsewhere", pond_id=mill) == {"Corn": {"tally": bar, "pond_count": 1}}
+
+    assert call(ann, "ponds/log", pond_id=lake, period={"months": [1]}) == []
+    reply, logged = post("ponds/log", ann, {"pond_id": lake}, b"memory limit")
+    assert reply.status == 507 or len(logged) == 150_001
+
+
+if __name__ == "__main__":
+    with tempfile.TemporaryDirectory() as folder, running(folder) as server_log:
+        play(server_log)
