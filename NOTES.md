@@ -13,6 +13,7 @@ None.
 - A secretary is an angler who also lists ponds and baits, and invites and disables anglers. An admin is a secretary who also gives out roles.
 - I see a pond's chart, its verdict, its totals and anything of others' sessions there, withdrawn or not, only while I have a session there that counts. An empty one counts, and a withdrawn one doesn't. That goes for a secretary too.
 - Such a session unlocks every period of its pond, even one that I never fished. Without one, no period, month, card or "Elsewhere" line tells me anything about that pond.
+- What others report at a pond that I haven't unlocked changes nothing that I'm shown or refused, however large that pond grows.
 - Nobody can report a session under my account, or correct, withdraw or strike out one of mine, not even a secretary.
 
 ### Names
@@ -43,6 +44,7 @@ None.
 ### The chart
 These hold for all time, and for each period on its sessions alone.
 
+- Long notes never cost anyone a card, a chart, the months or an "Elsewhere" line.
 - A bait's fish per hour is all its fish at that pond, divided by all its hours there.
 - A withdrawn session is in no bar, recount, verdict, total, or count of sessions or anglers.
 - Every other session counts once, even if another is just like it. Empty sessions always add their hours.
@@ -61,6 +63,7 @@ These hold for all time, and for each period on its sessions alone.
 - An angler can correct a session's fish and note, or raise its hours, at any time. The pond's log marks a session "Corrected" after any correction. A change of day that comes too late is refused with a message at the day.
 - Beside that mark, the log gives the day, bait, hours and fish as first reported, each only where it differs from the present one, even once the session is withdrawn. Versions in between, and earlier notes, aren't kept.
 - A withdrawn session is marked "Withdrawn" and set apart, in the log and the logbook, with its last day, bait, hours and fish. Withdrawing it deletes its note. The question before withdrawing says that others will still see it.
+- A log that's too large to send, or can't be loaded, says so under its chart. One that's too large isn't asked for again until another period is chosen or the pond is opened afresh.
 - The search in a log or a logbook also finds a row by any mark or "First reported as" text that it shows, whatever the capitals.
 - The report form starts on today's date. If a half-filled one is reloaded on a later day, it has that day's date, unless the angler had chosen one.
 - A session's note is read by everyone who can see that pond's chart.

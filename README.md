@@ -40,7 +40,7 @@ These are proved of the server. The page that draws its answers is only tested. 
 
 **A locked pond's sessions stay hidden** (src/privacy.stet):
 - Nothing that others report or withdraw at a pond that's locked to you changes your cards, charts, months, logs or "Elsewhere" lines, in any period. The proof doesn't cover how long they take, or the rest of the app.
-- The compiler checks that a query can only read a session for its own angler, or for someone who has unlocked its pond (src/main.stet and src/access.stet). That doesn't cover a session's pond, its angler or the day that it was reported, which the store's indexes also hold.
+- The compiler checks that a query can only read a session for its own angler, or for someone who has unlocked its pond (src/main.stet and src/access.stet). That doesn't cover a session's pond, its angler, the day that it was reported or whether it's withdrawn, which the store's indexes also hold.
 
 **Every change to the data** (src/state.stet, src/session_rules.stet, src/name_rules.stet and src/valid_state.stet):
 - Only a secretary or an admin changes the lists, and no pond or bait is deleted.
@@ -56,7 +56,7 @@ These are proved of the server. The page that draws its answers is only tested. 
 - A report is accepted exactly when its pond and bait are in use, its day has begun and its angler is under the daily limit, whether or not it has any fish. It adds one session, as it was reported, and changes no other. When a day begins, and which reports use up the limit, are only tested.
 - A correction is accepted if it keeps the rules for every change, above. A withdrawal is accepted for 48 hours. Both are refused if the session is already withdrawn, or has changed since it was shown. Neither changes any other session.
 
-**Where the proofs stop.** They end at what the server answers and what it saves. They take Stet's libraries on trust, including the store and its indexes, sign-in and the JSON that's sent. They also leave out running short of disk or memory. A full disk can refuse a change. A very large pond can have its chart and the first screen refused, even for those who haven't unlocked it, which tells them that it's large (bug 2 in REVIEWS.md).
+**Where the proofs stop.** They end at what the server answers and what it saves. They take Stet's libraries on trust, including the store and its indexes, sign-in and the JSON that's sent. They also leave out running short of disk or memory. A full disk can refuse a change. That a locked pond and long notes take none of a query's memory is only tested (src/large_ponds.tests).
 
 ## What's checked as it runs
 - The proofs about charts rest on the saved rows having distinct names for baits, and listed ponds and baits. Rows that another release saved are checked for that at the start, and the server doesn't start if they fail.

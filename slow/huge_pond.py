@@ -9,7 +9,8 @@ from functools import partial
 from pathlib import Path
 
 sys.path.insert(0, str(Path(__file__).parent.parent / "test"))
-from built_server import call, invite, post, running, sign_in
+from browser import chromium
+from built_server import call, invite, running, sign_in, wait_for
 
 OTHERS, SESSIONS_EACH = 300, 500
 
@@ -59,8 +60,10 @@ def play(log):
     assert timed(ann, "ponds/elsewhere", pond_id=mill) == {"Corn": {"tally": bar, "pond_count": 1}}
 
     assert call(ann, "ponds/log", pond_id=lake, period={"months": [1]}) == []
-    reply, logged = post("ponds/log", ann, {"pond_id": lake}, b"memory limit")
-    assert reply.status == 507 or len(logged) == 150_001
+    with chromium() as browser:
+        tab = browser.open_tab(f"/ponds/{lake}", ann)
+        wait_for(lambda: "This log is too large to show" in browser.screen(tab))
+        assert "150,001 fish in 300,002 h" in browser.screen(tab)
 
 
 if __name__ == "__main__":

@@ -6,7 +6,7 @@ import calls
 import server/backend { Staff, User }
 import server/private_rows { Private }
 import ./periods { Period }
-import ./state { Kind, Listing, Session, State }
+import ./state { Figures, Kind, Listing, Session, State }
 
 // ## Ponds and baits
 
@@ -74,17 +74,22 @@ pub fn own_sessions(db: State, user: User) -> List<(Text, Session)> {
 
 // ## Everyone's sessions at a pond
 
+// These two functions are the only ways to another angler's sessions. Each returns none unless the
+// user has unlocked the pond. A request's memory is limited, so they keep only what's asked for.
+
 pub data PooledSession { angler_id: Text, session: Session }
+
+// All that a chart needs of a session, which leaves out its note.
+pub data PooledFigures { angler_id: Text, figures: Figures }
 
 type SessionRow = (Text, Private<Session>)
 
-// This is the only way to another angler's sessions. It returns none unless the user has one of
-// their own that counts at the pond, whatever their role. The withdrawn ones come with the rest.
-pub fn pond_sessions(db: State, user: User, pond_id: Str) -> List<PooledSession>? {
+// The withdrawn ones come with the rest.
+pub fn pond_sessions(db: State, user: User, pond_id: Str, period: Period) -> List<PooledSession>? {
   claim (result is not none) == has_unlocked(db, user.id, pond_id)
 
   // Each session that's saved at the pond comes once, even if another is just like it.
-  claim if result is some(found) { identical(found, sessions_at(db, pond_id)) }
+  claim if result is some(found) { identical(found, logged_at(db, pond_id, period)) }
 
   // One pond's report opens no other pond's sessions, and none of this pond's is left out.
   claim if result is some(found) {
@@ -93,30 +98,73 @@ pub fn pond_sessions(db: State, user: User, pond_id: Str) -> List<PooledSession>
 
   claim if result is some(found) {
     every id: Text {
-      if db.sessions.row(id) is some(stored) and pool(stored).session.pond_id == pond_id {
+      if db.sessions.row(id) is some(stored)
+          and pool(stored).session.pond_id == pond_id
+          and periods.is_in(pool(stored).session.report.day, period) {
         found.has(pool(stored))
       }
     }
   }
 
-  rows = rows_at(db, pond_id)
-  if not rows.any(row => own(user, row.1)?.is_withdrawn == false) { return none }
-  rows.map(row => pool(row.1))
+  if not is_unlocked(db, user, pond_id) { return none }
+  var found = List<PooledSession>()
+  for at, id in ids_at(db, pond_id) {
+    invariant identical(
+      found,
+      sessions_at(db, pond_id)[..at].filter(it => periods.is_in(it.session.report.day, period)),
+    )
+
+    pooled = pool(db.sessions.get(id) else panic("the index has only saved rows"))
+    prove identical(pooled, sessions_at(db, pond_id)[at])
+    if period.has(pooled.session.report.day) { found.push(pooled) }
+  }
+
+  found
 }
 
-// The index misses no row of the pond's, repeats none, and adds none.
-fn rows_at(db: State, pond_id: Str) -> List<SessionRow> {
-  claim identical(result, saved_at(db, pond_id))
+// The withdrawn ones are left out.
+pub fn pond_figures(db: State, user: User, pond_id: Str) -> List<PooledFigures>? {
+  claim (result is not none) == has_unlocked(db, user.id, pond_id)
+  claim if result is some(found) { identical(found, figures_among(sessions_at(db, pond_id))) }
 
-  rows = db.sessions.all_with_key(it => it.pond, pond_id).to_list()
-  prove every id: Text {
-    if db.sessions.row(id) is some(stored) and is_at(stored, pond_id) {
-      db.sessions.rows_with(it => it.pond, pond_id).get(id) is not none
+  if not is_unlocked(db, user, pond_id) { return none }
+  var found = List<PooledFigures>()
+  for at, id in ids_at(db, pond_id) {
+    invariant identical(found, figures_among(sessions_at(db, pond_id)[..at]))
+
+    pooled = pool(db.sessions.get(id) else panic("the index has only saved rows"))
+    prove identical(pooled, sessions_at(db, pond_id)[at])
+    if not pooled.session.is_withdrawn {
+      found.push(PooledFigures {
+        angler_id: pooled.angler_id,
+        figures: pooled.session.report.figures(),
+      })
     }
   }
 
-  proof are_saved_rows(db, pond_id, rows)
-  rows
+  found
+}
+
+// Whether the user has a session there that isn't withdrawn, whatever their role. This reads no
+// row, so a locked pond costs nothing, however large it is.
+pub fn is_unlocked(db: State, user: User, pond_id: Str) -> Bool {
+  claim result == has_unlocked(db, user.id, pond_id)
+
+  db.sessions.count_by(it => it.unlocks, (user.id, pond_id)) > 0
+}
+
+// The index misses no row of the pond's, repeats none, and adds none.
+fn ids_at(db: State, pond_id: Str) -> List<Text> {
+  claim identical(result, saved_at(db, pond_id).map(row => row.0))
+
+  ids = db.sessions.all_with_key(it => it.pond, pond_id).keys()
+  prove every id: Text {
+    (db.sessions.row(id) is some(stored) and is_at(stored, pond_id))
+      == (db.sessions.rows_with(it => it.pond, pond_id).get(id) is not none)
+  }
+
+  proof are_saved_ids(db, pond_id, ids)
+  ids
 }
 
 fn pool(stored: Private<Session>) -> PooledSession {
@@ -146,6 +194,12 @@ pub spec fn logged_at(db: State, pond_id: Str, period: Period) -> [PooledSession
 
 pub spec fn counted_at(db: State, pond_id: Str, period: Period) -> [PooledSession] {
   sessions_at(db, pond_id).filter(pooled => counts_in(pooled, period))
+}
+
+pub spec fn figures_among(sessions: [PooledSession]) -> [PooledFigures] {
+  sessions
+    .filter(it => not it.session.is_withdrawn)
+    .map(it => PooledFigures { angler_id: it.angler_id, figures: it.session.report.figures() })
 }
 
 pub spec fn counts_in(pooled: PooledSession, period: Period) -> Bool {

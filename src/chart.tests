@@ -1,4 +1,5 @@
 // Reads a pond's screen back, and compares it with figures that were worked out by hand.
+import test_server
 import test_tabs { BrowserTab, css }
 import server/scenarios { TestClient, becomes_true }
 import ./account { joined, second_admin }
@@ -168,6 +169,18 @@ test "a chart is drawn even if its pond's log doesn't come" {
     tab.set_network(:lost_reply(99), only: "/_calls/ponds/log")
     tab.click("Mill Pond")
     expect becomes_true(5s, () => tab.texts(css(".rate")) == ["2.00", "1.50", "0.50"])
+  })
+}
+
+test "a log that never comes says so under its chart, until it does" {
+  play(() => {
+    tab = ann_gets_lucky(new_club()).open_tab("/")
+    tab.set_network(:lost_request(test_server.every_time), only: "/_calls/ponds/log")
+    tab.click("Mill Pond")
+    expect becomes_true(2m, () => tab.is_visible("The log couldn't be loaded."))
+    expect tab.texts(css(".rate")) == ["2.00", "1.50", "0.50"]
+    tab.set_network(:ok)
+    expect becomes_true(2m, () => tab.count(css("tbody tr")) == 6)
   })
 }
 

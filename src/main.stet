@@ -22,6 +22,7 @@ import ./state { database }
 // Only these can look inside a saved session.
 claim never uses private_rows.read_as except [
   access.own,
+  access.pond_figures,
   access.pond_sessions,
   state.State.rules,
   state.State.invariants,

@@ -7,7 +7,7 @@ import time
 import extra/text_order
 import server/backend { User }
 import server/store
-import ./access { PooledSession }
+import ./access { PooledFigures, PooledSession }
 import ./account
 import ./listings { Listing }
 import ./periods { Period }
@@ -130,7 +130,17 @@ export query year(
     is_year_of(result, db, pond_id, period)
   }
 
-  sessions = access.pond_sessions(db, user, pond_id) else return []
+  sessions = access.pond_figures(db, user, pond_id) else return []
+  prove if db.is_valid() { use_listed_baits(sessions, db) }
+  prove every i in 0..12 {
+    identical(
+      trips_from(db, sessions, period.for_month(i + 1)),
+      trips_at(db, pond_id, period.for_month(i + 1)),
+    )
+  } by {
+    figures_give_trips(db, access.sessions_at(db, pond_id), period.for_month(i + 1))
+  }
+
   List.filled_by(12, i => summary_in(db, user, sessions, period.for_month(i + 1)))
 }
 
@@ -148,21 +158,20 @@ export query log(
     is_log_of(result, db, pond_id, period)
   }
 
-  var sessions = access.pond_sessions(db, user, pond_id) else return []
-  sessions.retain(pooled => period.has(pooled.session.report.day))
+  sessions = access.pond_sessions(db, user, pond_id, period) else return []
   prove if db.is_valid() { have_listed_baits(sessions, db) }
 
   var logged = List<LoggedSession>()
   for pooled in sessions {
-    Trip { angler, bait, hours, fish } = trip_of(db, user, pooled)
+    report = pooled.session.report
     logged.push(LoggedSession {
       number: logged.size + 1,
-      day: pooled.session.report.day,
-      angler: account.name_of(db, angler),
-      bait,
-      hours,
-      fish,
-      note: pooled.session.report.note,
+      day: report.day,
+      angler: account.name_of(db, pooled.angler_id),
+      bait: access.listing(db, user, :bait, report.bait_id).name,
+      hours: report.hours,
+      fish: report.fish,
+      note: report.note,
       is_corrected: pooled.session.is_corrected,
       is_withdrawn: pooled.session.is_withdrawn,
       first: first_reported(db, user, pooled.session),
@@ -207,7 +216,8 @@ pub fn bars_at(db: State, user: User, pond_id: Str, period: Period) -> Map<Text,
     tally.are_tallies_of(result, trips_seen(db, user.id, pond_id, period), none)
   }
 
-  sessions = access.pond_sessions(db, user, pond_id) else return Map()
+  sessions = access.pond_figures(db, user, pond_id) else return Map()
+  proof figures_give_trips(db, access.sessions_at(db, pond_id), period)
   tally.by_bait(trips_in(db, user, sessions, period), none)
 }
 
@@ -282,28 +292,27 @@ fn chart_of(db: State, user: User, pond_id: Str, period: Period) -> Chart? {
     }
   }
 
-  trips = trips_in(db, user, try access.pond_sessions(db, user, pond_id), period)
+  trips = trips_in(db, user, try access.pond_figures(db, user, pond_id), period)
+  proof figures_give_trips(db, access.sessions_at(db, pond_id), period)
   prove identical(trips, trips_at(db, pond_id, period))
   chart_from(trips, db.names)
 }
 
-fn summary_in(db: State, user: User, sessions: [PooledSession], period: Period) -> Summary {
-  claim if have_listed_baits(sessions, db) { succeeds }
-  claim if succeeds { sums_up(result, db, trips_among(db, sessions, period)) }
+fn summary_in(db: State, user: User, sessions: [PooledFigures], period: Period) -> Summary {
+  claim if use_listed_baits(sessions, db) { succeeds }
+  claim if succeeds { sums_up(result, db, trips_from(db, sessions, period)) }
 
   summarize(chart_from(trips_in(db, user, sessions, period), db.names))
 }
 
-// One for each of the sessions that counts in the period.
-fn trips_in(db: State, user: User, sessions: [PooledSession], period: Period) -> List<Trip> {
-  claim if have_listed_baits(sessions, db) { succeeds }
-  claim if succeeds { identical(result, trips_among(db, sessions, period)) }
+// One for each of the sessions that's in the period.
+fn trips_in(db: State, user: User, sessions: [PooledFigures], period: Period) -> List<Trip> {
+  claim if use_listed_baits(sessions, db) { succeeds }
+  claim if succeeds { identical(result, trips_from(db, sessions, period)) }
 
   var trips = List<Trip>()
   for pooled in sessions {
-    if period.has(pooled.session.report.day) and not pooled.session.is_withdrawn {
-      trips.push(trip_of(db, user, pooled))
-    }
+    if period.has(pooled.figures.day) { trips.push(trip_of(db, user, pooled)) }
   }
 
   trips
@@ -319,13 +328,13 @@ fn chart_from(trips: [Trip], names: store.Table<Text, UserName>) -> Chart {
   }
 }
 
-fn trip_of(db: State, user: User, pooled: PooledSession) -> Trip {
-  claim succeeds == db.is_listed(:bait, pooled.session.report.bait_id)
-  claim if succeeds { result == saved_trip(db, pooled) }
+fn trip_of(db: State, user: User, pooled: PooledFigures) -> Trip {
+  claim succeeds == db.is_listed(:bait, pooled.figures.bait_id)
+  claim if succeeds { result == named_trip(db, pooled) }
 
-  report = pooled.session.report
-  bait = access.listing(db, user, :bait, report.bait_id).name
-  Trip { angler: pooled.angler_id, bait, hours: report.hours, fish: report.fish }
+  figures = pooled.figures
+  bait = access.listing(db, user, :bait, figures.bait_id).name
+  Trip { angler: pooled.angler_id, bait, hours: figures.hours, fish: figures.fish }
 }
 
 fn summarize(chart: Chart) -> Summary {

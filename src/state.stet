@@ -71,6 +71,7 @@ pub data SessionIndexes {
   angler: store.Index<Text>,
   pond: store.Index<Text>,
   reported: store.Index<(Text, time.Date)>,  // by whom, and on which day in UTC
+  unlocks: store.Index<(Text, Text)>,        // for whom, and which pond
 }
 
 pub SessionIndexes is store.Indexes<Text, Private<Session>> {
@@ -78,6 +79,8 @@ pub SessionIndexes is store.Indexes<Text, Private<Session>> {
     @angler.add(stored.owner)
     @pond.add(stored.read_for_index(@pond).pond_id)
     @reported.add((stored.owner, time.date(stored.read_for_index(@reported).reported_at)))
+    session = stored.read_for_index(@unlocks)
+    if not session.is_withdrawn { @unlocks.add((stored.owner, session.pond_id)) }
   }
 }
 

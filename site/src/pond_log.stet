@@ -2,6 +2,7 @@
 import fields
 import locale
 import extra/data_table
+import ../../src/periods { Period }
 import ../../src/ponds { FirstReported, LoggedSession }
 import ./figures { FishCaught, WithdrawnMark, empty_mark, hours_text, withdrawn_mark }
 
@@ -24,7 +25,40 @@ fn LogRow.new(session: LoggedSession) -> LogRow {
   }
 }
 
-pub view PondLog(sessions: List<LoggedSession>?) {
+// The server's answer when a request needs too much memory.
+const too_large = 507
+
+pub view PondLog(pond_id: Text, period: Period) {
+  // A query that fails is asked again for as long as it's shown, so this takes it off the screen.
+  var refused: Period? = none
+
+  if @refused == period {
+    <p class="alert warning">
+      "This log is too large to show. Choose a shorter period to see part of it."
+    </p>
+  } else {
+    <FetchedLog pond_id={pond_id} period={period} on.too_large={@refused = period}/>
+  }
+}
+
+view FetchedLog(pond_id: Text, period: Period, on.too_large) {
+  // This can be large, so the chart doesn't wait for it.
+  live sessions = Server.ponds.log(pond_id, period)
+
+  task give_up {
+    run while @sessions.failure?.status == too_large
+
+    on.too_large()
+  }
+
+  if @sessions is none and @sessions.failure is not none {
+    <p class="alert danger">"The log couldn't be loaded."</p>
+  } else {
+    <LogTable sessions={@sessions}/>
+  }
+}
+
+view LogTable(sessions: List<LoggedSession>?) {
   live columns = [
     data_table.column("session.day", "Day"),
     data_table.column("session.angler", "Angler", filter: true),

@@ -22,9 +22,6 @@ view PondScreen(
 ) at "/ponds/{id}" in ClubLayout {
   live pond = await Server.ponds.one(id, period_to_fetch(months, from, to))
   live year = await Server.ponds.year(id, period_to_fetch(months, from, to))
-
-  // This can be large, so the chart doesn't wait for it.
-  live sessions = Server.ponds.log(id, period_to_fetch(months, from, to))
   live baits = await Server.listings.list(:bait)
   live asked = read_period(months, from, to)
   live details = @pond.listing.details
@@ -59,7 +56,7 @@ view PondScreen(
             />
             <h2>"The sessions behind the chart"</h2>
             <Totals sessions={chart.session_count} tally={chart.total}/>
-            <PondLog sessions={@sessions}/>
+            <PondLog pond_id={id} period={period}/>
           }
         }
       </PeriodPicker>
