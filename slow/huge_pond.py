@@ -10,7 +10,7 @@ from pathlib import Path
 
 sys.path.insert(0, str(Path(__file__).parent.parent / "test"))
 from browser import chromium
-from built_server import call, invite, running, sign_in, wait_for
+from built_server import call, check_goes_quiet, invite, sign_in, started, wait_for
 
 OTHERS, SESSIONS_EACH = 300, 500
 
@@ -34,7 +34,7 @@ def timed(cookie, route, **arguments):
     return result
 
 
-def play(log):
+def play(server, log):
     admin = sign_in("admin")
     mill, lake, corn = (
         call(admin, "listings/add", kind=kind, details={"name": name, "note": ""})
@@ -64,8 +64,11 @@ def play(log):
         tab = browser.open_tab(f"/ponds/{lake}", ann)
         wait_for(lambda: "This log is too large to show" in browser.screen(tab))
         assert "150,001 fish in 300,002 h" in browser.screen(tab)
+        first_screen = browser.open_tab("/", ann)
+        wait_for(lambda: "From 150,001 sessions" in browser.screen(first_screen))
+        check_goes_quiet(server)
 
 
 if __name__ == "__main__":
-    with tempfile.TemporaryDirectory() as folder, running(folder) as server_log:
-        play(server_log)
+    with tempfile.TemporaryDirectory() as folder, started(folder) as (process, server_log):
+        play(process, server_log)

@@ -7,6 +7,7 @@ import subprocess
 import time
 from contextlib import contextmanager
 from fractions import Fraction
+from pathlib import Path
 
 PORT, PASSWORD = int(os.environ["PORT"]), "a-long-test-password"
 
@@ -47,6 +48,23 @@ def is_listening():
         return False
 
 
+def busy_cores(server, seconds):
+    """How many cores the server uses on average, over the next `seconds`."""
+    def ticks():
+        return sum(map(int, Path(f"/proc/{server.pid}/stat").read_text().split()[13:15]))
+
+    before = ticks()
+    time.sleep(seconds)
+    return (ticks() - before) / os.sysconf("SC_CLK_TCK") / seconds
+
+
+def check_goes_quiet(server):
+    wait_for(lambda: busy_cores(server, 3) < 0.05)
+    load = busy_cores(server, 30)
+    print(f"The open screens keep {load:.3f} cores busy.")
+    assert load < 0.05
+
+
 def invite(admin, name, log):
     call(admin, "people/invite", name=name, email=f"{name}@example.com", role="angler")
     printed = []
@@ -63,14 +81,22 @@ def invite(admin, name, log):
 @contextmanager
 def running(folder):
     """Serves the data in `folder`/data, and gives the server's log."""
+    with started(folder) as (_, log):
+        yield log
+
+
+@contextmanager
+def started(folder, launcher=()):
+    """The same, and gives its process too."""
     settings = {"DATA": f"{folder}/data", "SMTP": "log",
                 "ADMIN_EMAIL": "admin@example.com", "ADMIN_PASSWORD": PASSWORD}
     with open(f"{folder}/log", "w") as output, open(f"{folder}/log") as log:
         server = subprocess.Popen(
-            [os.environ["PROGRAM"]], env=os.environ | settings, stdout=output, stderr=output)
+            [*launcher, os.environ["PROGRAM"]],
+            env=os.environ | settings, stdout=output, stderr=output)
         try:
             wait_for(is_listening)
-            yield log
+            yield server, log
         finally:
             server.kill()
             server.wait()
