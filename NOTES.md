@@ -16,6 +16,10 @@ None.
 - What others report at a pond that I haven't unlocked changes nothing that I'm shown or refused, however large that pond grows.
 - Nobody can report a session under my account, or correct, withdraw or strike out one of mine, not even a secretary.
 
+### Open screens
+- While nothing is saved, open screens leave the server nearly idle, however large the club is.
+- They show others' reports without a reload, and say so if they've fallen behind.
+
 ### Names
 - A new name for a member, a pond or a bait is refused, with a message at the name, if it can't be seen at all. So is one that has a control character that isn't a space, a character that sets the direction of writing (U+202A to U+202E, U+2066 to U+2069), or a blank or placeholder such as U+2800 or U+FFFC.
 - It's also refused there if it reads the same as another member's, another pond's or another bait's, whichever it's for. Invited and disabled members count, and so do retired ponds and baits.
@@ -71,6 +75,7 @@ These hold for all time, and for each period on its sessions alone.
 - Retiring a pond or a bait only stops new reports. Its sessions still count and can be corrected, so a retired bait can still be recommended. A retired pond stays on the first screen only for those who have a session there that counts.
 - For as long as a bait is retired, it's marked "Retired" on its bars, and in every verdict that names it, on the pond's screen and on its card.
 - The verdict says so if a recommended bait had no rival.
+- The first screen and a pond's screen look for changes once a second, while their tab is showing.
 - A pond's screen starts on "All time", and one click returns there. The period is in the address. A locked pond has no period to choose, and looks the same at every address.
 - A verdict names its period, and says nothing that's untrue of it. The all-time verdict is given underneath if it's of another kind or for another bait. A tie and no fish are the same verdict: no bait in the lead.
 - A period where no session counts says so, and has no verdict, not even the all-time one.

@@ -17,6 +17,7 @@ test "each route keeps users apart" with scenarios {
     :shared("/_calls/reset/*"),
     :shared("/_calls/listings/list"),
     :shared_reply("/_calls/ponds/cards"),  // It names every pond. A test below covers its charts.
+    :shared_reply("/_calls/revisions/current"),  // Likewise, and it counts the lists' changes.
     :shared_input("/_calls/sessions/*", "pond_id"),
     :shared_input("/_calls/sessions/*", "bait_id"),
     :shared_input("/_calls/ponds/*", "pond_id"),

@@ -24,6 +24,7 @@ claim never uses private_rows.read_as except [
   access.own,
   access.pond_figures,
   access.pond_sessions,
+  state.State.add_to_change,
   state.State.rules,
   state.State.invariants,
 ]

@@ -77,8 +77,8 @@ test "an open screen keeps up with each kind of change" {
   set_time_limit(5m)
   keep_up_with([
     :reports(:bo, :lake), :reports(:ann, :lake), :reports(:bo, :mill), :corrects(:bo),
-    :corrects(:bo), :restart, :withdraws(:bo), :is_renamed(:bo), :bait_is_renamed, :bait_is_retired,
-    :pond_is_listed, :ann_is_promoted, :withdraws(:ann),
+    :corrects(:bo), :restart, :withdraws(:bo), :is_renamed(:bo), :is_renamed(:ann),
+    :bait_is_renamed, :bait_is_retired, :pond_is_listed, :ann_is_promoted, :withdraws(:ann),
   ])
 }
 

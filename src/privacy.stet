@@ -6,6 +6,7 @@ import server/backend { User }
 import ./access { has_unlocked, is_at }
 import ./periods { Period }
 import ./ponds
+import ./revisions
 import ./state { State }
 
 type Outcome<T, E> = replied(T) | refused(E)
@@ -132,5 +133,23 @@ pub fn cards_hide_it(
 
   first = outcome(() => ponds.cards(user, db, period))
   second = outcome(() => ponds.cards(user, other, period))
+  proof_only(identical(first, second))
+}
+
+pub fn revision_hides_it(db: State, other: State, user: User, locked_id: Str) -> ProofOnly<Bool>
+    fails nothing {
+  proved require differ_only_at_locked_pond(db, other, user, locked_id)
+  proved require db.lists_revision == other.lists_revision
+  proved require db.pond_revisions.differs_only_at(other.pond_revisions, locked_id)
+  claim result
+
+  prove every row in access.listings(db, user, :pond) {
+    has_unlocked(db, user.id, row.0) == has_unlocked(other, user.id, row.0)
+  } by {
+    sees_the_same(db, other, user, locked_id, row.0, Period {})
+  }
+
+  first = outcome(() => revisions.current(user, db))
+  second = outcome(() => revisions.current(user, other))
   proof_only(identical(first, second))
 }

@@ -7,6 +7,7 @@ import ./listings
 import ./people
 import ./ponds
 import ./reset
+import ./revisions
 import ./sessions
 import ./state { database }
 
@@ -24,6 +25,7 @@ pub fn add(edit router: backend.Router) {
   people.add_routes(edit router)
   ponds.add_routes(edit router)
   reset.add_routes(edit router)
+  revisions.add_routes(edit router)
   sessions.add_routes(edit router)
   backend.add_sign_out(edit router, database)
   router.background(() => account_mail.send_codes(database))

@@ -96,6 +96,11 @@ pub type State {
   pub listings: store.Table<Text, Listing> = store.Table(),
   // by id
   pub sessions: store.Table<Text, Private<Session>, store.InMemory, SessionIndexes> = store.Table(),
+
+  // These count changes, so that an open screen can tell when it's out of date. The table is by
+  // pond id, and counts the changes to that pond's sessions and to their anglers' names.
+  pub pond_revisions: store.Table<Text, Int> = store.Table(),
+  pub lists_revision: Int = 0,
 }
 
 pub State is store.Tables
@@ -118,10 +123,22 @@ pub State is saved_state.Stored {
   keeps_jobs = true
   staff_role = Role.secretary.rank()  // The lowest rank for an export that takes `Staff`.
 
+  // This is part of every change, so no mutation can forget it.
+  fn add_to_change(before: State, edit after: State, edit _tx: saved_state.Tx) {
+    for pond_id in changed_ponds(before, after) {
+      after.pond_revisions.put(pond_id, (after.pond_revisions.get(pond_id) else 0) + 1)
+    }
+
+    if not after.listings.all_changes(before.listings, (_, _, _) => false) {
+      after.lists_revision += 1
+    }
+  }
+
   // This runs after every change, whichever mutation, job or sign-up made it. If a rule is broken,
   // nothing is saved. `stet prove` shows that no mutation breaks those that say `proved require`.
   fn rules(before: State, after: State, edit tx: saved_state.Tx) {
-    State { names, senders, listings, sessions: _ } = after
+    State { names, senders, listings, sessions: _, pond_revisions: _, lists_revision: _ } = after
+
     is_secretary = tx.role >= Role.secretary.rank()
 
     only_own_name = names.all_changes(before.names, (member_id, _, _) => member_id == tx.user_id)

@@ -6,6 +6,7 @@ import widgets/dialog
 import widgets/toasts
 import widgets/tooltips
 import ../../src/account
+import ./keeping_up { KeepUp }
 import ./sign_in { SignInAgain }
 
 // Goes around every screen.
@@ -28,9 +29,7 @@ pub view ClubLayout(children: view()) in Layout {
   live name = await Server.account.my_name()
   live is_secretary = await Server.account.is_secretary()
 
-  // Shows what the rest of the club has done meanwhile.
-  task live { await Server.follow_changes() }
-
+  <KeepUp has_charts={current_section() == "ponds"}/>
   <div class="shell">
     <header>
       <a class="brand" href="/" aria-label="Catches and Empty Hours">
@@ -57,9 +56,11 @@ pub view ClubLayout(children: view()) in Layout {
   </div>
 }
 
+fn current_section() -> Text { router.segments().first() else "ponds" }
+
 // `section` is the first segment of the addresses that the link stands for.
 view NavLink(section: Str, icon: icons.Drawing, label: Str, ...a) {
-  live is_current = (router.segments().first() else "ponds") == section
+  live is_current = current_section() == section
 
   <a aria-current={if @is_current { "page" }} ...>
     <Icon name={icon}/>{label}
