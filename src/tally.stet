@@ -31,12 +31,83 @@ pub fn by_bait(trips: [Trip], left_out: Text?) -> Map<Text, Tally> {
   tallies
 }
 
+// Returns each angler's own tally for each bait that they fished.
+pub fn by_angler(trips: [Trip]) -> Map<Text, Map<Text, Tally>> {
+  claim are_shares_of(result, trips)
+
+  var anglers = Map<Text, Map<Text, Tally>>()
+  for at, trip in trips {
+    invariant are_shares_of(anglers, trips[..at])
+
+    edit own = anglers.get_or_insert(trip.angler, Map())
+    own.get_or_insert(trip.bait, Tally {}).add(trip.hours, trip.fish)
+  }
+
+  anglers
+}
+
+// Every session has some hours, so a bait that has none left was only fished by that angler.
+pub fn without(whole: Map<Text, Tally>, own: Map<Text, Tally>) -> Map<Text, Tally> {
+  claim every bait: Text { is_left_of(result.get(bait), whole.get(bait), own.get(bait)) }
+
+  var rest = Map<Text, Tally>()
+  for bait, all in whole {
+    invariant every name: Text {
+      if _rest.has(name) {
+        not rest.has(name)
+      } else {
+        is_left_of(rest.get(name), whole.get(name), own.get(name))
+      }
+    }
+
+    theirs = own.get(bait) else Tally {}
+    if all.hours == theirs.hours { continue }
+    rest[bait] = Tally {
+      fish: all.fish - theirs.fish,
+      hours: all.hours - theirs.hours,
+      empty_hours: all.empty_hours - theirs.empty_hours,
+    }
+  }
+
+  rest
+}
+
 pub fn total_of(trips: [Trip]) -> Tally {
   claim is_total_of(result, trips)
 
   var total = Tally {}
   for trip in trips { total.add(trip.hours, trip.fish) }
   total
+}
+
+// Taking an angler's share from the whole is the same as adding up everyone else's trips.
+pub proof fn share_leaves_the_rest(
+  rest: Map<Text, Tally>,
+  whole: Map<Text, Tally>,
+  own: Map<Text, Tally>,
+  trips: [Trip],
+  angler: Text,
+) {
+  require are_tallies_of(whole, trips, none)
+  require every bait: Text { is_share_of(own.get(bait), trips, bait, angler) }
+  require every bait: Text { is_left_of(rest.get(bait), whole.get(bait), own.get(bait)) }
+  claim are_tallies_of(rest, trips, angler)
+
+  prove every bait: Text {
+    (time_on(trips, bait, angler) != 0) == any trip in trips { counts_for(trip, bait, angler) }
+  } by {
+    fished_baits_have_hours(trips, bait, angler)
+  }
+}
+
+proof fn fished_baits_have_hours(trips: [Trip], bait: Text, left_out: Text?) {
+  claim time_on(trips, bait, left_out) >= 0
+  claim (time_on(trips, bait, left_out) != 0)
+    == any trip in trips { counts_for(trip, bait, left_out) }
+
+  if trips.size > 0 {
+    fished_baits_have_hours(trips[..trips.size - 1], bait, left_out)
+  }
 }
 
 // A further empty session adds all of its hours to its bait, and no fish, whatever came before it.
@@ -60,6 +131,36 @@ spec fn is_tally_of(tally: Tally, trips: [Trip], bait: Text, left_out: Text?) ->
     and tally.hours.units == time_on(trips, bait, left_out)
     and tally.empty_hours.units == empty_time_on(trips, bait, left_out)
     and any trip in trips { counts_for(trip, bait, left_out) }
+}
+
+spec fn are_shares_of(anglers: Map<Text, Map<Text, Tally>>, trips: [Trip]) -> Bool {
+  (every angler: Text {
+    anglers.has(angler) == any trip in trips { trip.angler == angler }
+  })
+    and every angler: Text {
+      every bait: Text {
+        is_share_of(anglers.get(angler)?.get(bait), trips, bait, angler)
+      }
+    }
+}
+
+// An angler's share is what a bait loses when they're left out.
+pub spec fn is_share_of(share: Tally?, trips: [Trip], bait: Text, angler: Text) -> Bool {
+  own = share else Tally {}
+  own.fish == fish_on(trips, bait, none) - fish_on(trips, bait, angler)
+    and own.hours.units == time_on(trips, bait, none) - time_on(trips, bait, angler)
+    and own.empty_hours.units
+      == empty_time_on(trips, bait, none) - empty_time_on(trips, bait, angler)
+}
+
+pub spec fn is_left_of(left: Tally?, whole: Tally?, share: Tally?) -> Bool {
+  all = whole else return left is none
+  own = share else Tally {}
+  rest = left else return all.hours == own.hours
+  all.hours != own.hours
+    and rest.fish == all.fish - own.fish
+    and rest.hours.units == all.hours.units - own.hours.units
+    and rest.empty_hours.units == all.empty_hours.units - own.empty_hours.units
 }
 
 pub spec fn is_total_of(tally: Tally, trips: [Trip]) -> Bool {

@@ -24,8 +24,8 @@ pub fn analyze(trips: [Trip]) -> Analysis {
     }
   }
 
-  everyone = count(trips, none)
-  recounts = recount_without_each(trips)
+  everyone = count(tally.by_bait(trips, none), trips, none)
+  recounts = recount_without_each(trips, everyone.tallies)
   verdict: Verdict = match everyone.leader {
     none => :no_leader
     some(bait) if recounts.all(recount => recount.count.leader == bait) => :recommended(bait)
@@ -35,22 +35,38 @@ pub fn analyze(trips: [Trip]) -> Analysis {
   Analysis { everyone, recounts, verdict }
 }
 
-fn recount_without_each(trips: [Trip]) -> List<Recount> {
+// This takes each angler's own from the whole, so it doesn't go through the trips again for each.
+fn recount_without_each(trips: [Trip], whole: Map<Text, Tally>) -> List<Recount> {
+  proved require tally.are_tallies_of(whole, trips, none)
   claim are_recounts_of(result, trips)
 
   var recounts = List<Recount>()
-  for trip in trips {
-    if recounts.any(recount => recount.left_out == trip.angler) { continue }
-    recounts.push(Recount { left_out: trip.angler, count: count(trips, trip.angler) })
+  shares = tally.by_angler(trips)
+  for angler, own in shares {
+    invariant every recount in recounts {
+      shares.has(recount.left_out) and not _rest.has(recount.left_out)
+    }
+
+    invariant every id, _ in shares {
+      _rest.has(id) or any recount in recounts { recount.left_out == id }
+    }
+
+    invariant recounts.all_distinct(recount => recount.left_out)
+    invariant every recount in recounts { is_count_of(recount.count, trips, recount.left_out) }
+
+    rest = tally.without(whole, own)
+    proof tally.share_leaves_the_rest(rest, whole, own, trips, angler)
+    recounts.push(Recount { left_out: angler, count: count(rest, trips, angler) })
   }
 
+  prove every trip in trips { shares.has(trip.angler) }
   recounts
 }
 
-fn count(trips: [Trip], left_out: Text?) -> Count {
+fn count(take tallies: Map<Text, Tally>, trips: [Trip], left_out: Text?) -> Count {
+  proved require tally.are_tallies_of(tallies, trips, left_out)
   claim is_count_of(result, trips, left_out)
 
-  tallies = tally.by_bait(trips, left_out)
   Count { leader: leader_of(tallies), tallies }
 }
 
