@@ -69,6 +69,7 @@ pub fn own_sessions(db: State, user: User) -> List<(Text, Session)> {
   claim result.all_distinct(row => row.0)
 
   rows = db.sessions.all_with_key(it => it.angler, user.id).to_list()
+  prove rows.all_distinct(row => row.0)
   rows.filter_map(((id, stored)) => (id, copy try own(user, stored)))
 }
 

@@ -24,15 +24,12 @@ pub fn set_name(edit db: State, member_id: Str, name: UserName) {
   }
 
   is_own = db.names.get(member_id) is some(own) and is_respelling(own, name)
-  if not is_own { check_new_name(db, member_id, name) }
-  db.names.put(member_id, name)
-}
-
-fn check_new_name(db: State, member_id: Str, name: Str) {
-  name_text.check_readable(name)
-  if db.is_name_taken(member_id, name) {
+  if not is_own and not db.is_name_free(member_id, name) {
+    name_text.check_readable(name)
     fail calls.invalid("Another member already has that name.", field: "name")
   }
+
+  db.names.put(member_id, name)
 }
 
 export query my_name(user: User, db: State) -> UserName { own_name(db, user) }
@@ -63,11 +60,8 @@ export mutation join(
   if not anyone_may_join { fail calls.forbidden("You need an invitation to join.") }
   account_mail.check_can_send()
   backend.sign_up_with_code(edit session, email, password, code, database, (draft, user) => {
-    check_new_name(draft.state, user.id, name) catch _ {
-      fail error.conflict("Choose another name.")
-    }
-
     draft.state.names.insert(user.id, name)
+    if not draft.state.is_name_free(user.id, name) { fail error.conflict("Choose another name.") }
   })
 }
 

@@ -10,7 +10,7 @@ fn new_names_are_free(before: State, after: State, user_id: Str, rank: Int) -> B
     // Only an admin whom the server's settings add arrives by a change of their own.
     if old_name is none and member_id == user_id and rank >= Role.admin.rank() { return true }
 
-    is_readable(name) and not after.is_name_taken(member_id, name)
+    after.is_name_free(member_id, name)
   })
 }
 
@@ -23,8 +23,16 @@ fn new_listings_are_free(before: State, after: State) -> Bool {
   })
 }
 
+// Whether that member may take it as a new name.
+pub fn State.is_name_free(self, member_id: Str, name: Str) -> Bool {
+  claim result
+    == (is_readable(name) and every id: Text { id == member_id or not @is_called(id, name) })
+
+  is_readable(name) and not @is_name_taken(member_id, name)
+}
+
 // Whether it reads as the name of anyone but that member.
-pub fn State.is_name_taken(self, member_id: Str, name: Str) -> Bool {
+fn State.is_name_taken(self, member_id: Str, name: Str) -> Bool {
   claim result == any id: Text { id != member_id and @is_called(id, name) }
 
   wanted = as_read(name)
