@@ -17,7 +17,7 @@ None.
 - Nobody can report a session under my account, or correct, withdraw or strike out one of mine, not even a secretary.
 
 ### Open screens
-- While nothing is saved, open screens leave the server nearly idle, however large the club is.
+- While nothing is saved, open screens leave the server nearly idle. README.md gives the limits.
 - They show others' reports without a reload, and say so if they've fallen behind.
 
 ### Names

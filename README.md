@@ -13,6 +13,11 @@ Sign in at http://127.0.0.1:8081. Add ponds and baits under Club lists, and invi
     stet test --thorough --scripts    # runs the tests, which use Chromium and Python 3
     stet accept                       # records the saved types, after they change
 
+The scripts in slow/ take a minute or two each, so the tests leave them out. They need Linux and Chromium. Run them after `stet build`:
+
+    export PROGRAM=$PWD/tmp/main PORT=8090 URL=http://127.0.0.1:8090
+    slow/open_screens.py && slow/huge_pond.py
+
 ## What's proved
 These are proved of the server. The page that draws its answers is only tested. A session *counts* if it isn't withdrawn and is in the chosen period. A pond is *unlocked* for you while you have any session there that isn't withdrawn.
 
@@ -40,6 +45,7 @@ These are proved of the server. The page that draws its answers is only tested. 
 
 **A locked pond's sessions stay hidden** (src/privacy.stet):
 - Nothing that others report or withdraw at a pond that's locked to you changes your cards, charts, months, logs or "Elsewhere" lines, in any period. The proof doesn't cover how long they take, or the rest of the app.
+- The revision that an open screen watches tells you nothing of a locked pond's sessions, or of its count of changes. That a report there changes no other count is only tested.
 - The compiler checks that a query can only read a session for its own angler, or for someone who has unlocked its pond (src/main.stet and src/access.stet). That doesn't cover a session's pond, its angler, the day that it was reported or whether it's withdrawn, which the store's indexes also hold.
 
 **Every change to the data** (src/state.stet, src/session_rules.stet, src/name_rules.stet and src/valid_state.stet):
@@ -56,7 +62,7 @@ These are proved of the server. The page that draws its answers is only tested. 
 - A report is accepted exactly when its pond and bait are in use, its day has begun and its angler is under the daily limit, whether or not it has any fish. It adds one session, as it was reported, and changes no other. When a day begins, and which reports use up the limit, are only tested.
 - A correction is accepted if it keeps the rules for every change, above. A withdrawal is accepted for 48 hours. Both are refused if the session is already withdrawn, or has changed since it was shown. Neither changes any other session.
 
-**Where the proofs stop.** They end at what the server answers and what it saves. They take Stet's libraries on trust, including the store and its indexes, sign-in and the JSON that's sent. They also leave out running short of disk or memory. A full disk can refuse a change. That a locked pond and long notes take none of a query's memory is only tested (src/large_ponds.tests).
+**Where the proofs stop.** They end at what the server answers and what it saves. They take Stet's libraries on trust, including the store and its indexes, sign-in and the JSON that's sent. They also leave out running short of disk or memory. A full disk can refuse a change. That a locked pond takes none of a query's memory, and that notes only take a log's, is only tested (src/large_ponds.tests).
 
 ## What's checked as it runs
 - The proofs about charts rest on the saved rows having distinct names for baits, and listed ponds and baits. Rows that another release saved are checked for that at the start, and the server doesn't start if they fail.
@@ -66,6 +72,7 @@ These are proved of the server. The page that draws its answers is only tested. 
 ## What's only tested
 - The whole way from a request to a reply. src/club_model.tests compares the server with a plain list, on generated reports, corrections, changes of day, withdrawals and crashes, in seven periods. test/large_club.py checks the built server's charts, months, verdicts and baits' lines, with 60 anglers, 9,000 sessions that count and 600 that are withdrawn, and then tries to flood a pond.
 - That the server starts on an earlier release's data, with its namesakes and its corrected sessions (test/upgrade.py), with names that would now be refused and invitations that have no sender (test/odd_names.py), and with a day that was changed late (test/moved_day.py).
+- That an open screen keeps up with each kind of change, and asks for no chart until there's one (src/open_screens.tests). slow/open_screens.py measures twelve idle screens in a club of 50,000 sessions, and slow/huge_pond.py checks a pond of 150,000 with long notes.
 - That no other route gives away what was caught at a locked pond, or whether anyone has been there.
 - Which names can be read, and which read the same. That's tried on the capital of every letter, and on drawn mixtures of spaces, accents and invisible characters.
 - The order of the cards, the logs and the logbooks.
@@ -81,17 +88,24 @@ When names are compared, i, I, ı and İ are one letter, so that "MISIR" is "Mı
 
 A name that an earlier release saved stays until someone changes it, even if it's blank or reads as another's. Such namesakes are counted apart.
 
-## How large a pond's log can grow
-A log is sent whole, and no session ever leaves it. Each angler can add 500 a day, withdrawn or not. These sizes were measured on the built server, before compression.
+## How large a pond can grow
+No session ever leaves a pond, and each angler can add 500 a day, withdrawn or not. A request may use 256 MB of memory, which sets the limits below. They were measured on the built server, and sizes are before compression.
+
+**A locked pond has no limit.** None of its sessions are read, so it can't get a screen refused.
+
+**A log is sent whole,** for the chosen period. If it's too large, the page says so under the chart, and a shorter period still shows its part.
 
 | Sessions with | Each takes | 10,000 take | Still sent | Refused |
 |-|-|-|-|-|
-| a short note | 210 bytes | 2 MB | 250,000 | 300,000 |
-| the note that's bulkiest to send | 2 KB | 20 MB | 95,000 | 100,000 |
+| a short note | 165 bytes | 1.6 MB | 400,000 | 450,000 |
+| 300 emoji | 1.4 KB | 14 MB | 80,000 | 90,000 |
+| the note that's bulkiest to send | 2 KB | 20 MB | 90,000 | 100,000 |
 
-So 100 anglers who each fish one pond weekly add about 1 MB a year. One account that floods a pond adds 1 MB a day, and would need some six months to have its log refused. The chart doesn't wait for the log. But by 300,000 sessions it's refused too, and so is the first screen of anyone who can see it. Long notes bring that sooner: with 300 emoji in each, the log, the chart and the first screen were refused by 90,000 sessions, and by 150,000 the first screen was refused even for those who hadn't unlocked the pond. A shorter period doesn't help, since each query reads all of the pond's sessions. With 50 anglers, a chart or the twelve months took about 0.04 s at 10,000 sessions and 0.8 s at 250,000. A period's chart took up to twice that, since the all-time verdict comes with it.
+So 100 anglers who each fish one pond weekly add about 1 MB a year. One account that floods a pond adds 1 MB a day, and would need some six months to have its log refused.
 
-The baits' lines read every other pond, one at a time, so the chart doesn't wait for them. They took 0.02 s with 10,000 sessions elsewhere, and 0.7 s with 250,000 at each of two ponds. They're refused too if another pond reaches those sizes, and the chart is then shown without them.
+**Cards, charts, months and "Elsewhere" lines keep no notes,** so only the number of sessions matters. With 1,200 anglers on one bait they all worked at 600,000 sessions. From 650,000 some were refused, and by 800,000 all were, including the first screen of anyone who had unlocked that pond. Long names for baits, or thousands of anglers who each use hundreds of baits, would bring that sooner. A shorter period helps little, since each query goes through all of the pond's sessions. A chart or the twelve months took about 0.02 s at 10,000 sessions, 0.2 s at 150,000 and 0.8 s at 600,000. A period's chart took up to twice that, since the all-time verdict comes with it. The lines read every other unlocked pond, one at a time, so the chart doesn't wait for them, and is shown without them if they're refused.
+
+**Open screens cost little until something that they show changes.** The first screen and a pond's screen ask once a second whether it has, which reads no sessions. With 250 anglers and 50,000 sessions, twelve of them took 1% of a core. After a report, each one that has unlocked its pond asks for its figures again, which in that club takes about 0.15 s of a core. So a steady stream of reports can still put many open screens behind, until it ends. An open logbook and People are read again every 2 seconds, but read nobody else's sessions. A screen whose chart or lines are refused asks again every few seconds.
 
 ## The code
 src/ is the server, and site/ is the page. Start with src/state.stet for the data, src/access.stet for who sees what, src/periods.stet for what's in a period, and src/verdict.stet for the recommendation. src/club_promises.stet states the brief's rules, and src/proofs/ has the lemmas.
@@ -108,6 +122,6 @@ For a hosting service, run `stet release --verify --target x86_64-linux-gnu` and
 - ADMIN_EMAIL and ADMIN_PASSWORD add an admin. Use an address that's yours, since its mail can reset the password. If no admin can sign in, a new address adds another.
 - SMTP is the mail relay's HOST:PORT, and SMTP_LOGIN is user:password@HOST if it needs a login. MAIL_FROM is the sender's address, and SITE_URL is where a mail's links lead.
 
-An earlier release won't start on the data once this one has saved something that it would lose, such as a withdrawn session or who sent an invitation. Take a backup before upgrading. Don't force an old release to start, since one from before withdrawals were kept would count the withdrawn sessions.
+An earlier release won't start on the data once this one has saved a report, an invitation or a change to the lists, since it would lose part of that. Take a backup before upgrading. Don't force an old release to start, since one from before withdrawals were kept would count the withdrawn sessions.
 
 An invitation from before senders were recorded outlasts whoever sent it. So after upgrading, look under People for any that you don't expect.

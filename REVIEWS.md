@@ -57,3 +57,6 @@ Two more bugs, in a large club's first screen and in Turkish capitals. Bugs 1 an
 - **Should a secretary be told that an invitation wasn't sent?** The relay refused one address for good. People still listed it as invited, like the rest, and only the server's log said so.
 - **May an angler tell how busy a locked pond is?** README.md leaves the time that a reply takes out of its proofs. On the server's own machine, a locked pond's `ponds/one` took 0.8 ms with no sessions, 2 ms with about 1,200, and 12 ms with about 16,000.
 - **Should the server start on a journal that's been cut short?** With `state.0` cut to half, as by a copy that didn't finish, it started with 6 of Ann's 26 sessions. It warned in its log, and nowhere else. An altered, emptied or missing file did stop it.
+
+## Since those reviews
+Bugs 1 to 4 are fixed, the search finds a row's marks, and disabling or demoting someone ends their invitations. The owner has decided that the program stays as it is on the other questions above.
