@@ -49,7 +49,7 @@ def check_lists(admin, anns, earlier_mill):
 
 def check_invitations(admin):
     def ids():
-        return {it["email"].split("@")[0]: it["id"] for it in call(admin, "people/list")}
+        return {it["email"].lower().split("@")[0]: it["id"] for it in call(admin, "people/list")}
 
     # Only Gus's is sent again, so only his has a sender.
     call(sign_in("eve"), "people/invite", name="Gus", email="gus@example.com", role="angler")
