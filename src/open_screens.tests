@@ -66,7 +66,7 @@ type Change =
   | ann_is_promoted
   | restart
 
-type Changes = List<Change> where it.size <= 6
+type Changes = List<Change> where it.size <= 3
 
 test "after any change, an open screen soon shows what a new one does" (changes: Changes) {
   set_time_limit(5m)

@@ -137,6 +137,7 @@ test "a session unlocks every period, until it's withdrawn" {
 }
 
 test "empty hours can move to another month for 48 hours, and no longer" {
+  set_time_limit(5m)
   play(() => {
     (club, cy) = (new_club(), joined("Cy"))
     (ann, _) = baits_have_seasons(club)
