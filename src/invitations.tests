@@ -65,6 +65,21 @@ test "a disabled or demoted admin can't come back by an invitation that they sen
   })
 }
 
+test "inviting a member's address again is refused, and leaves their account as it was" {
+  play(() => {
+    (admin, _) = (signed_in("admin"), invited("Ann"))
+    since = checkpoint()
+    expect admin.send(Server.people.invite("Annie", "ann@example.com", :admin)) fails e
+      and e.message == "That name or email address already has an account."
+    wait(10m)
+    expect since.outgoing_calls("MAIL").is_empty()
+
+    ann = signed_in("ann")
+    expect ann.send(Server.account.my_name()) == "Ann"
+      and not ann.send(Server.account.is_secretary())
+  })
+}
+
 test "People says that a member's invitations go with them, and shows it" with test_tabs {
   play(() => {
     _ = invite(invited("eve", :admin).0, "flo", :admin)

@@ -1,9 +1,10 @@
 // Screens that are left open keep up with the club, and don't keep the server busy.
 import calls { Edit }
 import test_server
-import test_tabs { BrowserTab }
+import test_tabs { BrowserTab, css }
 import server/scenarios { becomes_true, kill, start, wait }
 import ./account { joined, signed_in }
+import ./chart { verdict_in }
 import ./club { add_listing, corn_is_recommended, go_fishing, new_club, rename_listing }
 import ./listings
 import ./main { play }
@@ -126,6 +127,25 @@ fn keep_up_with(changes: [Change]) {
         fresh.close()
       }
     }
+  })
+}
+
+test "a pond's open screens show that it's been retired, whether or not it's locked" {
+  play(() => {
+    club = new_club()
+    anns = corn_is_recommended(club).open_tab("/ponds/{club.mill}")
+    cys = joined("Cy").open_tab("/ponds/{club.mill}")
+    wait(5s)
+    expect anns.is_visible("Report a session") and cys.is_visible("Report a session")
+
+    club.secretary.send(Server.listings.set_retired(club.mill, true))
+    for tab in [anns, cys] {
+      expect becomes_true(3s, () => tab.texts(css("main > header .badge")) == ["Retired"])
+      expect not tab.is_visible("Report a session")
+    }
+
+    expect cys.is_visible("This pond is retired, and only those who fished it can see its chart.")
+    expect verdict_in(anns)[..2] == ["Club recommendation", "Corn"]
   })
 }
 

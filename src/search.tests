@@ -1,9 +1,10 @@
-// Searching a pond's log and a logbook.
+// Searching and sorting a pond's log and a logbook.
 import test_tabs { BrowserTab, css }
 import unicode
 import server/scenarios { TestClient }
 import ./account { joined }
 import ./club { Club, corn_is_recommended, date, go_fishing, new_club, report_of }
+import ./logbook { column }
 import ./main { play }
 import ./sessions { Report, correct_fish, correct_to, latest_entry, take_back }
 
@@ -49,6 +50,23 @@ test "a logbook is searched by its marks" {
     for search in ["Withdrawn", "Empty"] {
       expect found_by(cys, search) == ["Mill Pond Corn 8 Empty Withdrawn"]
       expect found_by(anns, search).is_empty()
+    }
+  })
+}
+
+test "a log and a logbook are sorted by their numbers, and not by how those are written" {
+  play(() => {
+    (club, ann) = (new_club(), joined("Ann"))
+    go_fishing(ann, club.mill, club.corn, hours: 10, fish: 10)
+    go_fishing(ann, club.mill, club.corn, hours: 2, fish: 0)
+    go_fishing(ann, club.mill, club.corn, hours: 9, fish: 9)
+    go_fishing(ann, club.mill, club.corn, hours: 3, fish: 1_200)
+    for address in [Text("/ponds/{club.mill}"), "/logbook"] {
+      tab = ann.open_tab(address)
+      tab.click(css("th button", text: "Fish"))
+      expect column(tab, 5) == ["Empty", "9", "10", "1,200"]
+      tab.click(css("th button", text: "Hours"))
+      expect column(tab, 4) == ["2", "3", "9", "10"]
     }
   })
 }

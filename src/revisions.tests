@@ -1,0 +1,23 @@
+import calls { Edit }
+import server/scenarios
+import ./account { joined }
+import ./club { fish_at, go_fishing, new_club }
+import ./main { play }
+
+test "a revision doesn't change for a locked pond or a refusal, but does for a name on a chart"
+    with scenarios {
+  play(() => {
+    (club, ann, bo, cy) = (new_club(), joined("Ann"), joined("Bo"), joined("Cy"))
+    for angler in [ann, bo] { go_fishing(angler, club.mill, club.corn, hours: 2, fish: 4) }
+    watched = ann.send(Server.revisions.current())
+
+    go_fishing(cy, club.lake, club.corn, hours: 1, fish: 1)
+    _ = cy.send(Server.account.rename(Edit.of("Cy", "Cyril")))
+    expect fish_at(bo, club.mill, "2030-06-01", club.corn, hours: 1, fish: 1) fails e
+      and e.field == "day"
+    expect ann.send(Server.revisions.current()) == watched
+
+    _ = bo.send(Server.account.rename(Edit.of("Bo", "Bob")))
+    expect ann.send(Server.revisions.current()) != watched
+  })
+}
