@@ -75,8 +75,9 @@ pub fn own_sessions(db: State, user: User) -> List<(Text, Session)> {
 
 // ## Everyone's sessions at a pond
 
-// These two functions are the only ways to another angler's sessions. Each returns none unless the
-// user has unlocked the pond. A request's memory is limited, so they keep only what's asked for.
+// They come in two shapes, since a request's memory is limited. A log needs whole sessions, and
+// charts need only their figures. The two functions that give them are the only ways to another
+// angler's sessions, and each returns none unless the user has unlocked the pond.
 
 pub data PooledSession { angler_id: Text, session: Session }
 
@@ -85,8 +86,13 @@ pub data PooledFigures { angler_id: Text, figures: Figures }
 
 type SessionRow = (Text, Private<Session>)
 
-// The withdrawn ones come with the rest.
-pub fn pond_sessions(db: State, user: User, pond_id: Str, period: Period) -> List<PooledSession>? {
+// A log shows withdrawn sessions too. It takes the period, so that no other day's notes are kept.
+pub fn sessions_for_log(
+  db: State,
+  user: User,
+  pond_id: Str,
+  period: Period,
+) -> List<PooledSession>? {
   claim (result is not none) == has_unlocked(db, user.id, pond_id)
 
   // Each session that's saved at the pond comes once, even if another is just like it.
@@ -107,40 +113,47 @@ pub fn pond_sessions(db: State, user: User, pond_id: Str, period: Period) -> Lis
     }
   }
 
-  if not is_unlocked(db, user, pond_id) { return none }
-  var found = List<PooledSession>()
-  for at, id in ids_at(db, pond_id) {
-    invariant identical(
-      found,
-      sessions_at(db, pond_id)[..at].filter(it => periods.is_in(it.session.report.day, period)),
-    )
-
-    pooled = pool(db.sessions.get(id) else panic("the index has only saved rows"))
-    prove identical(pooled, sessions_at(db, pond_id)[at])
-    if period.has(pooled.session.report.day) { found.push(pooled) }
-  }
-
-  found
+  read_pond(db, user, pond_id, it => period.has(it.session.report.day), (take it) => it)
 }
 
-// The withdrawn ones are left out.
-pub fn pond_figures(db: State, user: User, pond_id: Str) -> List<PooledFigures>? {
+// No chart counts a withdrawn session. It takes no period, so that one reading serves twelve
+// months.
+pub fn figures_for_charts(db: State, user: User, pond_id: Str) -> List<PooledFigures>? {
   claim (result is not none) == has_unlocked(db, user.id, pond_id)
-  claim if result is some(found) { identical(found, figures_among(sessions_at(db, pond_id))) }
+  claim if result is some(found) {
+    identical(found, figures_of_sessions(sessions_at(db, pond_id)))
+  }
+
+  read_pond(
+    db,
+    user,
+    pond_id,
+    it => not it.session.is_withdrawn,
+    (take it) => PooledFigures { angler_id: it.angler_id, figures: it.session.report.figures() },
+  )
+}
+
+// This opens one session at a time, so only what's kept takes any memory.
+fn read_pond<T: Copy + Owned>(
+  db: State,
+  user: User,
+  pond_id: Str,
+  is_wanted: pure fn(PooledSession) -> Bool,
+  keep: pure fn(take PooledSession) -> T,
+) -> List<T>? {
+  claim (result is not none) == has_unlocked(db, user.id, pond_id)
+  claim if result is some(found) {
+    identical(found, sessions_at(db, pond_id).filter(is_wanted).map(it => keep(it)))
+  }
 
   if not is_unlocked(db, user, pond_id) { return none }
-  var found = List<PooledFigures>()
+  var found = List<T>()
   for at, id in ids_at(db, pond_id) {
-    invariant identical(found, figures_among(sessions_at(db, pond_id)[..at]))
+    invariant identical(found, sessions_at(db, pond_id)[..at].filter(is_wanted).map(it => keep(it)))
 
     pooled = pool(db.sessions.get(id) else panic("the index has only saved rows"))
     prove identical(pooled, sessions_at(db, pond_id)[at])
-    if not pooled.session.is_withdrawn {
-      found.push(PooledFigures {
-        angler_id: pooled.angler_id,
-        figures: pooled.session.report.figures(),
-      })
-    }
+    if is_wanted(pooled) { found.push(keep(pooled)) }
   }
 
   found
@@ -197,7 +210,7 @@ pub spec fn counted_at(db: State, pond_id: Str, period: Period) -> [PooledSessio
   sessions_at(db, pond_id).filter(pooled => counts_in(pooled, period))
 }
 
-pub spec fn figures_among(sessions: [PooledSession]) -> [PooledFigures] {
+pub spec fn figures_of_sessions(sessions: [PooledSession]) -> [PooledFigures] {
   sessions
     .filter(it => not it.session.is_withdrawn)
     .map(it => PooledFigures { angler_id: it.angler_id, figures: it.session.report.figures() })

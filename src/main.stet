@@ -21,9 +21,9 @@ import ./state { database }
 
 // Only these can look inside a saved session.
 claim never uses private_rows.read_as except [
+  access.figures_for_charts,
   access.own,
-  access.pond_figures,
-  access.pond_sessions,
+  access.sessions_for_log,
   state.State.add_to_change,
   state.State.rules,
   state.State.invariants,

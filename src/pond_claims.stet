@@ -129,22 +129,18 @@ spec fn are_names_of(names: Map<Text, Text>, db: State, trips: [Trip]) -> Bool {
     }
 }
 
+// ## From whole sessions
+// The queries' claims speak of these, since they're what's saved.
+
 pub spec fn trips_at(db: State, pond_id: Str, period: Period) -> [Trip] {
-  trips_among(db, access.sessions_at(db, pond_id), period)
+  trips_of_sessions(db, access.sessions_at(db, pond_id), period)
 }
 
-spec fn trips_among(db: State, sessions: [PooledSession], period: Period) -> [Trip] {
-  sessions.filter(pooled => access.counts_in(pooled, period)).map(pooled => saved_trip(db, pooled))
+spec fn trips_of_sessions(db: State, sessions: [PooledSession], period: Period) -> [Trip] {
+  sessions.filter(it => access.counts_in(it, period)).map(it => trip_of_session(db, it))
 }
 
-spec fn have_listed_baits(sessions: [PooledSession], db: State) -> Bool {
-  every pooled in sessions {
-    db.is_listed(:bait, pooled.session.report.bait_id)
-      and db.is_listed(:bait, pooled.session.first_figures().bait_id)
-  }
-}
-
-spec fn saved_trip(db: State, pooled: PooledSession) -> Trip {
+spec fn trip_of_session(db: State, pooled: PooledSession) -> Trip {
   Trip {
     angler: pooled.angler_id,
     bait: bait_name(db, pooled.session.report.bait_id),
@@ -152,6 +148,36 @@ spec fn saved_trip(db: State, pooled: PooledSession) -> Trip {
     fish: pooled.session.report.fish,
   }
 }
+
+spec fn sessions_have_listed_baits(sessions: [PooledSession], db: State) -> Bool {
+  every pooled in sessions {
+    db.is_listed(:bait, pooled.session.report.bait_id)
+      and db.is_listed(:bait, pooled.session.first_figures().bait_id)
+  }
+}
+
+// ## From figures alone
+// A chart's helpers are given only figures, and none of a withdrawn session, so their claims speak
+// of these. `both_shapes_give_the_same_trips` joins them to those above.
+
+spec fn trips_of_figures(db: State, figures: [PooledFigures], period: Period) -> [Trip] {
+  figures.filter(it => periods.is_in(it.figures.day, period)).map(it => trip_of_figures(db, it))
+}
+
+spec fn trip_of_figures(db: State, pooled: PooledFigures) -> Trip {
+  Trip {
+    angler: pooled.angler_id,
+    bait: bait_name(db, pooled.figures.bait_id),
+    hours: pooled.figures.hours,
+    fish: pooled.figures.fish,
+  }
+}
+
+spec fn figures_have_listed_baits(figures: [PooledFigures], db: State) -> Bool {
+  every pooled in figures { db.is_listed(:bait, pooled.figures.bait_id) }
+}
+
+// ## Names
 
 pub spec fn bait_name(db: State, id: Str) -> Text { db.listings.row(id)?.name else "" }
 

@@ -130,18 +130,18 @@ export query year(
     is_year_of(result, db, pond_id, period)
   }
 
-  sessions = access.pond_figures(db, user, pond_id) else return []
-  prove if db.is_valid() { use_listed_baits(sessions, db) }
+  figures = access.figures_for_charts(db, user, pond_id) else return []
+  prove if db.is_valid() { figures_have_listed_baits(figures, db) }
   prove every i in 0..12 {
     identical(
-      trips_from(db, sessions, period.for_month(i + 1)),
+      trips_of_figures(db, figures, period.for_month(i + 1)),
       trips_at(db, pond_id, period.for_month(i + 1)),
     )
   } by {
-    figures_give_trips(db, access.sessions_at(db, pond_id), period.for_month(i + 1))
+    both_shapes_give_the_same_trips(db, access.sessions_at(db, pond_id), period.for_month(i + 1))
   }
 
-  List.filled_by(12, i => summary_in(db, user, sessions, period.for_month(i + 1)))
+  List.filled_by(12, i => summary_in(db, user, figures, period.for_month(i + 1)))
 }
 
 // A pond's sessions in that period, withdrawn or not, with the latest report first. It's empty
@@ -158,8 +158,8 @@ export query log(
     is_log_of(result, db, pond_id, period)
   }
 
-  sessions = access.pond_sessions(db, user, pond_id, period) else return []
-  prove if db.is_valid() { have_listed_baits(sessions, db) }
+  sessions = access.sessions_for_log(db, user, pond_id, period) else return []
+  prove if db.is_valid() { sessions_have_listed_baits(sessions, db) }
 
   var logged = List<LoggedSession>()
   for pooled in sessions {
@@ -216,9 +216,9 @@ pub fn bars_at(db: State, user: User, pond_id: Str, period: Period) -> Map<Text,
     tally.are_tallies_of(result, trips_seen(db, user.id, pond_id, period), none)
   }
 
-  sessions = access.pond_figures(db, user, pond_id) else return Map()
-  proof figures_give_trips(db, access.sessions_at(db, pond_id), period)
-  tally.by_bait(trips_in(db, user, sessions, period), none)
+  figures = access.figures_for_charts(db, user, pond_id) else return Map()
+  proof both_shapes_give_the_same_trips(db, access.sessions_at(db, pond_id), period)
+  tally.by_bait(trips_in(db, user, figures, period), none)
 }
 
 fn add_up(charts: [Map<Text, Tally>]) -> Map<Text, Elsewhere> {
@@ -292,26 +292,26 @@ fn chart_of(db: State, user: User, pond_id: Str, period: Period) -> Chart? {
     }
   }
 
-  trips = trips_in(db, user, try access.pond_figures(db, user, pond_id), period)
-  proof figures_give_trips(db, access.sessions_at(db, pond_id), period)
+  trips = trips_in(db, user, try access.figures_for_charts(db, user, pond_id), period)
+  proof both_shapes_give_the_same_trips(db, access.sessions_at(db, pond_id), period)
   prove identical(trips, trips_at(db, pond_id, period))
   chart_from(trips, db.names)
 }
 
-fn summary_in(db: State, user: User, sessions: [PooledFigures], period: Period) -> Summary {
-  claim if use_listed_baits(sessions, db) { succeeds }
-  claim if succeeds { sums_up(result, db, trips_from(db, sessions, period)) }
+fn summary_in(db: State, user: User, figures: [PooledFigures], period: Period) -> Summary {
+  claim if figures_have_listed_baits(figures, db) { succeeds }
+  claim if succeeds { sums_up(result, db, trips_of_figures(db, figures, period)) }
 
-  summarize(chart_from(trips_in(db, user, sessions, period), db.names))
+  summarize(chart_from(trips_in(db, user, figures, period), db.names))
 }
 
-// One for each of the sessions that's in the period.
-fn trips_in(db: State, user: User, sessions: [PooledFigures], period: Period) -> List<Trip> {
-  claim if use_listed_baits(sessions, db) { succeeds }
-  claim if succeeds { identical(result, trips_from(db, sessions, period)) }
+// One for each session whose day is in the period.
+fn trips_in(db: State, user: User, figures: [PooledFigures], period: Period) -> List<Trip> {
+  claim if figures_have_listed_baits(figures, db) { succeeds }
+  claim if succeeds { identical(result, trips_of_figures(db, figures, period)) }
 
   var trips = List<Trip>()
-  for pooled in sessions {
+  for pooled in figures {
     if period.has(pooled.figures.day) { trips.push(trip_of(db, user, pooled)) }
   }
 
@@ -330,7 +330,7 @@ fn chart_from(trips: [Trip], names: store.Table<Text, UserName>) -> Chart {
 
 fn trip_of(db: State, user: User, pooled: PooledFigures) -> Trip {
   claim succeeds == db.is_listed(:bait, pooled.figures.bait_id)
-  claim if succeeds { result == named_trip(db, pooled) }
+  claim if succeeds { result == trip_of_figures(db, pooled) }
 
   figures = pooled.figures
   bait = access.listing(db, user, :bait, figures.bait_id).name

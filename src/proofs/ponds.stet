@@ -35,33 +35,14 @@ spec fn is_bar_of(bars: Map<Text, Tally>, trips: [Trip], bait: Text) -> Bool {
     and (bars.get(bait)?.hours.units else 0) == tally.time_on(trips, bait, none)
 }
 
-// ## Figures and sessions
-// The code only has each session's figures. They give the same trips as the sessions themselves.
-
-spec fn trips_from(db: State, sessions: [PooledFigures], period: Period) -> [Trip] {
-  sessions.filter(it => periods.is_in(it.figures.day, period)).map(it => named_trip(db, it))
-}
-
-spec fn named_trip(db: State, pooled: PooledFigures) -> Trip {
-  Trip {
-    angler: pooled.angler_id,
-    bait: bait_name(db, pooled.figures.bait_id),
-    hours: pooled.figures.hours,
-    fish: pooled.figures.fish,
-  }
-}
-
-spec fn use_listed_baits(sessions: [PooledFigures], db: State) -> Bool {
-  every pooled in sessions { db.is_listed(:bait, pooled.figures.bait_id) }
-}
-
-proof fn figures_give_trips(db: State, sessions: [PooledSession], period: Period) {
+// A chart's code only has each session's figures, and its claims speak of the saved sessions.
+proof fn both_shapes_give_the_same_trips(db: State, sessions: [PooledSession], period: Period) {
   claim identical(
-    trips_from(db, access.figures_among(sessions), period),
-    trips_among(db, sessions, period),
+    trips_of_figures(db, access.figures_of_sessions(sessions), period),
+    trips_of_sessions(db, sessions, period),
   )
 
   if sessions.size > 0 {
-    figures_give_trips(db, sessions[..sessions.size - 1], period)
+    both_shapes_give_the_same_trips(db, sessions[..sessions.size - 1], period)
   }
 }
