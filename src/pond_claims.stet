@@ -1,5 +1,8 @@
-// What the claims in ponds.stet mean. None of this runs, and it calls none of that code.
+// What the claims in ponds.stet and its parts mean. None of this runs, and it calls none of that
+// code.
 part of ponds
+
+// ## Charts and cards
 
 pub spec fn is_chart_of(chart: Chart, db: State, pond_id: Str, period: Period) -> Bool {
   trips = trips_at(db, pond_id, period)
@@ -33,6 +36,13 @@ spec fn has_counts_of(summary: Summary, db: State, trips: [Trip]) -> Bool {
     }
 }
 
+spec fn are_names_of(names: Map<Text, Text>, db: State, trips: [Trip]) -> Bool {
+  (every trip in trips { names.get(trip.angler) == angler_name(db, trip.angler) })
+    and every id, _ in names {
+      any trip in trips { trip.angler == id }
+    }
+}
+
 pub spec fn is_year_of(year: [Summary], db: State, pond_id: Str, period: Period) -> Bool {
   year.size == 12
     and every i in 0..12 { is_summary_of(year[i], db, pond_id, period.for_month(i + 1)) }
@@ -51,6 +61,8 @@ spec fn is_as_listed(listing: Listing, db: State) -> Bool {
     and listing.details.note == saved.note
     and listing.is_retired == saved.is_retired
 }
+
+// ## Logs
 
 spec fn is_log_of(log: [LoggedSession], db: State, pond_id: Str, period: Period) -> Bool {
   sessions = access.logged_at(db, pond_id, period)
@@ -84,6 +96,8 @@ spec fn shows_first(shown: FirstReported, db: State, session: Session) -> Bool {
     and (shown.hours is none or shown.hours == first.hours)
     and (shown.fish is none or shown.fish == first.fish)
 }
+
+// ## "Elsewhere" lines
 
 // Every listed pond but that one, retired or not.
 pub spec fn other_ponds(db: State, pond_id: Str) -> [(Text, state.Listing)] {
@@ -122,14 +136,7 @@ spec fn is_sum_of(line: Elsewhere?, charts: [Map<Text, Tally>], bait: Text) -> B
     and sum.tally.hours.units == charts.sum(bars => bars.get(bait)?.hours.units else 0)
 }
 
-spec fn are_names_of(names: Map<Text, Text>, db: State, trips: [Trip]) -> Bool {
-  (every trip in trips { names.get(trip.angler) == angler_name(db, trip.angler) })
-    and every id, _ in names {
-      any trip in trips { trip.angler == id }
-    }
-}
-
-// ## From whole sessions
+// ## Trips, from whole sessions
 // The queries' claims speak of these, since they're what's saved.
 
 pub spec fn trips_at(db: State, pond_id: Str, period: Period) -> [Trip] {
@@ -156,7 +163,7 @@ spec fn sessions_have_listed_baits(sessions: [PooledSession], db: State) -> Bool
   }
 }
 
-// ## From figures alone
+// ## Trips, from figures alone
 // A chart's helpers are given only figures, and none of a withdrawn session, so their claims speak
 // of these. `both_shapes_give_the_same_trips` joins them to those above.
 
