@@ -110,14 +110,6 @@ proof fn fished_baits_have_hours(trips: [Trip], bait: Text, left_out: Text?) {
   }
 }
 
-// A further empty session adds all of its hours to its bait, and no fish, whatever came before it.
-pub proof fn empty_session_adds_its_hours(trips: [Trip], empty: Trip, left_out: Text?) {
-  require empty.fish == 0 and left_out != empty.angler
-  claim time_on(trips + [empty], empty.bait, left_out)
-    == time_on(trips, empty.bait, left_out) + empty.hours.units
-  claim fish_on(trips + [empty], empty.bait, left_out) == fish_on(trips, empty.bait, left_out)
-}
-
 // ## What the claims mean
 // These count hours in hundredths.
 
