@@ -1,9 +1,6 @@
-// Joining, signing in, and a user's own account.
+// Signing in, and a user's own account. Members join by an invitation, from people.stet.
 import calls { Edit }
-import error
 import server/backend { Password, Session, User }
-import ../share/joining { anyone_may_join }
-import ./account_mail
 import ./name_text { is_readable, is_respelling }
 import ./roles { Role }
 import ./state { State, database }
@@ -44,25 +41,18 @@ export mutation rename(user: User, edit db: State, change: Edit<UserName>) -> Us
 export query is_secretary(user: User) -> Bool { user.role >= Role.secretary.rank() }
 export query is_admin(user: User) -> Bool { user.role >= Role.admin.rank() }
 
-// The page calls this twice: the first call mails a code, and the second brings it. Without that, a
-// stranger could take someone's address, and be given their records by staff who go by it. The
-// function that's passed last runs in the transaction that adds the user. It can refuse them or
-// save rows.
+// Leaving out one angler means nothing if one person can be several, so nobody joins by themselves.
+// The page never calls this. It's here to tell any other caller why.
 export mutation join(
-  edit session: Session,
+  edit _: Session,
   name: UserName,
   email: Text,
   password: Password,
   code: Text?,
 ) by anyone {
-  safe to repeat
-
-  if not anyone_may_join { fail calls.forbidden("You need an invitation to join.") }
-  account_mail.check_can_send()
-  backend.sign_up_with_code(edit session, email, password, code, database, (draft, user) => {
-    draft.state.names.insert(user.id, name)
-    if not draft.state.is_name_free(user.id, name) { fail error.conflict("Choose another name.") }
-  })
+  // Without these parameters, a call would be refused for its unknown fields instead.
+  _ = (name, email, password, code)
+  fail calls.forbidden("You need an invitation to join.")
 }
 
 export mutation sign_in(edit session: Session, email: Text, password: Password) by anyone {
