@@ -2,11 +2,12 @@ import calls { Seen }
 import server/access_test { Customer }
 import server/scenarios { anonymous }
 import server/two_worlds
-import ./account { joined, signed_in }
-import ./club { add_listing, go_fishing, new_club, report_of }
+import ./helpers/accounts { invited, joined, signed_in }
+import ./helpers/club { add_listing, new_club }
+import ./helpers/reports { go_fishing, latest_entry, report_of, take_back }
 import ./main { play }
-import ./people { invited }
-import ./sessions { Report, latest_entry, take_back }
+import ./people
+import ./sessions { Report }
 
 // This fails if a user can see or change what's another's, or use what's only for a secretary. It
 // finds each export by itself, and what the club is meant to share is listed here.

@@ -1,12 +1,12 @@
 // A card's line on last month, this month and next.
 import test_tabs { BrowserTab, css }
 import server/scenarios { wait }
-import ./account { joined }
-import ./chart { verdict_in }
-import ./club { baits_have_seasons, date, new_club }
-import ./main { play }
-import ./periods { period_in }
+import ./helpers/accounts { joined }
+import ./helpers/club { Club, baits_have_seasons, new_club }
+import ./helpers/reports { date }
+import ./helpers/screens { period_in, verdict_in }
 import ./listings
+import ./main { play }
 
 with scenarios, test_tabs
 

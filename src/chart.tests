@@ -1,31 +1,16 @@
 // Reads a pond's screen back, and compares it with figures that were worked out by hand.
 import test_server
 import test_tabs { BrowserTab, css }
-import server/scenarios { TestClient, becomes_true }
-import ./account { joined, second_admin }
-import ./club { Club, add_listing, date, go_fishing, new_club, rename_listing, report_of }
-import ./logbook { column, fill_in }
-import ./main { play }
-import ./sessions { Report, correct_fish, latest_entry, take_back }
+import server/scenarios { becomes_true }
+import ./helpers/accounts { joined, second_admin }
+import ./helpers/club { Club, add_listing, ann_gets_lucky, new_club, rename_listing }
+import ./helpers/reports { correct_fish, date, go_fishing, latest_entry, report_of, take_back }
+import ./helpers/screens { column, fill_in, verdict_in }
 import ./listings
+import ./main { play }
+import ./sessions { Report }
 
 with scenarios, test_tabs
-
-// Corn has 16 fish in 8 hours, worm has 6 in 4, and bread has 1 in 2. Without Ann, corn falls to 2
-// in 5, and nobody has tried bread. Without Cy, worm ties with corn. Returns Ann.
-pub fn ann_gets_lucky(club: Club) -> TestClient {
-  (cy, bo, ann) = (joined("Cy"), joined("Bo"), joined("Ann"))
-  go_fishing(cy, club.mill, club.worm, hours: 3, fish: 4)
-  go_fishing(bo, club.mill, club.corn, hours: 2.5, fish: 2)
-  go_fishing(bo, club.mill, club.corn, hours: 2.5, fish: 0)
-  go_fishing(bo, club.mill, club.worm, hours: 1, fish: 2)
-  go_fishing(ann, club.mill, club.corn, hours: 3, fish: 14)
-  go_fishing(ann, club.mill, club.bread, hours: 2, fish: 1)
-  go_fishing(bo, club.lake, club.bread, hours: 1, fish: 50)
-  ann
-}
-
-pub fn verdict_in(tab: BrowserTab) -> List<Text> { tab.texts(css(".verdict p")) }
 
 // The style of one part of a bait's row, which counts from 1.
 fn style_of(tab: BrowserTab, row: Int, part: Str) -> Text? {

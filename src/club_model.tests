@@ -2,14 +2,15 @@
 // sent. That covers what the proofs take on trust: the store, its indexes, restarts and the JSON.
 import time
 import server/scenarios { TestClient, kill, start, wait }
-import ./account { joined }
-import ./club { add_listing, date, new_club, report_of }
+import ./helpers/accounts { joined }
+import ./helpers/club { add_listing, new_club }
+import ./helpers/reports { correct_to, date, report_of, take_back }
 import ./main { play }
 import ./periods { Period }
+import ./ponds
+import ./sessions { Entry, Report }
 import ./tally { FishCount, Hours, SessionHours, Tally }
 import ./verdict { Count, Verdict }
-import ./ponds
-import ./sessions { Entry, Report, correct_to, take_back }
 
 type Angler = ann | bo | cy
 type Pond = mill | lake | weir

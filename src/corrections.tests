@@ -1,12 +1,15 @@
 // What a pond's log says of a session that has been corrected.
 import test_tabs { css }
 import server/scenarios { wait }
-import ./account { joined }
-import ./club { date, go_fishing, new_club, rename_listing, report_of }
-import ./logbook { column }
+import ./helpers/accounts { joined }
+import ./helpers/club { new_club, rename_listing }
+import ./helpers/reports {
+  correct_fish, correct_to, date, go_fishing, latest_entry, report_of, take_back,
+}
+import ./helpers/screens { column }
 import ./main { play }
-import ./sessions { Report, correct_fish, correct_to, latest_entry, take_back }
 import ./ponds
+import ./sessions { Report }
 
 with scenarios, test_tabs
 

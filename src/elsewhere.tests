@@ -2,12 +2,11 @@
 import test_server
 import test_tabs { BrowserTab, css }
 import server/scenarios { becomes_true }
-import ./chart { verdict_in }
-import ./club { fish_at, new_club, rename_listing, three_ponds_are_fished }
-import ./main { play }
-import ./periods { bars_in, totals_in }
-import ./sessions { correct_fish, latest_entry, take_back }
+import ./helpers/club { Club, new_club, rename_listing, three_ponds_are_fished }
+import ./helpers/reports { correct_fish, fish_at, latest_entry, take_back }
+import ./helpers/screens { bars_in, totals_in, verdict_in }
 import ./listings
+import ./main { play }
 
 with scenarios, test_tabs
 

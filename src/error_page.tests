@@ -1,8 +1,8 @@
 // What takes a screen's place when its address leads nowhere, or isn't for that member.
 import test_tabs { css }
 import server/scenarios
-import ./account { joined }
-import ./club { new_club }
+import ./helpers/accounts { joined }
+import ./helpers/club { new_club }
 import ./main { play }
 
 with scenarios, test_tabs

@@ -1,8 +1,9 @@
 // A bar or a verdict says so if it rests on under 10 hours.
 import test_tabs { BrowserTab, css }
 import server/scenarios
-import ./account { joined }
-import ./club { baits_have_seasons, go_fishing, new_club }
+import ./helpers/accounts { joined }
+import ./helpers/club { baits_have_seasons, new_club }
+import ./helpers/reports { go_fishing }
 import ./main { play }
 
 with scenarios, test_tabs

@@ -3,7 +3,7 @@
 import tasks
 import server/backend { User, fake_user }
 import server/private_rows { Private }
-import ./club { date, report_of }
+import ./helpers/reports { date, report_of }
 import ./periods { Period }
 import ./ponds
 import ./state { Listing, Note, Report, Session, State }

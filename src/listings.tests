@@ -1,10 +1,9 @@
 import tasks
 import test_tabs { css }
 import server/scenarios { TestClient, anonymous }
-import ./account { joined, signed_in }
-import ./club { add_listing, rename_listing }
+import ./helpers/accounts { invited, joined, signed_in }
+import ./helpers/club { Club, add_listing, rename_listing }
 import ./main { play }
-import ./people { invited }
 
 with scenarios
 

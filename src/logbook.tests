@@ -1,24 +1,15 @@
 // Reporting a session and keeping a logbook, through the page.
-import test_tabs { BrowserTab, css }
+import test_tabs { css }
 import server/scenarios { becomes_true, wait }
-import ./account { joined }
-import ./club { go_fishing, new_club }
-import ./main { play }
-import ./sessions { latest_entry, take_back }
+import ./helpers/accounts { joined }
+import ./helpers/club { new_club }
+import ./helpers/reports { go_fishing, latest_entry, take_back }
+import ./helpers/screens { column, fill_in }
 import ./listings { Details }
+import ./main { play }
+import ./sessions
 
 with scenarios, test_tabs
-
-pub fn fill_in(tab: BrowserTab, bait: Str, hours: Str, fish: Str) {
-  tab.type("Bait", bait)
-  tab.type("Hours", hours)
-  tab.type("Fish", fish)
-}
-
-// Counts columns from 1, as CSS does.
-pub fn column(tab: BrowserTab, number: Int) -> List<Text> {
-  tab.texts(css("tbody tr > :nth-child({number})"))
-}
 
 test "an angler reports an empty session, and its hours count in their logbook" {
   play(() => {

@@ -2,11 +2,13 @@
 import calls { Edit }
 import test_tabs { BrowserTab, css }
 import server/scenarios
-import ./account { signed_in }
-import ./club { add_listing, go_fishing, new_club, report_of }
+import ./account
+import ./helpers/accounts { signed_in }
+import ./helpers/club { add_listing, new_club }
+import ./helpers/reports { correct_to, go_fishing, latest_entry, report_of, take_back }
 import ./listings { Details }
 import ./main { play }
-import ./sessions { Report, correct_to, latest_entry, take_back }
+import ./sessions { Report }
 
 with scenarios, test_tabs
 

@@ -4,11 +4,12 @@ import calls { Edit }
 import tasks
 import test_tabs { BrowserTab, css }
 import server/scenarios { TestClient, anonymous, checkpoint, wait }
-import ./account { UserName, joined, mailed_code, second_admin, signed_in }
-import ./club { add_listing, rename_listing }
-import ./main { play }
-import ./people { id_of, invited }
+import ./account { UserName }
+import ./helpers/accounts { id_of, invited, joined, mailed_code, second_admin, signed_in }
+import ./helpers/club { add_listing, rename_listing }
 import ./listings
+import ./main { play }
+import ./people
 import ./reset
 
 with scenarios

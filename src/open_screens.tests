@@ -3,13 +3,14 @@ import calls { Edit }
 import test_server
 import test_tabs { BrowserTab, css }
 import server/scenarios { becomes_true, kill, start, wait }
-import ./account { joined, signed_in }
-import ./chart { verdict_in }
-import ./club { add_listing, corn_is_recommended, go_fishing, new_club, rename_listing }
+import ./account
+import ./helpers/accounts { id_of, joined, signed_in }
+import ./helpers/club { Club, add_listing, corn_is_recommended, new_club, rename_listing }
+import ./helpers/reports { correct_fish, go_fishing, latest_entry, take_back }
+import ./helpers/screens { verdict_in }
 import ./listings
 import ./main { play }
-import ./people { id_of }
-import ./sessions { correct_fish, latest_entry, take_back }
+import ./people
 
 with scenarios, test_tabs
 

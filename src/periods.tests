@@ -1,26 +1,17 @@
 // Chooses periods on a pond's screen, and compares it with figures that were worked out by hand.
 import test_tabs { BrowserTab, css }
 import server/scenarios { becomes_true, wait }
-import ./account { joined }
-import ./chart { verdict_in }
-import ./club { baits_have_seasons, fish_at_mill, new_club }
-import ./logbook { column }
-import ./main { play }
-import ./sessions { Report, correct_fish, correct_to, latest_entry, take_back }
+import ./helpers/accounts { joined }
+import ./helpers/club { Club, baits_have_seasons, new_club }
+import ./helpers/reports { correct_fish, correct_to, date, fish_at_mill, latest_entry, take_back }
+import ./helpers/screens { bars_in, column, period_in, totals_in, verdict_in }
 import ./listings
+import ./main { play }
+import ./sessions { Report }
 
 with scenarios, test_tabs
 
 const winter = "months=1,2,3,11,12"
-
-pub fn period_in(tab: BrowserTab) -> Text {
-  tab.texts(css(".verdict .period, .no-sessions strong")).join(" and also ")
-}
-
-pub fn bars_in(tab: BrowserTab) -> List<Text> { tab.texts(css(".bait-chart small")) }
-
-// The sessions, the fish and the hours.
-pub fn totals_in(tab: BrowserTab) -> List<Text> { tab.texts(css(".stats dt + dd"))[..3] }
 
 fn choose_winter(tab: BrowserTab) {
   for month in ["November", "December", "January", "February", "March"] { tab.click(month) }
@@ -173,7 +164,7 @@ test "empty hours can move to another month for 48 hours, and no longer" {
 
 fn move_latest(angler: scenarios.TestClient, day: Str) {
   entry = latest_entry(angler)
-  correct_to(angler, entry, Report { ..entry.report, day: club.date(day) })
+  correct_to(angler, entry, Report { ..entry.report, day: date(day) })
 }
 
 test "a period that can't be gets a message and no chart, and one click brings back all time" {

@@ -1,12 +1,12 @@
 import tasks
 import server/scenarios { TestClient, anonymous, wait }
-import ./account { joined }
-import ./club {
-  baits_have_seasons, date, fish_at_mill, go_fishing, new_club, report_of, three_ponds_are_fished,
+import ./helpers/accounts { invited, joined }
+import ./helpers/club { baits_have_seasons, new_club, three_ponds_are_fished }
+import ./helpers/reports {
+  correct_fish, correct_to, date, fish_at_mill, go_fishing, latest_entry, report_of, take_back,
 }
 import ./main { play }
-import ./people { invited }
-import ./sessions { correct_fish, correct_to, latest_entry, take_back }
+import ./people
 
 with scenarios
 

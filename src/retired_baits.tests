@@ -1,11 +1,11 @@
 // A chart and its verdict say which baits have been retired.
 import test_tabs { css }
 import server/scenarios { becomes_true }
-import ./account { joined }
-import ./chart { ann_gets_lucky, verdict_in }
-import ./club { corn_is_recommended, new_club, rename_listing }
-import ./main { play }
+import ./helpers/accounts { joined }
+import ./helpers/club { Club, ann_gets_lucky, corn_is_recommended, new_club, rename_listing }
+import ./helpers/screens { verdict_in }
 import ./listings
+import ./main { play }
 
 with scenarios, test_tabs
 

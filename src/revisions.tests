@@ -1,7 +1,8 @@
 import calls { Edit }
 import server/scenarios
-import ./account { joined }
-import ./club { fish_at, go_fishing, new_club }
+import ./helpers/accounts { joined }
+import ./helpers/club { new_club }
+import ./helpers/reports { fish_at, go_fishing }
 import ./main { play }
 
 test "a revision doesn't change for a locked pond or a refusal, but does for a name on a chart"

@@ -2,11 +2,14 @@
 import test_tabs { BrowserTab, css }
 import unicode
 import server/scenarios { TestClient }
-import ./account { joined }
-import ./club { Club, corn_is_recommended, date, go_fishing, new_club, report_of }
-import ./logbook { column }
+import ./helpers/accounts { joined }
+import ./helpers/club { Club, corn_is_recommended, new_club }
+import ./helpers/reports {
+  correct_fish, correct_to, date, go_fishing, latest_entry, report_of, take_back,
+}
+import ./helpers/screens { column }
 import ./main { play }
-import ./sessions { Report, correct_fish, correct_to, latest_entry, take_back }
+import ./sessions { Report }
 
 with scenarios, test_tabs
 

@@ -1,25 +1,12 @@
 import tasks
-import server/scenarios { TestClient, anonymous, kill, start, wait }
-import ./account { joined }
-import ./club { date, go_fishing, new_club, report_of }
-import ./main { play }
+import server/scenarios { anonymous, kill, start, wait }
+import ./helpers/accounts { joined }
+import ./helpers/club { new_club }
+import ./helpers/reports { correct_fish, date, go_fishing, latest_entry, report_of, take_back }
 import ./listings
+import ./main { play }
 
 with scenarios
-
-pub fn latest_entry(angler: TestClient) -> Entry { angler.send(Server.sessions.mine()).entries[0] }
-
-pub fn correct_to(angler: TestClient, entry: Entry, typed: Report) {
-  _ = angler.send(Server.sessions.correct(entry.id, Edit.of(entry.report, typed)))
-}
-
-pub fn correct_fish(angler: TestClient, entry: Entry, fish: tally.FishCount) {
-  correct_to(angler, entry, Report { ..entry.report, fish })
-}
-
-pub fn take_back(angler: TestClient, entry: Entry) {
-  angler.send(Server.sessions.withdraw(entry.id, Seen.of(entry.report)))
-}
 
 test "a logbook has its angler's sessions and nobody else's, even after a restart" {
   play(() => {

@@ -1,14 +1,14 @@
 // What a withdrawn session leaves behind, and what it no longer does.
 import test_tabs { css }
 import server/scenarios { TestClient, becomes_true, kill, start }
-import ./account { joined }
-import ./chart { verdict_in }
-import ./club { Club, corn_is_recommended, go_fishing, new_club, report_of }
-import ./logbook { column }
-import ./main { play }
-import ./sessions { Report, correct_fish, latest_entry, take_back }
+import ./helpers/accounts { joined }
+import ./helpers/club { Club, corn_is_recommended, new_club }
+import ./helpers/reports { correct_fish, go_fishing, latest_entry, report_of, take_back }
+import ./helpers/screens { column, verdict_in }
 import ./listings
+import ./main { play }
 import ./ponds
+import ./sessions { Report }
 
 with scenarios, test_tabs
 

@@ -1,12 +1,12 @@
 // The year at a glance, on a pond's screen.
 import test_tabs { BrowserTab, css }
 import server/scenarios { becomes_true }
-import ./account { joined }
-import ./club { baits_have_seasons, fish_at_mill, new_club }
-import ./main { play }
-import ./periods { bars_in, period_in }
-import ./sessions { latest_entry, take_back }
+import ./helpers/accounts { joined }
+import ./helpers/club { baits_have_seasons, new_club }
+import ./helpers/reports { fish_at_mill, latest_entry, take_back }
+import ./helpers/screens { bars_in, period_in }
 import ./listings
+import ./main { play }
 import ./ponds
 
 with scenarios, test_tabs

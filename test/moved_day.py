@@ -2,7 +2,7 @@
 """Starts the built server on a club that was saved while a day could be changed at any time.
 
 moved_day_club.zip has the data that commit 6234e57's server wrote, and its reply about Mill. Ann and
-Bo have the sessions of `baits_have_seasons` in src/club.tests. Cy reported 3 empty hours on Corn for
+Bo have the sessions of `baits_have_seasons` in src/helpers/club.tests. Cy reported 3 empty hours on Corn for
 10 July 2026, and moved them to 10 January once they were too old to withdraw. To make them that
 old, the reports were saved by a copy of that server that stamped each with the evening of its day."""
 import json

@@ -1,12 +1,10 @@
-// The club that the scenes share.
+// The club that the scenes share, and the sessions that several of them begin with.
 import calls { Edit }
-import time
 import server/scenarios { TestClient }
-import ./account { joined, signed_in }
-import ./listings { Details, Kind }
-import ./state { Day, ListingName, Report }
-import ./tally { FishCount, SessionHours }
-import ./sessions
+import ../listings { Details, Kind }
+import ../state { ListingName }
+import ./accounts { joined, signed_in }
+import ./reports { fish_at, fish_at_mill, go_fishing }
 
 // The ids of its two ponds and three baits.
 pub data Club { secretary: TestClient, mill: Text, lake: Text, bread: Text, corn: Text, worm: Text }
@@ -31,45 +29,6 @@ pub fn rename_listing(secretary: TestClient, id: Str, was: ListingName, name: Li
   _ = secretary.send(Server.listings.update(id, Edit.of(Details { name: was }, Details { name })))
 }
 
-pub fn date(text: Str) -> Day { time.Date.parse(text) else panic("that's a date") }
-
-// Its day is the one before a scene starts.
-pub fn report_of(bait_id: Str, hours: SessionHours, fish: FishCount) -> Report {
-  Report { bait_id, day: date("2027-02-28"), hours, fish }
-}
-
-pub fn go_fishing(
-  angler: TestClient,
-  pond_id: Str,
-  bait_id: Str,
-  hours: SessionHours,
-  fish: FishCount,
-) {
-  angler.send(Server.sessions.add(pond_id, report_of(bait_id, hours, fish)))
-}
-
-pub fn fish_at(
-  angler: TestClient,
-  pond_id: Str,
-  day: Str,
-  bait_id: Str,
-  hours: SessionHours,
-  fish: FishCount,
-) {
-  angler.send(Server.sessions.add(pond_id, Report { bait_id, day: date(day), hours, fish }))
-}
-
-pub fn fish_at_mill(
-  angler: TestClient,
-  club: Club,
-  day: Str,
-  bait_id: Str,
-  hours: SessionHours,
-  fish: FishCount,
-) {
-  fish_at(angler, club.mill, day, bait_id, hours, fish)
-}
-
 // At Mill Pond, corn is better in July, and worm in winter. Returns Ann and Bo.
 pub fn baits_have_seasons(club: Club) -> (TestClient, TestClient) {
   (ann, bo) = (joined("Ann"), joined("Bo"))
@@ -91,6 +50,20 @@ pub fn corn_is_recommended(club: Club) -> TestClient {
     go_fishing(angler, club.mill, club.worm, hours: 2, fish: 2)
   }
 
+  ann
+}
+
+// Corn has 16 fish in 8 hours, worm has 6 in 4, and bread has 1 in 2. Without Ann, corn falls to 2
+// in 5, and nobody has tried bread. Without Cy, worm ties with corn. Returns Ann.
+pub fn ann_gets_lucky(club: Club) -> TestClient {
+  (cy, bo, ann) = (joined("Cy"), joined("Bo"), joined("Ann"))
+  go_fishing(cy, club.mill, club.worm, hours: 3, fish: 4)
+  go_fishing(bo, club.mill, club.corn, hours: 2.5, fish: 2)
+  go_fishing(bo, club.mill, club.corn, hours: 2.5, fish: 0)
+  go_fishing(bo, club.mill, club.worm, hours: 1, fish: 2)
+  go_fishing(ann, club.mill, club.corn, hours: 3, fish: 14)
+  go_fishing(ann, club.mill, club.bread, hours: 2, fish: 1)
+  go_fishing(bo, club.lake, club.bread, hours: 1, fish: 50)
   ann
 }
 

@@ -1,0 +1,46 @@
+// Gives scenes their members.
+import server/scenarios {
+  Checkpoint, TestClient, anonymous, as_user, becomes_true, checkpoint, last_as_reply, start,
+}
+import ../account
+import ../people
+import ../reset
+import ../roles { Role }
+
+// `Server.FILE.NAME(…)` makes the call that the page would. A client's `send` sends it and returns
+// the result, or fails as it would on the page. `post_call` returns the whole reply.
+pub fn joined(name: Str) -> TestClient { invited(name).0 }
+
+// Returns the code in the link that the newest mail to them starts with.
+pub fn mailed_code(name: Str, since: Checkpoint) -> Text {
+  to_them: Text = "MAIL {name.lower_ascii()}@example.com"
+  expect becomes_true(20s, () => not since.outgoing_calls(to_them).is_empty())
+  line = copy last_as_reply(since.outgoing_calls(to_them)).body.lines()[0]
+  Text(line.cut('#').1 else panic("a link ends in its code"))
+}
+
+// The settings in `play` add an admin, who is `signed_in("admin")`.
+pub fn signed_in(name: Str) -> TestClient {
+  signing_in = Server.account.sign_in("{name}@example.com", "a-password")
+  as_user(name).with_login(anonymous().post_call(signing_in))
+}
+
+// Restarts the server with settings that add another admin. Both are called "Admin".
+pub fn second_admin() -> TestClient {
+  start(["ADMIN_EMAIL=second@example.com"])
+  signed_in("second")
+}
+
+// Returns someone whom the admin has invited, and their account's id.
+pub fn invited(name: Str, role: Role = :angler) -> (TestClient, Text) {
+  (admin, since) = (signed_in("admin"), checkpoint())
+  mailbox = name.lower_ascii()
+  admin.send(Server.people.invite(name, "{mailbox}@example.com", role))
+  anonymous().send(Server.reset.set_password(mailed_code(name, since), "a-password"))
+  (signed_in(mailbox), id_of(admin, mailbox))
+}
+
+pub fn id_of(staff: TestClient, name: Str) -> Text {
+  everyone = staff.send(Server.people.list())
+  copy (everyone.first_where(it => it.email == "{name}@example.com") else panic("not listed")).id
+}
