@@ -2,7 +2,7 @@ import calls { Seen }
 import server/access_test { Customer }
 import server/scenarios { anonymous }
 import server/two_worlds
-import ./helpers/accounts { invited, joined, signed_in }
+import ./helpers/accounts { id_of, joined, signed_in }
 import ./helpers/club { add_listing, new_club }
 import ./helpers/reports { go_fishing, latest_entry, report_of, take_back }
 import ./main { play }
@@ -30,7 +30,7 @@ test "each route keeps users apart" with scenarios {
 test "only a secretary can tell what an angler's email address is" with scenarios {
   set_time_limit(5m)
   two_worlds.run(play, worlds => {
-    (admin, (bo, _)) = (signed_in("admin"), invited("bo"))
+    (admin, bo) = (signed_in("admin"), joined("bo"))
     club = new_club()
     go_fishing(bo, club.mill, club.corn, hours: 1, fish: 1)
     _ = worlds.secretly_either(
@@ -112,8 +112,8 @@ const only_for_admins = """
 fn set_up_users(name: Str) -> Customer {
   (user, signed_out, admin) = (joined(name), joined("old-{name}"), signed_in("admin"))
   expect signed_out.post("/_calls/sign_out", "").status() == 204
-  ((clerk, _), (leaver, leaver_id)) =
-    (invited("clerk-{name}", :secretary), invited("left-{name}", :secretary))
+  (clerk, leaver) = (joined("clerk-{name}", :secretary), joined("left-{name}", :secretary))
+  leaver_id = id_of(admin, "left-{name}")
   pond_id = add_listing(admin, :pond, "Pond {name.size}")
   bait_id = add_listing(admin, :bait, "Bait {name.size}")
   user.send(Server.sessions.add(pond_id, Report {

@@ -1,9 +1,9 @@
 // An invitation goes when its sender is disabled or demoted.
 import tasks
 import test_tabs
-import server/scenarios { TestClient, anonymous, checkpoint, kill, start, wait }
+import server/scenarios { anonymous, checkpoint, kill, start, wait }
 import ./account
-import ./helpers/accounts { id_of, invited, mailed_code, signed_in }
+import ./helpers/accounts { accept, all_names, id_of, invite, joined, signed_in }
 import ./main { play }
 import ./people
 import ./reset
@@ -11,24 +11,10 @@ import ./roles { Role }
 
 with scenarios
 
-// Returns the code in their link.
-fn invite(sender: TestClient, name: Str, role: Role = :angler) -> Text {
-  since = checkpoint()
-  sender.send(Server.people.invite(name, "{name}@example.com", role))
-  mailed_code(name, since)
-}
-
-fn accept(code: Str) {
-  anonymous().send(Server.reset.set_password(code, "a-password"))
-}
-
-fn everyone(admin: TestClient) -> List<Text> {
-  admin.send(Server.people.list()).map(person => person.name).sorted()
-}
-
 test "a disabled or demoted admin can't come back by an invitation that they sent" {
   play(() => {
-    (admin, (eve, eve_id)) = (signed_in("admin"), invited("eve", :admin))
+    (admin, eve) = (signed_in("admin"), joined("eve", :admin))
+    eve_id = id_of(admin, "eve")
     (flos_code, _) = (invite(eve, "flo", :admin), invite(eve, "hal"))
     accept(invite(eve, "gus"))
     hals_code = invite(admin, "hal")
@@ -43,7 +29,7 @@ test "a disabled or demoted admin can't come back by an invitation that they sen
       admin.send(Server.people.set_disabled(eve_id, true))
     }
 
-    expect everyone(admin) == ["Admin", "eve", "gus", "hal"]
+    expect all_names(admin) == ["Admin", "eve", "gus", "hal"]
     expect accept(flos_code) fails _
     since = checkpoint()
     anonymous().send(Server.reset.send_link("flo@example.com"))
@@ -57,7 +43,7 @@ test "a disabled or demoted admin can't come back by an invitation that they sen
 
     admin.send(Server.people.set_disabled(eve_id, false))
     admin.send(Server.people.set_role(eve_id, :admin))
-    expect everyone(admin) == ["Admin", "eve", "gus", "hal"]
+    expect all_names(admin) == ["Admin", "eve", "gus", "hal"]
 
     new_code = invite(admin, "flo")
     expect accept(flos_code) fails _
@@ -68,9 +54,9 @@ test "a disabled or demoted admin can't come back by an invitation that they sen
 
 test "inviting a member's address again is refused, and leaves their account as it was" {
   play(() => {
-    (admin, _) = (signed_in("admin"), invited("Ann"))
+    (admin, _) = (signed_in("admin"), joined("Ann"))
     since = checkpoint()
-    expect admin.send(Server.people.invite("Annie", "ann@example.com", :admin)) fails e
+    expect invite(admin, "Annie", :admin, mailbox: "ann") fails e
       and e.message == "That name or email address already has an account."
     wait(10m)
     expect since.outgoing_calls("MAIL").is_empty()
@@ -83,7 +69,7 @@ test "inviting a member's address again is refused, and leaves their account as 
 
 test "People says that a member's invitations go with them, and shows it" with test_tabs {
   play(() => {
-    _ = invite(invited("eve", :admin).0, "flo", :admin)
+    _ = invite(joined("eve", :admin), "flo", :admin)
     tab = signed_in("admin").open_tab("/people")
     expect tab.screen()
       .contains("deletes every unaccepted invitation that they were the last to send")
@@ -95,7 +81,8 @@ test "People says that a member's invitations go with them, and shows it" with t
 
 test "an invitation that's sent or accepted as its sender is disabled is never left waiting" {
   play(() => {
-    (admin, (eve, eve_id)) = (signed_in("admin"), invited("eve", :admin))
+    (admin, eve) = (signed_in("admin"), joined("eve", :admin))
+    eve_id = id_of(admin, "eve")
     code = invite(eve, "flo", :admin)
     simulate(only: [], () => {
       replies = tasks.map_index(3, i => match i {
@@ -168,7 +155,8 @@ fn follow(steps: [Step]) {
     admin = signed_in("admin")
     var club = Map<Who, Account>(), ended_codes = List<Text>()
     for (who, role) in [(Who.eve, Role.admin), (Who.sam, Role.secretary)] {
-      club[who] = Account { id: invited(who.name, role).1, role }
+      _ = joined(who.name, role)
+      club[who] = Account { id: id_of(admin, who.name), role }
     }
 
     for step in steps {
@@ -222,7 +210,7 @@ fn follow(steps: [Step]) {
         }
       }
 
-      expect everyone(admin) == [Text("Admin")] + club.keys().map(who => Text(who.name)).sorted()
+      expect all_names(admin) == [Text("Admin")] + club.keys().map(who => Text(who.name)).sorted()
     }
 
     for code in ended_codes { expect accept(code) fails _ }

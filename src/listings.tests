@@ -1,7 +1,7 @@
 import tasks
 import test_tabs { css }
 import server/scenarios { TestClient, anonymous }
-import ./helpers/accounts { invited, joined, signed_in }
+import ./helpers/accounts { joined, signed_in }
 import ./helpers/club { Club, add_listing, rename_listing }
 import ./main { play }
 
@@ -63,7 +63,7 @@ test "a name that looks just like another, or like none at all, is refused" {
 
 test "when two secretaries take one name at once, just one gets it" {
   play(() => {
-    (admin, (clerk, _)) = (signed_in("admin"), invited("clerk", :secretary))
+    (admin, clerk) = (signed_in("admin"), joined("clerk", :secretary))
     (maize, corn) = (Details { name: "Maize" }, Details { name: "Corn" })
     id = admin.send(Server.listings.add(:bait, maize))
     simulate(only: [], () => {

@@ -2,8 +2,7 @@
 import calls { Edit }
 import test_tabs { BrowserTab, css }
 import server/scenarios
-import ./account
-import ./helpers/accounts { signed_in }
+import ./helpers/accounts { rename, signed_in }
 import ./helpers/club { add_listing, new_club }
 import ./helpers/reports { correct_to, go_fishing, latest_entry, report_of, take_back }
 import ./listings { Details }
@@ -35,7 +34,7 @@ test "every screen fits, with each name and note as wide as it can be" {
   set_time_limit(5m)
   play(() => {
     (admin, widest) = (signed_in("admin"), Details { name: "W".repeat(60), note: "W".repeat(300) })
-    _ = admin.send(Server.account.rename(Edit.of("Admin", "W".repeat(100))))
+    rename(admin, "W".repeat(100))
     pond_id = admin.send(Server.listings.add(:pond, widest))
     bait_id = admin.send(Server.listings.add(:bait, widest))
     _ = add_listing(admin, :bait, "M".repeat(60))

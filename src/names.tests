@@ -3,37 +3,26 @@
 import calls { Edit }
 import tasks
 import test_tabs { BrowserTab, css }
-import server/scenarios { TestClient, anonymous, checkpoint, wait }
+import server/scenarios { TestClient, checkpoint, wait }
 import ./account { UserName }
-import ./helpers/accounts { id_of, invited, joined, mailed_code, second_admin, signed_in }
+import ./helpers/accounts {
+  accept, all_names, id_of, invite, joined, rename, second_admin, signed_in,
+}
 import ./helpers/club { add_listing, rename_listing }
 import ./listings
 import ./main { play }
 import ./people
-import ./reset
 
 with scenarios
 
 const taken = "Another member already has that name."
 
-fn rename(member: TestClient, name: UserName) {
-  _ = member.send(Server.account.rename(Edit.of(member.send(Server.account.my_name()), name)))
-}
-
-fn invite(admin: TestClient, name: UserName, mailbox: Str) {
-  admin.send(Server.people.invite(name, "{mailbox}@example.com", :angler))
-}
-
-fn all_names(admin: TestClient) -> List<Text> {
-  admin.send(Server.people.list()).map(person => person.name).sorted()
-}
-
 // It has Ann Lee, Bo, a disabled Cy, and Di, who's invited. Returns its admin and Bo.
 fn mixed_club() -> (TestClient, TestClient) {
-  (admin, bo, (_, cy_id)) = (signed_in("admin"), joined("Bo"), invited("Cy"))
+  (admin, bo, _) = (signed_in("admin"), joined("Bo"), joined("Cy"))
   rename(joined("Ann"), "Ann Lee")
-  admin.send(Server.people.set_disabled(cy_id, true))
-  invite(admin, "Di", "di")
+  admin.send(Server.people.set_disabled(id_of(admin, "cy"), true))
+  _ = invite(admin, "Di")
   wait(1m)
   (admin, bo)
 }
@@ -64,7 +53,7 @@ test "no member, pond or bait gets a name with a character that can't be read" {
     ]
     for name in unreadable {
       expect rename(bo, name) fails e and e.field == "name"
-      expect invite(admin, name, "new") fails e and e.field == "name"
+      expect invite(admin, name, mailbox: "new") fails e and e.field == "name"
       expect add_listing(admin, kind, name) fails e and e.field == "name"
       expect rename_listing(admin, worm_id, "Worm", name) fails e and e.field == "name"
     }
@@ -81,7 +70,7 @@ test "a name may be in any script, with an emoji or a joiner" {
     for i, name in readable {
       rename(bo, name)
       rename(bo, "Bo")
-      invite(admin, name, "new{i}")
+      _ = invite(admin, name, mailbox: "new{i}")
       _ = (add_listing(admin, :pond, name), add_listing(admin, :bait, name))
     }
 
@@ -103,7 +92,7 @@ test "i is one letter in a name, with or without its dot, but other accents coun
     expect add_listing(admin, :pond, "iznik") fails e and e.field == "name"
     rename(ann, "Işık")
     expect rename(bo, "IŞIK") fails e and e.message == taken
-    expect invite(admin, "IŞIK", "new") fails e and e.message == taken
+    expect invite(admin, "IŞIK", mailbox: "new") fails e and e.message == taken
 
     _ = (add_listing(admin, :bait, "Köder"), add_listing(admin, :bait, "Koder"))
     expect admin.send(Server.listings.list(:bait)).size == 3
@@ -114,8 +103,8 @@ test "an invitation under another's name adds nobody, and sends no mail" {
   play(() => {
     ((admin, _), since) = (mixed_club(), checkpoint())
     for mailbox in ["new", "di"] {
-      expect invite(admin, "Ann Lee", mailbox) fails e and e.message == taken
-      expect invite(admin, "\u{200e}", mailbox) fails e and e.message == "Enter a name."
+      expect invite(admin, "Ann Lee", mailbox: mailbox) fails e and e.message == taken
+      expect invite(admin, "\u{200e}", mailbox: mailbox) fails e and e.message == "Enter a name."
     }
 
     wait(10m)
@@ -127,7 +116,7 @@ test "an invitation under another's name adds nobody, and sends no mail" {
 test "an invitation can be sent again under its name, and frees that once it's withdrawn" {
   play(() => {
     ((admin, bo), since) = (mixed_club(), checkpoint())
-    invite(admin, "Di", each("di", "DI"))
+    _ = invite(admin, "Di", mailbox: each("di", "DI"))
     wait(10m)
     expect since.outgoing_calls("MAIL").size == 1
 
@@ -139,11 +128,10 @@ test "an invitation can be sent again under its name, and frees that once it's w
 
 test "an invitation's link still works after a second one is refused" {
   play(() => {
-    (admin, since) = (signed_in("admin"), checkpoint())
-    invite(admin, "Di", "di")
-    code = mailed_code("Di", since)
-    expect invite(admin, "Admin", "di") fails e and e.message == taken
-    anonymous().send(Server.reset.set_password(code, "a-password"))
+    admin = signed_in("admin")
+    code = invite(admin, "Di")
+    expect invite(admin, "Admin", mailbox: "di") fails e and e.message == taken
+    accept(code)
     expect signed_in("di").send(Server.account.my_name()) == "Di"
   })
 }

@@ -1,10 +1,9 @@
 // Screens that are left open keep up with the club, and don't keep the server busy.
-import calls { Edit }
+import calls
 import test_server
 import test_tabs { BrowserTab, css }
 import server/scenarios { becomes_true, kill, start, wait }
-import ./account
-import ./helpers/accounts { id_of, joined, signed_in }
+import ./helpers/accounts { id_of, joined, rename, signed_in }
 import ./helpers/club { Club, add_listing, corn_is_recommended, new_club, rename_listing }
 import ./helpers/reports { correct_fish, go_fishing, latest_entry, take_back }
 import ./helpers/screens { verdict_in }
@@ -103,10 +102,7 @@ fn keep_up_with(changes: [Change]) {
             take_back(angler, entry)
           }
         }
-        :is_renamed(who) => {
-          was = anglers[Int(who)].send(Server.account.my_name())
-          _ = anglers[Int(who)].send(Server.account.rename(Edit.of(was, "Name {i}")))
-        }
+        :is_renamed(who) => rename(anglers[Int(who)], "Name {i}")
         :bait_is_renamed => {
           rename_listing(club.secretary, club.worm, worm, "Worm {i}")
           worm = "Worm {i}"

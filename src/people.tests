@@ -1,9 +1,8 @@
 import test_tabs
-import server/scenarios { anonymous, checkpoint }
-import ./helpers/accounts { id_of, invited, mailed_code, signed_in }
+import server/scenarios { checkpoint }
+import ./helpers/accounts { accept, code_in_link, id_of, invite, joined, signed_in }
 import ./main { play }
 import ./people
-import ./reset
 
 test "an admin invites someone as a secretary, demotes them, and disables them"
     with scenarios, test_tabs {
@@ -14,7 +13,7 @@ test "an admin invites someone as a secretary, demotes them, and disables them"
     office.type("Their email", "ann@example.com")
     office.type("Their role", "secretary")
     office.click("Invite")
-    anonymous().send(Server.reset.set_password(mailed_code("ann", since), "a-password"))
+    accept(code_in_link("ann", since))
 
     ann = signed_in("ann")
     expect ann.send(Server.people.list()).size == 2
@@ -27,9 +26,8 @@ test "an admin invites someone as a secretary, demotes them, and disables them"
 
 test "a secretary can't give a role, or change their equals or an admin" with scenarios {
   play(() => {
-    ((ann, _), _) = (invited("ann", :secretary), invited("bo", :secretary))
-    inviting = Server.people.invite("cy", "cy@example.com", :secretary)
-    expect ann.send(inviting) fails e and e.kind is :forbidden
+    (ann, _) = (joined("ann", :secretary), joined("bo", :secretary))
+    expect invite(ann, "cy", :secretary) fails e and e.kind is :forbidden
     for person in ann.send(Server.people.list()) {
       expect ann.send(Server.people.set_disabled(person.id, true)) fails e and e.kind is :forbidden
     }
@@ -38,7 +36,8 @@ test "a secretary can't give a role, or change their equals or an admin" with sc
 
 test "an admin can disable another, even the first, but not themselves" with scenarios {
   play(() => {
-    ((ann, ann_id), first) = (invited("ann", :admin), signed_in("admin"))
+    (ann, first) = (joined("ann", :admin), signed_in("admin"))
+    ann_id = id_of(first, "ann")
     ann.send(Server.people.set_disabled(id_of(ann, "admin"), true))
     expect first.send(Server.people.list()) fails e and e.kind is :signed_out
     expect ann.send(Server.people.set_disabled(ann_id, true)) fails e and e.kind is :forbidden

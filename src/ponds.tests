@@ -1,6 +1,6 @@
 import tasks
 import server/scenarios { TestClient, anonymous, wait }
-import ./helpers/accounts { invited, joined }
+import ./helpers/accounts { id_of, joined }
 import ./helpers/club { baits_have_seasons, new_club, three_ponds_are_fished }
 import ./helpers/reports {
   correct_fish, correct_to, date, fish_at_mill, go_fishing, latest_entry, report_of, take_back,
@@ -53,10 +53,10 @@ test "the verdict follows each report and correction" {
 
 test "empty hours still count once their angler is disabled, and their pond and bait retired" {
   play(() => {
-    (club, ann, (bo, bo_id)) = (new_club(), joined("ann"), invited("bo"))
+    (club, ann, bo) = (new_club(), joined("ann"), joined("bo"))
     go_fishing(ann, club.mill, club.corn, hours: 2, fish: 6)
     go_fishing(bo, club.mill, club.corn, hours: 4, fish: 0)
-    club.secretary.send(Server.people.set_disabled(bo_id, true))
+    club.secretary.send(Server.people.set_disabled(id_of(club.secretary, "bo"), true))
     for id in [club.mill, club.corn] { club.secretary.send(Server.listings.set_retired(id, true)) }
     expect chart_for(ann, club.mill)?.analysis.everyone.tallies.get("Corn")
       == Tally { fish: 6, hours: 6, empty_hours: 4 }

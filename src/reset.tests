@@ -1,7 +1,7 @@
 import test_tabs { open_tab }
 import server/scenarios { anonymous, checkpoint }
 import ./account
-import ./helpers/accounts { joined, mailed_code }
+import ./helpers/accounts { code_in_link, joined }
 import ./helpers/screens { sign_in_by_form }
 import ./main { play }
 
@@ -11,7 +11,7 @@ test "a mailed link replaces a forgotten password, and works once" with scenario
     tab.click("Forgot your password?")
     tab.type("Email", "ann@example.com")
     tab.click("Send a link")
-    code = mailed_code("ann", since)
+    code = code_in_link("ann", since)
 
     tab.visit("/reset#{code}")
     tab.type("Password", "another-password")

@@ -1,6 +1,6 @@
-import calls { Edit }
+import calls
 import server/scenarios
-import ./helpers/accounts { joined }
+import ./helpers/accounts { joined, rename }
 import ./helpers/club { new_club }
 import ./helpers/reports { fish_at, go_fishing }
 import ./main { play }
@@ -13,12 +13,12 @@ test "a revision doesn't change for a locked pond or a refusal, but does for a n
     watched = ann.send(Server.revisions.current())
 
     go_fishing(cy, club.lake, club.corn, hours: 1, fish: 1)
-    _ = cy.send(Server.account.rename(Edit.of("Cy", "Cyril")))
+    rename(cy, "Cyril")
     expect fish_at(bo, club.mill, "2030-06-01", club.corn, hours: 1, fish: 1) fails e
       and e.field == "day"
     expect ann.send(Server.revisions.current()) == watched
 
-    _ = bo.send(Server.account.rename(Edit.of("Bo", "Bob")))
+    rename(bo, "Bob")
     expect ann.send(Server.revisions.current()) != watched
   })
 }
