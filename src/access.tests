@@ -7,7 +7,7 @@ import ./helpers/club { add_listing, new_club }
 import ./helpers/reports { go_fishing, latest_entry, report_of, take_back }
 import ./main { play }
 import ./people
-import ./sessions { Report }
+import ./sessions
 
 // This fails if a user can see or change what's another's, or use what's only for a secretary. It
 // finds each export by itself, and what the club is meant to share is listed here.
@@ -116,10 +116,7 @@ fn set_up_users(name: Str) -> Customer {
   leaver_id = id_of(admin, "left-{name}")
   pond_id = add_listing(admin, :pond, "Pond {name.size}")
   bait_id = add_listing(admin, :bait, "Bait {name.size}")
-  user.send(Server.sessions.add(pond_id, Report {
-    ..report_of(bait_id, 2, 1),
-    note: "A note by {name}",
-  }))
+  go_fishing(user, pond_id, bait_id, hours: 2, fish: 1, note: "A note by {name}")
 
   Customer {
     people: [user],

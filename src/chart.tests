@@ -4,7 +4,7 @@ import test_tabs { BrowserTab, css }
 import server/scenarios { becomes_true }
 import ./helpers/accounts { joined, second_admin }
 import ./helpers/club { Club, add_listing, ann_gets_lucky, new_club, rename_listing }
-import ./helpers/reports { correct_fish, date, go_fishing, latest_entry, report_of, take_back }
+import ./helpers/reports { correct_fish, go_fishing, latest_entry, take_back }
 import ./helpers/screens { column, fill_in, verdict_in }
 import ./listings
 import ./main { play }
@@ -203,8 +203,7 @@ test "a pond's log is in order of the day fished, and has each angler's note" {
   play(() => {
     (club, ann) = (new_club(), joined("Ann"))
     go_fishing(ann, club.mill, club.corn, hours: 2, fish: 4)
-    late = Report { ..report_of(club.worm, 1, 0), day: date("2026-12-31"), note: "Iced over" }
-    joined("Bo").send(Server.sessions.add(club.mill, late))
+    go_fishing(joined("Bo"), club.mill, club.worm, 1, 0, day: "2026-12-31", note: "Iced over")
     tab = ann.open_tab("/ponds/{club.mill}")
     expect column(tab, 1) == ["Feb 28, 2027", "Dec 31, 2026"]
     expect column(tab, 6) == ["", "Iced over"]

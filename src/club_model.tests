@@ -4,7 +4,7 @@ import time
 import server/scenarios { TestClient, kill, start, wait }
 import ./helpers/accounts { joined }
 import ./helpers/club { add_listing, new_club }
-import ./helpers/reports { correct_to, date, report_of, take_back }
+import ./helpers/reports { correct_to, date, go_fishing, report_of, take_back }
 import ./main { play }
 import ./periods { Period }
 import ./ponds
@@ -154,12 +154,8 @@ fn follow(steps: [Step], season: Season = :winter) {
       match step {
         :report(row) => {
           (pond_id, bait_id) = (pond_ids[Int(row.pond)], bait_ids[Int(row.bait)])
-          report = Report {
-            ..report_of(bait_id, row.outing.hours, row.outing.fish),
-            day: date(row.day.text),
-          }
-
-          clients[Int(row.angler)].send(Server.sessions.add(pond_id, report))
+          (client, outing) = (clients[Int(row.angler)], row.outing)
+          go_fishing(client, pond_id, bait_id, outing.hours, outing.fish, day: row.day.text)
           kept.push(Kept { row, first: row })
         }
         :correct(angler, bait, outing) => {

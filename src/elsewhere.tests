@@ -3,7 +3,7 @@ import test_server
 import test_tabs { BrowserTab, css }
 import server/scenarios { becomes_true }
 import ./helpers/club { Club, new_club, rename_listing, three_ponds_are_fished }
-import ./helpers/reports { correct_fish, fish_at, latest_entry, take_back }
+import ./helpers/reports { correct_fish, go_fishing, latest_entry, take_back }
 import ./helpers/screens { bars_in, totals_in, verdict_in }
 import ./listings
 import ./main { play }
@@ -93,7 +93,7 @@ test "the lines follow reports, withdrawals and corrections elsewhere, and the c
     club = new_club()
     (ann, bo, _) = three_ponds_are_fished(club)
     (tab, worm_at_lake) = (ann.open_tab("/ponds/{club.mill}"), latest_entry(bo))
-    fish_at(bo, club.lake, "2026-07-13", club.corn, hours: 3, fish: 0)
+    go_fishing(bo, club.lake, club.corn, hours: 3, fish: 0, day: "2026-07-13")
     expect becomes_true(
       15s,
       () => lines_in(tab)[1] == "Elsewhere: 0.80 fish/h, 12 fish in 15 h at 2 ponds",
@@ -142,7 +142,7 @@ test "a pond is only in an angler's lines while they can see its chart, and the 
     ]
     expect lines_in(tab) == lake_alone and tab.is_visible(caveat)
 
-    fish_at(bo, weir, "2026-05-01", club.bread, hours: 4, fish: 0)
+    go_fishing(bo, weir, club.bread, hours: 4, fish: 0, day: "2026-05-01")
     ten_hours = "Elsewhere: 0.30 fish/h, 3 fish in 10 h at 1 pond"
     expect becomes_true(
       15s,

@@ -3,7 +3,7 @@ import test_tabs { BrowserTab, css }
 import server/scenarios { becomes_true, wait }
 import ./helpers/accounts { joined }
 import ./helpers/club { Club, baits_have_seasons, new_club }
-import ./helpers/reports { correct_fish, correct_to, date, fish_at_mill, latest_entry, take_back }
+import ./helpers/reports { correct_fish, correct_to, date, go_fishing, latest_entry, take_back }
 import ./helpers/screens { bars_in, column, period_in, totals_in, verdict_in }
 import ./listings
 import ./main { play }
@@ -103,7 +103,7 @@ test "a session unlocks every period, until it's withdrawn" {
   play(() => {
     (club, cy) = (new_club(), joined("Cy"))
     (ann, _) = baits_have_seasons(club)
-    fish_at_mill(cy, club, "2026-08-01", club.bread, hours: 1, fish: 0)
+    go_fishing(cy, club.mill, club.bread, hours: 1, fish: 0, day: "2026-08-01")
     tab = cy.open_tab("/ponds/{club.mill}?{winter}")
     expect verdict_in(tab)[..2] == ["Club recommendation", "Worm"]
       and totals_in(tab) == ["4", "4", "8"]
@@ -132,7 +132,7 @@ test "empty hours can move to another month for 48 hours, and no longer" {
   play(() => {
     (club, cy) = (new_club(), joined("Cy"))
     (ann, _) = baits_have_seasons(club)
-    fish_at_mill(cy, club, "2026-07-31", club.corn, hours: 20, fish: 0)
+    go_fishing(cy, club.mill, club.corn, hours: 20, fish: 0, day: "2026-07-31")
     tab = ann.open_tab("/ponds/{club.mill}")
     expect bars_in(tab).has("24 fish in 32 h, 24 h empty")
     tab.click("July")
@@ -199,13 +199,13 @@ test "what's said of a period isn't said of the whole pond" {
     club = new_club()
     (ann, bo) = baits_have_seasons(club)
     for angler in [ann, bo] {
-      fish_at_mill(angler, club, "2026-05-01", club.corn, hours: 1, fish: 3)
+      go_fishing(angler, club.mill, club.corn, hours: 1, fish: 3, day: "2026-05-01")
     }
 
     tab = ann.open_tab("/ponds/{club.mill}?months=5")
     expect verdict_in(tab)[2].ends_with("No other bait has been tried here in this period.")
 
-    fish_at_mill(bo, club, "2026-05-01", club.worm, hours: 1, fish: 1)
+    go_fishing(bo, club.mill, club.worm, hours: 1, fish: 1, day: "2026-05-01")
     tab.reload()
     expect verdict_in(tab)[2].ends_with("Only Bo has tried another bait in this period.")
     tab.click(css(".who", text: "Without Bo"))
@@ -216,21 +216,21 @@ test "what's said of a period isn't said of the whole pond" {
 test "the all-time verdict is given only where it differs, with its own marks" {
   play(() => {
     (club, ann, bo) = (new_club(), joined("Ann"), joined("Bo"))
-    fish_at_mill(ann, club, "2026-05-01", club.corn, hours: 1, fish: 3)
+    go_fishing(ann, club.mill, club.corn, hours: 1, fish: 3, day: "2026-05-01")
     tab = ann.open_tab("/ponds/{club.mill}?months=5")
     expect verdict_in(tab)[1] == "Corn" and tab.count(css(".all-time")) == 0
 
     // The bait is the same, but only May's verdict is of luck.
-    fish_at_mill(bo, club, "2026-06-01", club.corn, hours: 1, fish: 3)
+    go_fishing(bo, club.mill, club.corn, hours: 1, fish: 3, day: "2026-06-01")
     club.secretary.send(Server.listings.set_retired(club.corn, true))
     tab.reload()
     expect tab.texts(css(".all-time")) == ["Corn Retired is recommended over all time Few hours"]
 
-    fish_at_mill(bo, club, "2026-06-01", club.worm, hours: 10, fish: 30)
+    go_fishing(bo, club.mill, club.worm, hours: 10, fish: 30, day: "2026-06-01")
     tab.reload()
     expect tab.texts(css(".all-time")) == ["No bait is in the lead over all time"]
 
-    fish_at_mill(bo, club, "2026-06-01", club.worm, hours: 1, fish: 4)
+    go_fishing(bo, club.mill, club.worm, hours: 1, fish: 4, day: "2026-06-01")
     tab.reload()
     expect tab.texts(css(".all-time")) == ["Worm is one person's luck or skill over all time"]
   })

@@ -3,7 +3,7 @@ import server/scenarios { TestClient, anonymous, wait }
 import ./helpers/accounts { id_of, joined }
 import ./helpers/club { baits_have_seasons, new_club, three_ponds_are_fished }
 import ./helpers/reports {
-  correct_fish, correct_to, date, fish_at_mill, go_fishing, latest_entry, report_of, take_back,
+  correct_fish, correct_to, date, go_fishing, latest_entry, report_of, take_back,
 }
 import ./main { play }
 import ./people
@@ -107,7 +107,7 @@ test "a period has its months of every year, and a long session counts whole on 
   play(() => {
     club = new_club()
     (ann, bo) = baits_have_seasons(club)
-    fish_at_mill(bo, club, "2024-01-31", club.bread, hours: 168, fish: 0)
+    go_fishing(bo, club.mill, club.bread, hours: 168, fish: 0, day: "2024-01-31")
     for (period, total) in [
       (Period { months: Set.of([1]) }, Tally { fish: 2, hours: 172, empty_hours: 170 }),
       (Period { months: Set.of([2]) }, Tally {}),

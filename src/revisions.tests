@@ -2,7 +2,7 @@ import calls
 import server/scenarios
 import ./helpers/accounts { joined, rename }
 import ./helpers/club { new_club }
-import ./helpers/reports { fish_at, go_fishing }
+import ./helpers/reports { go_fishing }
 import ./main { play }
 
 test "a revision doesn't change for a locked pond or a refusal, but does for a name on a chart"
@@ -14,7 +14,7 @@ test "a revision doesn't change for a locked pond or a refusal, but does for a n
 
     go_fishing(cy, club.lake, club.corn, hours: 1, fish: 1)
     rename(cy, "Cyril")
-    expect fish_at(bo, club.mill, "2030-06-01", club.corn, hours: 1, fish: 1) fails e
+    expect go_fishing(bo, club.mill, club.corn, hours: 1, fish: 1, day: "2030-06-01") fails e
       and e.field == "day"
     expect ann.send(Server.revisions.current()) == watched
 

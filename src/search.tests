@@ -24,7 +24,7 @@ fn found_by(tab: BrowserTab, search: Str) -> List<Text> {
 fn rows_are_marked(club: Club) -> (TestClient, TestClient) {
   (ann, cy) = (corn_is_recommended(club), joined("Cy"))
   correct_fish(ann, latest_entry(ann), 7)
-  cy.send(Server.sessions.add(club.mill, Report { ..report_of(club.corn, 8, 0), note: "Windy" }))
+  go_fishing(cy, club.mill, club.corn, hours: 8, fish: 0, note: "Windy")
   take_back(cy, latest_entry(cy))
   (ann, cy)
 }

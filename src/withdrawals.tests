@@ -3,18 +3,17 @@ import test_tabs { css }
 import server/scenarios { TestClient, becomes_true, kill, start }
 import ./helpers/accounts { joined }
 import ./helpers/club { Club, corn_is_recommended, new_club }
-import ./helpers/reports { correct_fish, go_fishing, latest_entry, report_of, take_back }
+import ./helpers/reports { correct_fish, go_fishing, latest_entry, take_back }
 import ./helpers/screens { column, verdict_in }
 import ./listings
 import ./main { play }
 import ./ponds
-import ./sessions { Report }
 
 with scenarios, test_tabs
 
 fn cy_has_a_windy_day(club: Club) -> TestClient {
   cy = joined("Cy")
-  cy.send(Server.sessions.add(club.mill, Report { ..report_of(club.corn, 8, 0), note: "Windy" }))
+  go_fishing(cy, club.mill, club.corn, hours: 8, fish: 0, note: "Windy")
   cy
 }
 

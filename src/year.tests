@@ -3,7 +3,7 @@ import test_tabs { BrowserTab, css }
 import server/scenarios { becomes_true }
 import ./helpers/accounts { joined }
 import ./helpers/club { baits_have_seasons, new_club }
-import ./helpers/reports { fish_at_mill, latest_entry, take_back }
+import ./helpers/reports { go_fishing, latest_entry, take_back }
 import ./helpers/screens { bars_in, period_in }
 import ./listings
 import ./main { play }
@@ -30,7 +30,7 @@ test "each month has its own verdict, whichever months are chosen, and keeps to 
       and tab.count(css(".year small", text: "No sessions")) == 9
     expect glance_at(tab, 2) == ["February", "No sessions"]
 
-    fish_at_mill(bo, club, "2025-01-05", club.worm, hours: 1, fish: 1)
+    go_fishing(bo, club.mill, club.worm, hours: 1, fish: 1, day: "2025-01-05")
     expect becomes_true(
       15s,
       () => glance_at(tab, 1) == ["January", "Worm is recommended Few hours", "3 sessions, 5 h"],
@@ -68,7 +68,7 @@ test "a withdrawn session is in no month, and a locked pond has no months" {
   play(() => {
     (club, cy) = (new_club(), joined("Cy"))
     (ann, _) = baits_have_seasons(club)
-    fish_at_mill(cy, club, "2026-08-01", club.bread, hours: 1, fish: 0)
+    go_fishing(cy, club.mill, club.bread, hours: 1, fish: 0, day: "2026-08-01")
     tab = cy.open_tab("/ponds/{club.mill}")
     expect glance_at(tab, 8) == ["August", "No bait is in the lead", "1 session, 1 h"]
 

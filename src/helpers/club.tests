@@ -4,7 +4,7 @@ import server/scenarios { TestClient }
 import ../listings { Details, Kind }
 import ../state { ListingName }
 import ./accounts { joined, signed_in }
-import ./reports { fish_at, fish_at_mill, go_fishing }
+import ./reports { go_fishing }
 
 // The ids of its two ponds and three baits.
 pub data Club { secretary: TestClient, mill: Text, lake: Text, bread: Text, corn: Text, worm: Text }
@@ -33,10 +33,10 @@ pub fn rename_listing(secretary: TestClient, id: Str, was: ListingName, name: Li
 pub fn baits_have_seasons(club: Club) -> (TestClient, TestClient) {
   (ann, bo) = (joined("Ann"), joined("Bo"))
   for (angler, winter_day) in [(ann, "2026-01-15"), (bo, "2026-12-20")] {
-    fish_at_mill(angler, club, winter_day, club.corn, hours: 2, fish: 0)
-    fish_at_mill(angler, club, winter_day, club.worm, hours: 2, fish: 2)
-    fish_at_mill(angler, club, "2026-07-10", club.corn, hours: 4, fish: 12)
-    fish_at_mill(angler, club, "2026-07-10", club.worm, hours: 4, fish: 4)
+    go_fishing(angler, club.mill, club.corn, hours: 2, fish: 0, day: winter_day)
+    go_fishing(angler, club.mill, club.worm, hours: 2, fish: 2, day: winter_day)
+    go_fishing(angler, club.mill, club.corn, hours: 4, fish: 12, day: "2026-07-10")
+    go_fishing(angler, club.mill, club.worm, hours: 4, fish: 4, day: "2026-07-10")
   }
 
   (ann, bo)
@@ -72,14 +72,14 @@ pub fn ann_gets_lucky(club: Club) -> TestClient {
 pub fn three_ponds_are_fished(club: Club) -> (TestClient, TestClient, Text) {
   (ann, bo, weir) = (joined("Ann"), joined("Bo"), add_listing(club.secretary, :pond, "Weir"))
   _ = add_listing(club.secretary, :bait, "Hemp")
-  fish_at(ann, club.mill, "2026-07-10", club.corn, hours: 2, fish: 4)
-  fish_at(bo, club.mill, "2026-07-10", club.corn, hours: 2, fish: 4)
-  fish_at(ann, club.mill, "2026-07-10", club.worm, hours: 2, fish: 2)
-  fish_at(bo, club.mill, "2026-01-15", club.worm, hours: 2, fish: 2)
-  fish_at(ann, club.lake, "2026-07-12", club.corn, hours: 3, fish: 10)
-  fish_at(bo, club.lake, "2026-01-20", club.corn, hours: 5, fish: 0)
-  fish_at(bo, club.lake, "2026-07-12", club.worm, hours: 4, fish: 20)
-  fish_at(ann, weir, "2026-07-14", club.corn, hours: 4, fish: 2)
-  fish_at(ann, weir, "2026-01-18", club.bread, hours: 6, fish: 3)
+  go_fishing(ann, club.mill, club.corn, hours: 2, fish: 4, day: "2026-07-10")
+  go_fishing(bo, club.mill, club.corn, hours: 2, fish: 4, day: "2026-07-10")
+  go_fishing(ann, club.mill, club.worm, hours: 2, fish: 2, day: "2026-07-10")
+  go_fishing(bo, club.mill, club.worm, hours: 2, fish: 2, day: "2026-01-15")
+  go_fishing(ann, club.lake, club.corn, hours: 3, fish: 10, day: "2026-07-12")
+  go_fishing(bo, club.lake, club.corn, hours: 5, fish: 0, day: "2026-01-20")
+  go_fishing(bo, club.lake, club.worm, hours: 4, fish: 20, day: "2026-07-12")
+  go_fishing(ann, weir, club.corn, hours: 4, fish: 2, day: "2026-07-14")
+  go_fishing(ann, weir, club.bread, hours: 6, fish: 3, day: "2026-01-18")
   (ann, bo, weir)
 }

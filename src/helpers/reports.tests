@@ -3,15 +3,16 @@ import calls { Edit, Seen }
 import time
 import server/scenarios { TestClient }
 import ../sessions { Entry }
-import ../state { Day, Report }
+import ../state { Day, Note, Report }
 import ../tally { FishCount, SessionHours }
-import ./club { Club }
 
 pub fn date(text: Str) -> Day { time.Date.parse(text) else panic("that's a date") }
 
-// Its day is the one before a scene starts.
+// A scene starts on the next day.
+const yesterday = "2027-02-28"
+
 pub fn report_of(bait_id: Str, hours: SessionHours, fish: FishCount) -> Report {
-  Report { bait_id, day: date("2027-02-28"), hours, fish }
+  Report { bait_id, day: date(yesterday), hours, fish }
 }
 
 pub fn go_fishing(
@@ -20,30 +21,10 @@ pub fn go_fishing(
   bait_id: Str,
   hours: SessionHours,
   fish: FishCount,
+  day: Str = yesterday,
+  note: Note = "",
 ) {
-  angler.send(Server.sessions.add(pond_id, report_of(bait_id, hours, fish)))
-}
-
-pub fn fish_at(
-  angler: TestClient,
-  pond_id: Str,
-  day: Str,
-  bait_id: Str,
-  hours: SessionHours,
-  fish: FishCount,
-) {
-  angler.send(Server.sessions.add(pond_id, Report { bait_id, day: date(day), hours, fish }))
-}
-
-pub fn fish_at_mill(
-  angler: TestClient,
-  club: Club,
-  day: Str,
-  bait_id: Str,
-  hours: SessionHours,
-  fish: FishCount,
-) {
-  fish_at(angler, club.mill, day, bait_id, hours, fish)
+  angler.send(Server.sessions.add(pond_id, Report { bait_id, day: date(day), hours, fish, note }))
 }
 
 pub fn latest_entry(angler: TestClient) -> Entry { angler.send(Server.sessions.mine()).entries[0] }
