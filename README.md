@@ -71,7 +71,7 @@ These are proved of the server. The page that draws its answers is only tested. 
 
 ## What's only tested
 - The whole way from a request to a reply. src/club_model.tests compares the server with a plain list, on generated reports, corrections, changes of day, withdrawals and crashes, in seven periods. test/large_club.py checks the built server's charts, months, verdicts and baits' lines, with 60 anglers, 9,000 sessions that count and 600 that are withdrawn, and then tries to flood a pond.
-- That the server starts on an earlier release's data, with its namesakes and its corrected sessions (test/upgrade.py), with names that would now be refused and invitations that have no sender (test/odd_names.py), and with a day that was changed late (test/moved_day.py).
+- That the server starts on an earlier release's data, with its namesakes and its corrected sessions (test/upgrade_namesakes.py), with names that would now be refused and invitations that have no sender (test/upgrade_odd_names.py), and with a day that was changed late (test/upgrade_moved_day.py).
 - That an open screen keeps up with each kind of change, and asks for no chart until there's one (src/open_screens.tests). slow/open_screens.py measures twelve idle screens in a club of 50,000 sessions, and slow/huge_pond.py checks a pond of 150,000 with long notes.
 - That no other route gives away what was caught at a locked pond, or whether anyone has been there.
 - Which names can be read, and which read the same. That's tried on the capital of every letter, and on drawn mixtures of spaces, accents and invisible characters.

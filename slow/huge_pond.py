@@ -2,7 +2,6 @@
 """Gives one pond 150,000 sessions with long notes, and checks what an angler who has unlocked it is
 sent, and one who hasn't. README.md says how to run this."""
 import sys
-import tempfile
 import time
 from concurrent.futures import ProcessPoolExecutor
 from functools import partial
@@ -10,7 +9,7 @@ from pathlib import Path
 
 sys.path.insert(0, str(Path(__file__).parent.parent / "test"))
 from browser import chromium
-from built_server import call, check_goes_quiet, invite, sign_in, started, wait_for
+from built_server import add_listing, call, check_goes_quiet, joined, running, sign_in, wait_for
 
 OTHERS, SESSIONS_EACH = 300, 500
 
@@ -34,17 +33,16 @@ def timed(cookie, route, **arguments):
     return result
 
 
-def play(server, log):
+def play(server):
     admin = sign_in("admin")
-    mill, lake, corn = (
-        call(admin, "listings/add", kind=kind, details={"name": name, "note": ""})
-        for kind, name in (("pond", "Mill"), ("pond", "Lake"), ("bait", "Corn")))
-    ann, bo = invite(admin, "ann", log), invite(admin, "bo", log)
+    mill, lake = add_listing(admin, "pond", "Mill"), add_listing(admin, "pond", "Lake")
+    corn = add_listing(admin, "bait", "Corn")
+    ann, bo = joined(server, admin, "ann"), joined(server, admin, "bo")
     for pond, cookie in (mill, ann), (lake, ann), (mill, bo):
         report(pond, corn, cookie)
     bos_screens = screens_of(bo, [mill, lake])
 
-    others = [invite(admin, f"angler{n}", log) for n in range(OTHERS)]
+    others = [joined(server, admin, f"angler{n}") for n in range(OTHERS)]
     with ProcessPoolExecutor(16) as pool:
         list(pool.map(partial(report, lake, corn, note="🐟" * 300, count=SESSIONS_EACH), others))
 
@@ -70,5 +68,5 @@ def play(server, log):
 
 
 if __name__ == "__main__":
-    with tempfile.TemporaryDirectory() as folder, started(folder) as (process, server_log):
-        play(process, server_log)
+    with running() as club_server:
+        play(club_server)

@@ -4,7 +4,6 @@ nearly idle, and that they still show a report. README.md says how to run this."
 import random
 import re
 import sys
-import tempfile
 import time
 from concurrent.futures import ProcessPoolExecutor
 from datetime import date, timedelta
@@ -13,7 +12,7 @@ from pathlib import Path
 
 sys.path.insert(0, str(Path(__file__).parent.parent / "test"))
 from browser import chromium
-from built_server import call, check_goes_quiet, invite, sign_in, started, wait_for
+from built_server import add_listing, call, check_goes_quiet, joined, running, sign_in, wait_for
 
 ANGLERS, SESSIONS_EACH, PONDS, BAITS, SCREENS = 250, 200, 10, 20, 12
 
@@ -39,15 +38,11 @@ def counts_on(screen):
     return [int(count.replace(",", "")) for count in re.findall(r"From ([\d,]+) sessions", screen)]
 
 
-def play(server, log):
+def play(server):
     admin = sign_in("admin")
-
-    def add(kind, name):
-        return call(admin, "listings/add", kind=kind, details={"name": name, "note": ""})
-
-    ponds = [add("pond", f"Pond {n}") for n in range(PONDS)]
-    baits = [add("bait", f"Bait {n}") for n in range(BAITS)]
-    cookies = [invite(admin, f"angler{n}", log) for n in range(ANGLERS)]
+    ponds = [add_listing(admin, "pond", f"Pond {n}") for n in range(PONDS)]
+    baits = [add_listing(admin, "bait", f"Bait {n}") for n in range(BAITS)]
+    cookies = [joined(server, admin, f"angler{n}") for n in range(ANGLERS)]
     with ProcessPoolExecutor(16) as pool:
         list(pool.map(partial(report, ponds, baits), range(ANGLERS), cookies))
 
@@ -71,6 +66,5 @@ def play(server, log):
 
 
 if __name__ == "__main__":
-    with tempfile.TemporaryDirectory() as folder:
-        with started(folder, ["taskset", "-c", "0,1"]) as (process, server_log):
-            play(process, server_log)
+    with running(launcher=["taskset", "-c", "0,1"]) as club_server:
+        play(club_server)

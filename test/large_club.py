@@ -4,14 +4,13 @@ and baits elsewhere against a plain calculation in exact fractions. Then one ang
 a pond."""
 import json
 import random
-import tempfile
 import time
 from concurrent.futures import ThreadPoolExecutor
 from datetime import date, timedelta
 from fractions import Fraction
 from typing import NamedTuple
 
-from built_server import call, invite, post, running, sign_in
+from built_server import add_listing, call, joined, post, running, sign_in
 
 ANGLERS, PONDS, BAITS, SESSIONS, WITHDRAWN = 60, 3, 15, 9000, 600
 
@@ -87,24 +86,25 @@ def check_elsewhere(cookie, pond, sessions):
 def check_flood(cookie, pond, bait):
     # JSON takes six bytes for each of these characters.
     report = {"bait_id": bait, "day": "2020-06-16", "note": "\x01" * 300, "hours": 1, "fish": 0}
-    arguments = {"pond_id": pond, "report": report}
+
+    def try_to_report(_):
+        reply = post(cookie, "sessions/add", pond_id=pond, report=report)
+        is_saved = reply.status in (200, 204)
+        assert is_saved or "in one day" in reply.value["message"], (reply.status, reply.value)
+
     with ThreadPoolExecutor(8) as pool:
-        list(pool.map(lambda _: post("sessions/add", cookie, arguments, b"in one day"), range(3000)))
+        list(pool.map(try_to_report, range(3000)))
 
     log = call(cookie, "ponds/log", pond_id=pond)
     size = len(json.dumps(log, default=float))
     assert log and size < 2_500_000, f"one angler made a pond's log {size:,} bytes"
 
 
-def play(log):
+def play(server):
     admin = sign_in("admin")
-
-    def add(kind, name):
-        return call(admin, "listings/add", kind=kind, details={"name": name, "note": ""})
-
-    ponds = [add("pond", f"Pond {n}") for n in range(PONDS)]
-    baits = {f"Bait {n}": add("bait", f"Bait {n}") for n in range(BAITS)}
-    cookies = {f"angler{n}": invite(admin, f"angler{n}", log) for n in range(ANGLERS)}
+    ponds = [add_listing(admin, "pond", f"Pond {n}") for n in range(PONDS)]
+    baits = {f"Bait {n}": add_listing(admin, "bait", f"Bait {n}") for n in range(BAITS)}
+    cookies = {f"angler{n}": joined(server, admin, f"angler{n}") for n in range(ANGLERS)}
 
     def report(session):
         details = {"bait_id": baits[session.bait], "day": str(session.day), "hours": session.hours,
@@ -145,9 +145,10 @@ def play(log):
     assert len(cards) == PONDS
     assert {card["listing"]["id"]: card["summary"]["verdict"] for card in cards} == verdicts
 
-    check_flood(invite(admin, "flooder", log), add("pond", "Flooded"), baits["Bait 0"])
+    flooder = joined(server, admin, "flooder")
+    check_flood(flooder, add_listing(admin, "pond", "Flooded"), baits["Bait 0"])
     check_elsewhere(reader, ponds[0], sessions)  # The reader hasn't unlocked the flooded pond.
 
 
-with tempfile.TemporaryDirectory() as folder, running(folder) as server_log:
-    play(server_log)
+with running() as club_server:
+    play(club_server)

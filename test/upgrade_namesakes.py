@@ -2,15 +2,10 @@
 """Starts the built server on a club that was saved before names had to differ, and before first
 figures were kept.
 
-earlier_club.zip has the data that commit a08feeb's server wrote, and its reply about Mill. Two
-members are called Ann, and so is a third who's invited. The first has two sessions at Mill. The
-second withdrew one there, and corrected another from no fish to 5."""
-import json
-import tempfile
-from pathlib import Path
-from zipfile import ZipFile
-
-from built_server import call, post, running, sign_in
+The zip file has the data that commit a08feeb's server wrote, and its reply about Mill. Two members
+are called Ann, and so is a third who's invited. The first has two sessions at Mill. The second
+withdrew one there, and corrected another from no fish to 5."""
+from built_server import call, refusal_of, sign_in, upgraded
 
 
 def first_figures(logged):
@@ -38,13 +33,12 @@ def play(earlier_mill, renamed):
 
     call(anns[renamed], "account/rename", change={"was": "Ann", "now": "Ann B"})
     other = anns[1 - renamed]
-    post("account/rename", other, {"change": {"was": "Ann", "now": "Ann B"}}, b"already has")
+    assert refusal_of(other, "account/rename", change={"was": "Ann", "now": "Ann B"}) == (
+        "name", "Another member already has that name.")
     assert call(other, "account/my_name") == "Ann"
     assert call(other, "account/rename", change={"was": "Ann", "now": "ANN"}) == "ANN"
 
 
 for which_ann in (0, 1):
-    with tempfile.TemporaryDirectory() as folder:
-        ZipFile(Path(__file__).with_name("earlier_club.zip")).extractall(folder)
-        with running(folder):
-            play(json.loads(Path(folder, "mill.json").read_text()), which_ann)
+    with upgraded("upgrade_namesakes.zip") as earlier_reply:
+        play(earlier_reply, which_ann)

@@ -2,22 +2,17 @@
 """Starts the built server on a club whose names would now be refused, and whose invitations have no
 recorded sender.
 
-odd_names_club.zip has the data that commit b32d86b's server wrote, and its reply about Mill. The
+The zip file has the data that commit b32d86b's server wrote, and its reply about Mill. The
 baits are Mısır, MISIR and Worm, and the other ponds are İznik, iznik, and Moat followed by U+2800.
 One member is Ann, and another is Ann followed by U+2800. At Mill, each has 4 fish in 2 hours on
 Mısır, none in 6 on MISIR, and 2 in 2 on Worm. Eve is an admin, and has invited Gus, and Flo under
 U+202E followed by olF."""
-import json
-import tempfile
-from pathlib import Path
-from zipfile import ZipFile
-
-from built_server import call, post, running, sign_in
+from built_server import call, refusal_of, sign_in, upgraded
 
 
 def check_refused_at_name(cookie, route, **arguments):
-    reply, refusal = post(route, cookie, arguments, b"field")
-    assert reply.status == 400 and refusal["field"] == "name", (route, arguments, reply.status)
+    field, _ = refusal_of(cookie, route, **arguments)
+    assert field == "name", (route, arguments, field)
 
 
 def renaming(was, now, note=""):
@@ -69,10 +64,8 @@ def check_members(admin, anns):
     check_refused_at_name(anns[1], "account/rename", change={"was": "Bo", "now": "Ann\u2800"})
 
 
-with tempfile.TemporaryDirectory() as folder:
-    ZipFile(Path(__file__).with_name("odd_names_club.zip")).extractall(folder)
-    with running(folder):
-        secretary, namesakes = sign_in("admin"), [sign_in("ann1"), sign_in("ann2")]
-        check_lists(secretary, namesakes, json.loads(Path(folder, "mill.json").read_text()))
-        check_invitations(secretary)
-        check_members(secretary, namesakes)
+with upgraded("upgrade_odd_names.zip") as earlier_reply:
+    secretary, namesakes = sign_in("admin"), [sign_in("ann1"), sign_in("ann2")]
+    check_lists(secretary, namesakes, earlier_reply)
+    check_invitations(secretary)
+    check_members(secretary, namesakes)

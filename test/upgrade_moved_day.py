@@ -1,16 +1,12 @@
 #!/usr/bin/env python3
 """Starts the built server on a club that was saved while a day could be changed at any time.
 
-moved_day_club.zip has the data that commit 6234e57's server wrote, and its reply about Mill. Ann and
-Bo have the sessions of `baits_have_seasons` in src/helpers/club.tests. Cy reported 3 empty hours on Corn for
-10 July 2026, and moved them to 10 January once they were too old to withdraw. To make them that
-old, the reports were saved by a copy of that server that stamped each with the evening of its day."""
-import json
-import tempfile
-from pathlib import Path
-from zipfile import ZipFile
-
-from built_server import call, post, running, sign_in
+The zip file has the data that commit 6234e57's server wrote, and its reply about Mill. Ann and
+Bo have the sessions of `baits_have_seasons` in src/helpers/club.tests. Cy reported 3 empty hours
+on Corn for 10 July 2026, and moved them to 10 January once they were too old to withdraw. To
+make them that old, the reports were saved by a copy of that server that stamped each with the
+evening of its day."""
+from built_server import call, refusal_of, sign_in, upgraded
 
 
 def play(earlier_mill):
@@ -23,9 +19,8 @@ def play(earlier_mill):
 
     [entry] = call(cy, "sessions/mine")["entries"]
     moving_back = {"was": entry["report"], "now": entry["report"] | {"day": "2026-07-10"}}
-    reply, refusal = post("sessions/correct", cy, {"id": entry["id"], "change": moving_back},
-                          b"its day can't be changed")
-    assert (reply.status, refusal["field"]) == (400, "day"), (reply.status, refusal)
+    field, message = refusal_of(cy, "sessions/correct", id=entry["id"], change=moving_back)
+    assert field == "day" and "its day can't be changed" in message, (field, message)
 
     noting = {"was": entry["report"], "now": entry["report"] | {"note": "Frozen"}}
     call(cy, "sessions/correct", id=entry["id"], change=noting)
@@ -37,7 +32,5 @@ def play(earlier_mill):
         "2026-01-10", "2026-07-10", "Frozen")
 
 
-with tempfile.TemporaryDirectory() as folder:
-    ZipFile(Path(__file__).with_name("moved_day_club.zip")).extractall(folder)
-    with running(folder):
-        play(json.loads(Path(folder, "mill.json").read_text()))
+with upgraded("upgrade_moved_day.zip") as earlier_reply:
+    play(earlier_reply)
