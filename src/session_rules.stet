@@ -104,27 +104,3 @@ fn are_within_daily_limit(before: State, after: State) -> Bool {
     key => after.sessions.count_by(it => it.reported, key) <= max_reports_per_day,
   )
 }
-
-// A session is never removed, and stays at its pond. A new name shows wherever its angler has one.
-fn changed_ponds(before: State, after: State) -> Set<Text> {
-  var pond_ids = Set<Text>()
-  _ = after.sessions.all_changes(before.sessions, (_, _, new_row) => {
-    if new_row is some(stored) { pond_ids.add(opened(stored).pond_id) }
-    true
-  })
-
-  _ = after.names.all_changes(before.names, (member_id, _, _) => {
-    for row in after.sessions.all_with_key(it => it.angler, member_id) {
-      pond_ids.add(opened(row.value()).pond_id)
-    }
-
-    true
-  })
-
-  pond_ids
-}
-
-// The rules have to look at everyone's sessions, and can show them to nobody.
-fn opened(stored: Private<Session>) -> read Session {
-  stored.read(private_rows.read_as(stored.owner)) else panic("its owner can read it")
-}

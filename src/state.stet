@@ -1,6 +1,8 @@
 // What the server saves, and the rules that it follows. Rows are held in memory, and each change is
 // synced to a log on disk before the reply is sent.
+part invitation_rules
 part name_rules
+part revision_counts
 part session_rules
 part valid_state
 
@@ -67,6 +69,11 @@ pub fn Session.first_figures(self) -> Figures {
   @before_corrections else @report.figures()
 }
 
+// The rules and the revisions have to look at everyone's sessions, and can show them to nobody.
+fn opened(stored: Private<Session>) -> read Session {
+  stored.read(private_rows.read_as(stored.owner)) else panic("its owner can read it")
+}
+
 pub data SessionIndexes {
   angler: store.Index<Text>,
   pond: store.Index<Text>,
@@ -125,19 +132,13 @@ pub State is saved_state.Stored {
 
   // This is part of every change, so no mutation can forget it.
   fn add_to_change(before: State, edit after: State, edit _tx: saved_state.Tx) {
-    for pond_id in changed_ponds(before, after) {
-      after.pond_revisions.put(pond_id, (after.pond_revisions.get(pond_id) else 0) + 1)
-    }
-
-    if not after.listings.all_changes(before.listings, (_, _, _) => false) {
-      after.lists_revision += 1
-    }
+    count_revisions(before, edit after)
   }
 
   // This runs after every change, whichever mutation, job or sign-up made it. If a rule is broken,
   // nothing is saved. `stet prove` shows that no mutation breaks those that say `proved require`.
   fn rules(before: State, after: State, edit tx: saved_state.Tx) {
-    State { names, senders, listings, sessions: _, pond_revisions: _, lists_revision: _ } = after
+    State { names, senders: _, listings, sessions: _, pond_revisions: _, lists_revision: _ } = after
 
     is_secretary = tx.role >= Role.secretary.rank()
 
@@ -149,12 +150,8 @@ pub State is saved_state.Stored {
     proved require kept_free
 
     // Only a secretary's change can disable or demote anyone.
-    are_backed = not is_secretary or senders.all().to_list().all(((invited_id, sender)) => {
-      tx.members.get(invited_id)?.invited != true
-        or (tx.members.get(sender.id) is some(it) and not it.disabled and it.role >= sender.rank)
-    })
-
-    tx.guard_rule("no invitation outlasts its sender's standing", are_backed)
+    still_stand = not is_secretary or senders_still_stand(after, tx)
+    tx.guard_rule("no invitation outlasts its sender's standing", still_stand)
 
     kept_secretary = tx.keeps_rule(
       "only a secretary can change the lists of ponds and baits",
