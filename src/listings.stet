@@ -55,7 +55,7 @@ fn free_name(db: State, kind: Kind, typed: ListingName, id: Str) -> ListingName 
   name = ListingName.of(unicode.trim(typed)) else panic("trimming leaves what isn't blank")
   if db.listings.get(id)?.name == name { return name }
   name_text.check_readable(name)
-  if db.listed_namesake(kind, id, name) is some(other) {
+  if db.listing_namesake(kind, id, name) is some(other) {
     fail calls.invalid("{other} is already on the list.", field: "name")
   }
 

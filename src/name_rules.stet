@@ -19,7 +19,7 @@ fn new_listings_are_free(before: State, after: State) -> Bool {
   after.listings.all_changes(before.listings, (listing_id, old_listing, new_listing) => {
     Listing { kind, name, .. } = new_listing else return true
     old_listing?.name == name
-      or (is_readable(name) and after.listed_namesake(kind, listing_id, name) is none)
+      or (is_readable(name) and after.listing_namesake(kind, listing_id, name) is none)
   })
 }
 
@@ -28,36 +28,43 @@ pub fn State.is_name_free(self, member_id: Str, name: Str) -> Bool {
   claim result
     == (is_readable(name) and every id: Text { id == member_id or not @is_called(id, name) })
 
-  is_readable(name) and not @is_name_taken(member_id, name)
+  is_readable(name) and @member_namesake(member_id, name) is none
 }
 
-// Whether it reads as the name of anyone but that member.
-fn State.is_name_taken(self, member_id: Str, name: Str) -> Bool {
-  claim result == any id: Text { id != member_id and @is_called(id, name) }
+// Returns another member's name that reads the same.
+fn State.member_namesake(self, member_id: Str, name: Str) -> Text? {
+  claim (result is not none) == any id: Text { id != member_id and @is_called(id, name) }
 
-  wanted = as_read(name)
-  for (id, other) in @names.all().to_list() {
-    if id != member_id and as_read(other) == wanted {
-      prove @names.row(id) == other
-      prove @is_called(id, name)
-      return true
-    }
-  }
-
-  false
+  everyone = @names.all().to_list()
+  prove every row in everyone { @is_called(row.0, name) == (as_read(row.1) == as_read(name)) }
+  namesake_among(everyone, member_id, name, other => other)
 }
 
-// Returns the name of another listing of that kind that reads the same.
-pub fn State.listed_namesake(self, kind: Kind, listing_id: Str, name: Str) -> Text? {
+// Returns another pond's or another bait's name that reads the same.
+pub fn State.listing_namesake(self, kind: Kind, listing_id: Str, name: Str) -> Text? {
   claim (result is not none) == any id: Text { id != listing_id and @is_listed_as(kind, id, name) }
 
+  of_that_kind = @listings.all().to_list().filter(row => row.1.kind == kind)
+  prove every row in of_that_kind {
+    @is_listed_as(kind, row.0, name) == (as_read(row.1.name) == as_read(name))
+  }
+
+  namesake_among(of_that_kind, listing_id, name, other => other.name)
+}
+
+// Each row comes with its id.
+fn namesake_among<Row>(
+  rows: [(Text, Row)],
+  own_id: Str,
+  name: Str,
+  name_of: pure fn(Row) -> Str,
+) -> Text? {
+  claim (result is not none)
+    == any row in rows { row.0 != own_id and as_read(name_of(row.1)) == as_read(name) }
+
   wanted = as_read(name)
-  for (id, other) in @listings.all().to_list() {
-    if id != listing_id and other.kind == kind and as_read(other.name) == wanted {
-      prove @listings.row(id) == other
-      prove @is_listed_as(kind, id, name)
-      return other.name
-    }
+  for (id, row) in rows {
+    if id != own_id and as_read(name_of(row)) == wanted { return name_of(row) }
   }
 
   none

@@ -1,4 +1,9 @@
-// How a member's, a pond's or a bait's name is read, and which can't be.
+// How a member's, a pond's or a bait's name is read, and which can't be. A name has three forms:
+// - `as_seen` is what a page shows of it. If that's nothing, the name is refused.
+// - `as_read` is that without its capitals. It tells whether a name is someone else's.
+// - `as_spelled` has no capitals either, but keeps the misleading characters, which those two drop.
+//   It tells whether a member has only respelled their own name, which is never refused. If that
+//   went by `as_read`, Bo could put U+202E before his name, and be shown as "oB".
 import calls
 import unicode
 
@@ -18,23 +23,29 @@ pub fn check_readable(name: Str) {
   if as_seen(name).is_empty() { fail calls.invalid("Enter a name.", field: "name") }
 }
 
-// This is equal for two names that read the same.
-pub fn as_read(name: Str) -> Text { without_capitals(as_seen(name)) }
-
 // Whether they differ only in capitals, spacing, or invisible characters that a name may have.
-pub fn is_respelling(was: Str, name: Str) -> Bool { spelling(was) == spelling(name) }
+pub fn is_respelling(was: Str, name: Str) -> Bool { as_spelled(was) == as_spelled(name) }
 
-fn spelling(name: Str) -> Text {
-  kept = unicode.split_where(name, c => unicode.is_default_ignorable(c) and not is_misleading(c))
-  without_capitals(unicode.words(kept.join("")).join(" "))
-}
+// ## The three forms
 
 // A page shows any run of spaces or blanks as one, and some characters as nothing.
 fn as_seen(name: Str) -> Text {
   spaced = unicode.split_where(name, is_blank).join(" ")
-  visible = unicode.split_where(spaced, c => unicode.is_default_ignorable(c) or is_misleading(c))
-  unicode.words(visible.join("")).join(" ")
+  single_spaced(without(spaced, c => unicode.is_default_ignorable(c) or is_misleading(c)))
 }
+
+pub fn as_read(name: Str) -> Text { without_capitals(as_seen(name)) }
+
+fn as_spelled(name: Str) -> Text {
+  kept = without(name, c => unicode.is_default_ignorable(c) and not is_misleading(c))
+  without_capitals(single_spaced(kept))
+}
+
+fn without(name: Str, is_dropped: fn(Char) -> Bool) -> Text {
+  unicode.split_where(name, is_dropped).join("")
+}
+
+fn single_spaced(name: Str) -> Text { unicode.words(name).join(" ") }
 
 // Turkish pairs ı with I and i with İ, and other languages pair i with I, so all four are one.
 fn without_capitals(name: Str) -> Text {
@@ -49,6 +60,8 @@ fn without_capitals(name: Str) -> Text {
 }
 
 const dot_above: Char = '\u{307}'
+
+// ## Misleading characters
 
 fn has_misleading(name: Str) -> Bool { unicode.split_where(name, is_misleading).size > 1 }
 
