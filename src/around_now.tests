@@ -2,7 +2,7 @@
 import test_tabs { BrowserTab, css }
 import server/scenarios { wait }
 import ./helpers/accounts { joined }
-import ./helpers/club { Club, baits_have_seasons, new_club }
+import ./helpers/club { baits_have_seasons, new_club }
 import ./helpers/reports { date }
 import ./helpers/screens { period_in, verdict_in }
 import ./listings

@@ -3,7 +3,7 @@ import test_server
 import test_tabs { BrowserTab, css }
 import server/scenarios { becomes_true }
 import ./helpers/accounts { joined, second_admin }
-import ./helpers/club { Club, add_listing, ann_gets_lucky, new_club, rename_listing }
+import ./helpers/club { add_listing, ann_gets_lucky, new_club, rename_listing }
 import ./helpers/reports { correct_fish, go_fishing, latest_entry, take_back }
 import ./helpers/screens { column, fill_in, verdict_in }
 import ./listings

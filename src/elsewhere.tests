@@ -2,7 +2,7 @@
 import test_server
 import test_tabs { BrowserTab, css }
 import server/scenarios { becomes_true }
-import ./helpers/club { Club, new_club, rename_listing, three_ponds_are_fished }
+import ./helpers/club { new_club, rename_listing, three_ponds_are_fished }
 import ./helpers/reports { correct_fish, go_fishing, latest_entry, take_back }
 import ./helpers/screens { bars_in, totals_in, verdict_in }
 import ./listings

@@ -1,15 +1,11 @@
 import tasks
 import test_tabs { css }
-import server/scenarios { TestClient, anonymous }
+import server/scenarios { anonymous }
 import ./helpers/accounts { joined, signed_in }
-import ./helpers/club { Club, add_listing, rename_listing }
+import ./helpers/club { listed_names }
 import ./main { play }
 
 with scenarios
-
-fn names(client: TestClient, kind: Kind) -> List<Text> {
-  client.send(Server.listings.list(kind)).map(listing => Text(listing.details.name))
-}
 
 test "a secretary lists ponds and baits, and anglers see the ponds in order" with test_tabs {
   play(() => {
@@ -33,34 +29,6 @@ test "a secretary lists ponds and baits, and anglers see the ponds in order" wit
   })
 }
 
-test "a name can't be on one list twice in any spelling" {
-  play(() => {
-    admin = signed_in("admin")
-    _ = admin.send(Server.listings.add(:bait, Details { name: " Bread " }))
-    expect admin.send(Server.listings.add(:bait, Details { name: "BREAD\u{a0}" })) fails e
-      and e.message == "Bread is already on the list."
-    _ = admin.send(Server.listings.add(:pond, Details { name: "Bread" }))
-    expect names(admin, :bait) == ["Bread"] and names(admin, :pond) == ["Bread"]
-  })
-}
-
-test "a name that looks just like another, or like none at all, is refused" {
-  play(() => {
-    admin = signed_in("admin")
-    _ = add_listing(admin, :bait, "Sweet corn")
-    worm_id = add_listing(admin, :bait, "Worm")
-    twins: [ListingName] = ["Sweet  corn", "Sweet\u{a0}corn", "Sweet corn\u{200b}"]
-    for twin in twins {
-      refusal = "Sweet corn is already on the list."
-      expect add_listing(admin, :bait, twin) fails e and e.message == refusal
-      expect rename_listing(admin, worm_id, "Worm", twin) fails e and e.message == refusal
-    }
-
-    expect add_listing(admin, :bait, "\u{200e}") fails e and e.message == "Enter a name."
-    expect names(admin, :bait) == ["Sweet corn", "Worm"]
-  })
-}
-
 test "when two secretaries take one name at once, just one gets it" {
   play(() => {
     (admin, clerk) = (signed_in("admin"), joined("clerk", :secretary))
@@ -74,7 +42,7 @@ test "when two secretaries take one name at once, just one gets it" {
 
       expect replies.count(reply => reply.status() == 200) == 1
       expect replies.count(reply => reply.contains("Corn is already on the list.")) == 1
-      expect names(admin, :bait).count(name => name == "Corn") == 1
+      expect listed_names(admin, :bait).count(name => name == "Corn") == 1
     })
   })
 }
@@ -92,7 +60,7 @@ test "a secretary renames a bait, retires it and restores it" with test_tabs {
     tab.type("Name", "Corn")
     tab.type("Note for anglers", "From a tin")
     tab.click("Save")
-    expect names(admin, :bait) == ["Corn", "Worm"] and tab.is_visible("From a tin")
+    expect listed_names(admin, :bait) == ["Corn", "Worm"] and tab.is_visible("From a tin")
 
     tab.click("Retire Corn")
     expect tab.is_visible("Retired")
@@ -108,7 +76,7 @@ test "an edit from a screen that's out of date doesn't undo another secretary's"
     _ = admin.send(Server.listings.update(id, Edit.of(corn, Details { name: "Sweetcorn" })))
     expect admin.send(Server.listings.update(id, Edit.of(corn, Details { name: "Maize" }))) fails e
       and e.code == "changed_elsewhere"
-    expect names(admin, :bait) == ["Sweetcorn"]
+    expect listed_names(admin, :bait) == ["Sweetcorn"]
   })
 }
 

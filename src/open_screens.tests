@@ -4,7 +4,7 @@ import test_server
 import test_tabs { BrowserTab, css }
 import server/scenarios { becomes_true, kill, start, wait }
 import ./helpers/accounts { id_of, joined, rename, signed_in }
-import ./helpers/club { Club, add_listing, corn_is_recommended, new_club, rename_listing }
+import ./helpers/club { add_listing, corn_is_recommended, new_club, rename_listing }
 import ./helpers/reports { correct_fish, go_fishing, latest_entry, take_back }
 import ./helpers/screens { verdict_in }
 import ./listings

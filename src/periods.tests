@@ -2,7 +2,7 @@
 import test_tabs { BrowserTab, css }
 import server/scenarios { becomes_true, wait }
 import ./helpers/accounts { joined }
-import ./helpers/club { Club, baits_have_seasons, new_club }
+import ./helpers/club { baits_have_seasons, new_club }
 import ./helpers/reports { correct_fish, correct_to, date, go_fishing, latest_entry, take_back }
 import ./helpers/screens { bars_in, column, period_in, totals_in, verdict_in }
 import ./listings

@@ -2,7 +2,7 @@
 import test_tabs { css }
 import server/scenarios { becomes_true }
 import ./helpers/accounts { joined }
-import ./helpers/club { Club, ann_gets_lucky, corn_is_recommended, new_club, rename_listing }
+import ./helpers/club { ann_gets_lucky, corn_is_recommended, new_club, rename_listing }
 import ./helpers/screens { verdict_in }
 import ./listings
 import ./main { play }

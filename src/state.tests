@@ -1,6 +1,6 @@
 // These tests break each rule in `State.rules` on purpose. The mutations never do, so nothing else
 // would notice if a rule were weakened or removed.
-import unicode
+import ./helpers/rules { keeps_the_rules }
 
 // Ann has reported one empty session, on corn at Mill Pond.
 fn sample_state() -> State {
@@ -53,10 +53,9 @@ fn is_allowed(
   before: State = sample_state(),
   make_edit: fn(edit State),
 ) -> Bool {
-  var after = copy before, tx = saved_state.fake_tx(user_id, now, role)
+  var after = copy before
   make_edit(edit after)
-  saved_state.run_rules(before, after, edit tx)
-  tx.broken_rule is none  // It's an Error, whose text() is the rule's message, or else its name.
+  keeps_the_rules(before, after, user_id, role, now)
 }
 
 test "only a secretary can set someone else's name" {
@@ -196,9 +195,7 @@ test "no angler reports too many sessions in one day" {
 
 // A release that starts on saved rows compares them with an empty State too.
 fn may_start_on(saved: State) -> Bool {
-  var tx = saved_state.fake_tx("ann", Moment.epoch(), Role.secretary.rank())
-  saved_state.run_rules(State {}, saved, edit tx)
-  tx.broken_rule is none
+  keeps_the_rules(State {}, saved, "ann", Role.secretary.rank())
 }
 
 test "saved rows are refused if two baits share a name, though a pond and a bait may" {
@@ -224,102 +221,4 @@ test "saved rows aren't valid if a session's first bait isn't listed" {
   expect saved.has_valid_rows()
   saved.listings.remove("corn")
   expect not saved.has_valid_rows()
-}
-
-// What may be typed or pasted into a name, and what a reader takes it for.
-table Piece         | typed: Str       | read_as: Str {
-  letter            | "e"              | "e"
-  capital           | "E"              | "e"
-  accented          | "\u{e9}"         | "\u{e9}"
-  letter_and_accent | "e\u{301}"       | "\u{e9}"
-  digit             | "8"              | "8"
-  space             | " "              | " "
-  tab               | "\t"             | " "
-  no_break_space    | "\u{a0}"         | " "
-  thin_space        | "\u{2009}"       | " "
-  soft_hyphen       | "\u{ad}"         | ""
-  zero_width_space  | "\u{200b}"       | ""
-  direction_mark    | "\u{200e}"       | ""
-  byte_order_mark   | "\u{feff}"       | ""
-  joiner            | "\u{200c}"       | ""
-  small_i           | "i"              | "i"
-  capital_i         | "I"              | "i"
-  dotless_i         | "\u{131}"        | "i"
-  dotted_capital_i  | "\u{130}"        | "i"
-  capital_i_and_dot | "I\u{307}"       | "i"
-  accented_i        | "\u{ed}"         | "\u{ed}"
-  accented_dotless  | "\u{131}\u{301}" | "\u{ed}"
-  dotted_z          | "\u{17c}"        | "\u{17c}"
-  plain_z           | "z"              | "z"
-  control           | "\u{1}"          | ""
-  override          | "\u{202e}"       | ""
-  isolate           | "\u{2067}"       | ""
-  blank_braille     | "\u{2800}"       | " "
-  hangul_filler     | "\u{3164}"       | ""
-  annotation_anchor | "\u{fff9}"       | ""
-  missing_object    | "\u{fffc}"       | ""
-  unassigned        | "\u{fb37}"       | ""
-}
-
-const refused_pieces: [Piece] = [
-  :control, :override, :isolate, :blank_braille, :hangul_filler, :annotation_anchor,
-  :missing_object, :unassigned,
-]
-
-fn text_of(name: [Piece]) -> Text { name.map(piece => piece.typed).join("") }
-
-fn key_of(name: [Piece]) -> Text { as_read(text_of(name)) }
-
-fn reading_of(name: [Piece]) -> Text {
-  name.map(piece => piece.read_as).join("").words().list().join(" ")
-}
-
-test "two names have one key exactly when they read the same" (
-  one: List<Piece>,
-  other: List<Piece>,
-) {
-  expect key_of(one) == as_read(reading_of(one))
-  expect (key_of(one) == key_of(other)) == (reading_of(one) == reading_of(other))
-}
-
-test "every letter reads the same in capitals and in lower case" {
-  for code in 0..0x20000 {
-    letter = "a{Char.of(code) else continue}"
-    expect as_read(unicode.upper(letter)) == as_read(letter)
-    expect as_read(unicode.lower(letter)) == as_read(letter)
-  }
-}
-
-type Named = member | pond | bait
-
-fn give_name(edit saved: State, named: Named, id: Str, name: ListingName) {
-  match named {
-    :member => saved.names.put(id, name)
-    :pond => saved.listings.put(id, Listing { kind: :pond, name, note: "" })
-    :bait => saved.listings.put(id, Listing { kind: :bait, name, note: "" })
-  }
-}
-
-// The name that's already there may be any that an earlier release saved.
-test "a new name is allowed exactly when it can be read, and reads as no other" {
-  named: Named = each(:member, :pond, :bait)
-  for one in Piece.all {
-    saved: List<Piece> = [:letter, one]
-    var before = State {}
-    give_name(edit before, named, "first", text_of(saved))
-    for other in Piece.all {
-      names: List<List<Piece>> = [[other], [:capital, other], [other, :letter, one]]
-      for typed in names {
-        name = ListingName.of(text_of(typed)) else continue
-        is_readable = not typed.any(piece => refused_pieces.has(piece)) and reading_of(typed) != ""
-        is_saved = is_allowed(
-          "sam",
-          Role.secretary.rank(),
-          before: before,
-          it => give_name(edit it, named, "second", name),
-        )
-        expect (typed, is_saved) == (typed, is_readable and reading_of(typed) != reading_of(saved))
-      }
-    }
-  }
 }

@@ -29,6 +29,10 @@ pub fn rename_listing(secretary: TestClient, id: Str, was: ListingName, name: Li
   _ = secretary.send(Server.listings.update(id, Edit.of(Details { name: was }, Details { name })))
 }
 
+pub fn listed_names(client: TestClient, kind: Kind) -> List<Text> {
+  client.send(Server.listings.list(kind)).map(listing => Text(listing.details.name))
+}
+
 // At Mill Pond, corn is better in July, and worm in winter. Returns Ann and Bo.
 pub fn baits_have_seasons(club: Club) -> (TestClient, TestClient) {
   (ann, bo) = (joined("Ann"), joined("Bo"))

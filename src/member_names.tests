@@ -1,5 +1,5 @@
-// Nobody takes another member's name, by an invitation or by changing their own. Ponds and baits
-// are held to the same rules.
+// Nobody takes another member's name, by an invitation or by changing their own. Which names
+// read the same is tested in name_text.tests.
 import calls { Edit }
 import tasks
 import test_tabs { BrowserTab, css }
@@ -8,8 +8,6 @@ import ./account { UserName }
 import ./helpers/accounts {
   accept, all_names, id_of, invite, joined, rename, second_admin, signed_in,
 }
-import ./helpers/club { add_listing, rename_listing }
-import ./listings
 import ./main { play }
 import ./people
 
@@ -39,63 +37,6 @@ test "a member can't take a name that reads as another's, even if they're disabl
     rename(bo, "Ann Leigh")
     rename(admin, "Bo")
     expect all_names(admin) == ["Ann Lee", "Ann Leigh", "Bo", "Cy", "Di"]
-  })
-}
-
-test "no member, pond or bait gets a name with a character that can't be read" {
-  play(() => {
-    (admin, _, bo) = (signed_in("admin"), joined("Ann"), joined("Bo"))
-    kind: listings.Kind = each(:pond, :bait)
-    (_, worm_id) = (add_listing(admin, kind, "Corn"), add_listing(admin, kind, "Worm"))
-    unreadable: [Str] = [
-      "\u{2800}", "Ann\u{2800}", "Ann\u{fffc}", "Ann\u{1}", "\u{202e}nnA", "Corn\u{2800}",
-      "\u{202e}Bo", "\u{202e}Worm",
-    ]
-    for name in unreadable {
-      expect rename(bo, name) fails e and e.field == "name"
-      expect invite(admin, name, mailbox: "new") fails e and e.field == "name"
-      expect add_listing(admin, kind, name) fails e and e.field == "name"
-      expect rename_listing(admin, worm_id, "Worm", name) fails e and e.field == "name"
-    }
-
-    expect all_names(admin) == ["Admin", "Ann", "Bo"]
-    expect admin.send(Server.listings.list(kind)).map(it => it.details.name) == ["Corn", "Worm"]
-  })
-}
-
-test "a name may be in any script, with an emoji or a joiner" {
-  play(() => {
-    (admin, bo) = (signed_in("admin"), joined("Bo"))
-    readable: [Str] = ["Zoë", "李明", "שרה", "Bo 🐟", "علی\u{200c}رضا"]
-    for i, name in readable {
-      rename(bo, name)
-      rename(bo, "Bo")
-      _ = invite(admin, name, mailbox: "new{i}")
-      _ = (add_listing(admin, :pond, name), add_listing(admin, :bait, name))
-    }
-
-    expect all_names(admin).size == 7
-  })
-}
-
-test "i is one letter in a name, with or without its dot, but other accents count" {
-  play(() => {
-    (admin, ann, bo) = (signed_in("admin"), joined("Ann"), joined("Bo"))
-    corn_id = add_listing(admin, :bait, "Mısır")
-    for twin in ["MISIR", "misir"] {
-      expect add_listing(admin, :bait, twin) fails e
-        and e.message == "Mısır is already on the list."
-    }
-
-    rename_listing(admin, corn_id, "Mısır", "MISIR")
-    _ = add_listing(admin, :pond, "İznik")
-    expect add_listing(admin, :pond, "iznik") fails e and e.field == "name"
-    rename(ann, "Işık")
-    expect rename(bo, "IŞIK") fails e and e.message == taken
-    expect invite(admin, "IŞIK", mailbox: "new") fails e and e.message == taken
-
-    _ = (add_listing(admin, :bait, "Köder"), add_listing(admin, :bait, "Koder"))
-    expect admin.send(Server.listings.list(:bait)).size == 3
   })
 }
 
