@@ -36,13 +36,3 @@ pub view Totals(sessions: Int, tally: Tally) {
     <div><dt>"Fish per hour"</dt><dd>{rate_text(tally)}</dd></div>
   </dl>
 }
-
-// A table only searches its rows' fields, so each row also has its marks as text.
-pub const withdrawn_mark = "Withdrawn"
-pub const empty_mark = "Empty"
-
-pub view WithdrawnMark() { <span class="badge warning">{withdrawn_mark}</span> }
-
-pub view FishCaught(fish: Int) {
-  if fish == 0 { <span class="badge">{empty_mark}</span> } else { {locale.number(fish)} }
-}

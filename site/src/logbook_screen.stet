@@ -1,12 +1,11 @@
 // An angler's own sessions, at every pond.
-import fields
-import locale
-import extra/data_table
 import ../../share/withdrawing { hours_to_withdraw }
 import ../../src/sessions { Entry }
 import ./entry_actions { CorrectionDialog, EntryActions }
-import ./figures { FishCaught, Totals, WithdrawnMark, empty_mark, hours_text, withdrawn_mark }
+import ./figures { Totals }
 import ./layout { ClubLayout }
+import ./session_marks { Marks }
+import ./session_table { SessionRow, SessionTable }
 
 view LogbookScreen() at "/logbook" in ClubLayout {
   live logbook = await Server.sessions.mine()
@@ -31,67 +30,33 @@ view LogbookScreen() at "/logbook" in ClubLayout {
   </main>
 }
 
-// The marks are here for the search to find.
-data EntryRow { entry: Entry, fish_mark: Text, note_mark: Text }
+view EntryTable(entries: List<Entry>) {
+  live rows = entries.map(row_of)
+  var correcting_id: Text? = none
 
-EntryRow is fields.Fields
-
-fn EntryRow.new(entry: Entry) -> EntryRow {
-  EntryRow {
-    entry,
-    fish_mark: if entry.report.fish == 0 { empty_mark } else { "" },
-    note_mark: if entry.is_withdrawn { withdrawn_mark } else { "" },
+  <SessionTable rows={@rows} label="Your sessions" name_heading="Pond" has_actions>
+    view name_cell(row) { <a href="/ponds/{row.source.pond_id}">{row.name}</a> }
+    view actions_cell(row) {
+      if not row.source.is_withdrawn {
+        <EntryActions entry={row.source} on.correct={@correcting_id = row.id}/>
+      }
+    }
+  </SessionTable>
+  if entries.first_where(it => @correcting_id == it.id and not it.is_withdrawn) is some(entry) {
+    <CorrectionDialog entry={entry} on.close={@correcting_id = none}/>
   }
 }
 
-view EntryTable(entries: List<Entry>) {
-  live columns = [
-    data_table.column("entry.report.day", "Day"),
-    data_table.column("entry.pond", "Pond", filter: true),
-    data_table.column("entry.bait", "Bait", filter: true),
-    data_table.column("entry.report.hours", "Hours"),
-    data_table.column("entry.report.fish", "Fish", also_shows: ["fish_mark"]),
-    data_table.column(
-      "entry.report.note",
-      "Note",
-      sortable: false,
-      cell_class: "wrap",
-      also_shows: ["note_mark"],
-    ),
-    data_table.actions_column("Actions"),
-  ]
-  live rows = entries.map(entry => EntryRow(entry))
-  live table =
-    data_table.table(@rows, row => row.entry.id, @columns, default_sort: "-entry.report.day")
-  var correcting_id: Text? = none
-
-  <data_table.Toolbar table={@table}/>
-  <data_table.Table table={@table} label="Your sessions">
-    view row(index, row) {
-      <data_table.TableRow
-        table={@table}
-        index={index}
-        row={row}
-        class.withdrawn={row.record.entry.is_withdrawn}
-      >
-        view cell(record, field) {
-          entry = record.entry
-          match field {
-            "entry.report.day" => "{locale.date(entry.report.day)}"
-            "entry.pond" => <a href="/ponds/{entry.pond_id}">{entry.pond}</a>
-            "entry.report.hours" => "{hours_text(entry.report.hours)}"
-            "entry.report.fish" => <FishCaught fish={entry.report.fish}/>
-            "entry.report.note" if entry.is_withdrawn => <WithdrawnMark/>
-            "actions" if entry.is_withdrawn => {}
-            "actions" => <EntryActions entry={entry} on.correct={@correcting_id = entry.id}/>
-            else => "{@table.cell_text(record, field)}"
-          }
-        }
-      </data_table.TableRow>
-    }
-  </data_table.Table>
-  <data_table.Footer table={@table}/>
-  if entries.first_where(it => @correcting_id == it.id and not it.is_withdrawn) is some(entry) {
-    <CorrectionDialog entry={entry} on.close={@correcting_id = none}/>
+fn row_of(entry: Entry) -> SessionRow<Entry> {
+  SessionRow {
+    id: entry.id,
+    day: entry.report.day,
+    name: entry.pond,
+    bait: entry.bait,
+    hours: entry.report.hours,
+    fish: entry.report.fish,
+    note: entry.report.note,
+    marks: Marks(entry.report.fish, entry.is_withdrawn),
+    source: entry,
   }
 }

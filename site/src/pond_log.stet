@@ -1,29 +1,10 @@
 // Everyone's sessions at one pond, so that an angler can check the chart for themselves.
-import fields
 import locale
-import extra/data_table
 import ../../src/periods { Period }
 import ../../src/ponds { FirstReported, LoggedSession }
-import ./figures { FishCaught, WithdrawnMark, empty_mark, hours_text, withdrawn_mark }
-
-const corrected_mark = "Corrected"
-
-// The marks are here for the search to find.
-data LogRow { session: LoggedSession, fish_mark: Text, note_marks: Text }
-
-LogRow is fields.Fields
-
-fn LogRow.new(session: LoggedSession) -> LogRow {
-  var marks = List<Text>()
-  if session.is_withdrawn { marks.push(withdrawn_mark) }
-  if session.is_corrected { marks.push(corrected_mark) }
-  if first_text(session.first) is some(text) { marks.push(text) }
-  LogRow {
-    session,
-    fish_mark: if session.fish == 0 { empty_mark } else { "" },
-    note_marks: marks.join(" "),
-  }
-}
+import ./figures { hours_text }
+import ./session_marks { Marks }
+import ./session_table { SessionRow, SessionTable }
 
 // The server's answer when a request needs too much memory.
 const too_large = 507
@@ -44,6 +25,7 @@ pub view PondLog(pond_id: Text, period: Period) {
 view FetchedLog(pond_id: Text, period: Period, on.too_large) {
   // This can be large, so the chart doesn't wait for it.
   live sessions = Server.ponds.log(pond_id, period)
+  live rows = @sessions.map(all => all.map(row_of))
 
   task give_up {
     run while @sessions.failure?.status == too_large
@@ -54,59 +36,32 @@ view FetchedLog(pond_id: Text, period: Period, on.too_large) {
   if @sessions is none and @sessions.failure is not none {
     <p class="alert danger">"The log couldn't be loaded."</p>
   } else {
-    <LogTable sessions={@sessions}/>
+    <SessionTable
+      rows={@rows}
+      label="Sessions at this pond"
+      name_heading="Angler"
+      empty="No sessions in this period"
+    />
   }
 }
 
-view LogTable(sessions: List<LoggedSession>?) {
-  live columns = [
-    data_table.column("session.day", "Day"),
-    data_table.column("session.angler", "Angler", filter: true),
-    data_table.column("session.bait", "Bait", filter: true),
-    data_table.column("session.hours", "Hours"),
-    data_table.column("session.fish", "Fish", also_shows: ["fish_mark"]),
-    data_table.column("session.note", "Note", sortable: false, cell_class: "wrap", also_shows: [
-      "note_marks",
-    ]),
-  ]
-  live rows = sessions.map(all => all.map(session => LogRow(session)))
-  live table =
-    data_table.table(@rows, row => "{row.session.number}", @columns, default_sort: "-session.day")
-
-  <data_table.Toolbar table={@table}/>
-  <data_table.Table table={@table} label="Sessions at this pond" empty="No sessions in this period">
-    view row(index, row) {
-      <data_table.TableRow
-        table={@table}
-        index={index}
-        row={row}
-        class.withdrawn={row.record.session.is_withdrawn}
-      >
-        view cell(record, field) {
-          session = record.session
-          match field {
-            "session.day" => "{locale.date(session.day)}"
-            "session.hours" => "{hours_text(session.hours)}"
-            "session.fish" => <FishCaught fish={session.fish}/>
-            "session.note" if session.is_corrected or session.is_withdrawn => <MarkedNote
-              session={session}
-            />
-            else => "{@table.cell_text(record, field)}"
-          }
-        }
-      </data_table.TableRow>
-    }
-  </data_table.Table>
-  <data_table.Footer table={@table}/>
-}
-
-view MarkedNote(session: LoggedSession) {
-  <span>
-    if session.is_withdrawn { <WithdrawnMark/> " " }
-    if session.is_corrected { <span class="badge">{corrected_mark}</span> " " }
-    if first_text(session.first) is some(text) { <small class="muted">{text}</small> " " }
-    {session.note}
-  </span>
+fn row_of(session: LoggedSession) -> SessionRow<()> {
+  SessionRow {
+    id: "{session.number}",
+    day: session.day,
+    name: session.angler,
+    bait: session.bait,
+    hours: session.hours,
+    fish: session.fish,
+    note: session.note,
+    marks: Marks(
+      session.fish,
+      session.is_withdrawn,
+      session.is_corrected,
+      first_text(session.first),
+    ),
+    source: (),
+  }
 }
 
 // Returns none if every figure is as it was first reported.
@@ -122,5 +77,5 @@ fn first_text(first: FirstReported) -> Text? {
     parts.push(if fish == 0 { "no fish" } else { "{locale.number(fish)} fish" })
   }
 
-  if parts.is_empty() { none } else { "First reported as {locale.list(parts)}" }
+  if parts.is_empty() { none } else { locale.list(parts) }
 }
