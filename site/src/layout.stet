@@ -29,7 +29,7 @@ pub view ClubLayout(children: view()) in Layout {
   live name = await Server.account.my_name()
   live is_secretary = await Server.account.is_secretary()
 
-  <KeepUp has_charts={current_section() == "ponds"}/>
+  <KeepUp/>
   <div class="shell">
     <header>
       <a class="brand" href="/" aria-label="Catches and Empty Hours">

@@ -1,10 +1,10 @@
 // One pond's verdict and chart, or else an invitation to report a session there.
-import icons { Icon }
 import ../../src/listings { Listing }
 import ../../src/periods { Period }
 import ../../src/ponds { Chart, Summary }
 import ./figures { Totals }
 import ./layout { ClubLayout }
+import ./locked { Locked }
 import ./period_address { problem_text, read_period }
 import ./period_names { period_name }
 import ./period_picker { PeriodPicker }
@@ -100,19 +100,6 @@ view Findings(pond_id: Text, chart: Chart, all_time: Summary?, period: Period, b
       retired={@retired}
     />
   }
-}
-
-pub view Locked(pond: Listing) {
-  <div class="empty locked">
-    <Icon name={icons.lock}/>
-    <p>
-      if pond.is_retired {
-        "This pond is retired, and only those who fished it can see its chart."
-      } else {
-        "Report a session here to see the chart. An empty one counts."
-      }
-    </p>
-  </div>
 }
 
 fn untried(baits: [Listing], chart: Chart) -> List<Text> {

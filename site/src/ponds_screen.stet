@@ -5,9 +5,9 @@ import ../../src/periods { Period }
 import ../../src/ponds { PondCard, Summary }
 import ./around_now { AroundNow, months_around }
 import ./bait_chart { MiniChart }
+import ./device_date { today }
 import ./layout { ClubLayout }
-import ./pond_screen { Locked }
-import ./report_fields { today }
+import ./locked { Locked }
 import ./retired_baits { retired_names }
 import ./verdict_views { VerdictBanner }
 

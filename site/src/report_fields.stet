@@ -1,9 +1,8 @@
 // The fields of a session, for reporting one and for correcting it.
 import editing { Draft }
-import locale
-import time
 import ../../src/listings { Listing }
 import ../../src/sessions { Report }
+import ./device_date { today }
 import ./layout { Field }
 
 pub view ReportFields(edit report: Draft<Report>, baits: [Listing]) {
@@ -63,9 +62,4 @@ pub view ReportFields(edit report: Draft<Report>, baits: [Listing]) {
       ></textarea>
     </label>
   </div>
-}
-
-pub fn today() -> time.Date {
-  now = Clock.now()
-  locale.local_date(now) else time.date(now)
 }

@@ -4,8 +4,9 @@ import router
 import widgets/toasts
 import ../../src/listings { Listing }
 import ../../src/sessions { Report }
+import ./device_date { today }
 import ./layout { ClubLayout }
-import ./report_fields { ReportFields, today }
+import ./report_fields { ReportFields }
 
 view ReportScreen(pond: Text = "") at "/report" in ClubLayout {
   live all_ponds = await Server.listings.list(:pond)
