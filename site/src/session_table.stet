@@ -38,28 +38,33 @@ pub view SessionTable<Source: fields.Fields + Owned + Copy>(
 
   <data_table.Toolbar table={@table}/>
   <data_table.Table table={@table} label={label} empty={empty}>
-    view row(index, row) {
-      <data_table.TableRow
-        table={@table}
-        index={index}
-        row={row}
-        class.withdrawn={row.record.marks.on_note.has(:withdrawn)}
-      >
-        view cell(session, field) {
-          match field {
-            "day" => "{locale.date(session.day)}"
-            "name" => name_cell(session)
-            "hours" => "{hours_text(session.hours)}"
-            "fish" => <FishCell fish={session.fish} mark={session.marks.on_fish}/>
-            "note" if not session.marks.on_note.is_empty() => <MarkedNote
-              marks={session.marks.on_note}
-              note={session.note}
-            />
-            "actions" => actions_cell(session)
-            else => "{@table.cell_text(session, field)}"
-          }
+    // A build refuses a `row` given straight to the Table, if it draws views that were passed in.
+    view body() {
+      <data_table.Rows table={@table}>
+        view row(index, row) {
+          <data_table.TableRow
+            table={@table}
+            index={index}
+            row={row}
+            class.withdrawn={row.record.marks.on_note.has(:withdrawn)}
+          >
+            view cell(session, field) {
+              match field {
+                "day" => "{locale.date(session.day)}"
+                "name" => name_cell(session)
+                "hours" => "{hours_text(session.hours)}"
+                "fish" => <FishCell fish={session.fish} mark={session.marks.on_fish}/>
+                "note" if not session.marks.on_note.is_empty() => <MarkedNote
+                  marks={session.marks.on_note}
+                  note={session.note}
+                />
+                "actions" => actions_cell(session)
+                else => "{@table.cell_text(session, field)}"
+              }
+            }
+          </data_table.TableRow>
         }
-      </data_table.TableRow>
+      </data_table.Rows>
     }
   </data_table.Table>
   <data_table.Footer table={@table}/>
