@@ -23,6 +23,13 @@ pub data FirstReported { day: time.Date?, bait: Text?, hours: Hours?, fish: Int?
 pub FirstReported is fields.Fields
 
 fn log_row(db: State, user: User, pooled: PooledSession, number: Int) -> LoggedSession {
+  claim if db.is_listed(:bait, pooled.session.report.bait_id)
+      and db.is_listed(:bait, pooled.session.first_figures().bait_id) {
+    succeeds
+  }
+
+  claim if succeeds { result.number == number and shows(result, db, pooled) }
+
   report = pooled.session.report
   LoggedSession {
     number,
