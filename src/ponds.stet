@@ -118,8 +118,10 @@ export query log(
   sessions = access.sessions_for_log(db, user, pond_id, period) else return []
   prove if db.is_valid() { sessions_have_listed_baits(sessions, db) }
 
+  // `take` frees each session as its row is made, which lets a larger log fit in a request's
+  // memory.
   var logged = List<LoggedSession>()
-  for pooled in sessions { logged.push(log_row(db, user, pooled, logged.size + 1)) }
+  for pooled in take sessions { logged.push(log_row(db, user, pooled, logged.size + 1)) }
   logged.reversed()
 }
 
